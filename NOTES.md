@@ -1,0 +1,16 @@
+# Notes
+
+## Open questions
+- **Does a trip start when the claim is made?** The spec compares the shelf life with the travel window "at that moment", so we take it that it does, and hold a claim for just that window. A pantry that wants to set out later has to declare a longer one. One that sets out late can still collect until its window ends, and may then get home after the food expires, since the server doesn't know how long the way back is.
+- **May the food bank correct or recall a pallet?** The spec has no such step, and says that the counts always add up to what was posted. So a posted pallet can't be edited or withdrawn.
+
+## Rules that must always hold
+1. No pantry is granted food that would expire before its trip ends, and a pantry that's refused is told why.
+2. No case is lost or promised twice: a pallet's claimed and available cases add up to what was posted, however many pantries claim at once.
+3. A request takes effect whole, or changes nothing.
+4. A pantry that sends a claim again never gets the cases twice, even after a reconnect, a release or a restart.
+5. What the server has confirmed survives a crash or a power failure.
+6. Only the food bank posts pallets and hands them over, and no pantry can see or release another's claims.
+7. A connected pantry hears of every new pallet, and is never left with an old count.
+
+## Other rules
