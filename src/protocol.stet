@@ -1,0 +1,41 @@
+// Parses a line into a request. README.md lists the commands.
+import time
+import ./refusal { Refusal }
+import ./terms { Cases, Contents, Label }
+
+pub type Request = post(label: Label, cases: Cases, expires: Moment, contents: Contents)
+
+pub fn parse(line: [u8]) -> Request {
+  text = line.utf8() else fail Refusal.bad_request("a line has to be UTF-8")
+  words = text.words().list()
+  match words[..] {
+    ["POST", label, cases, expires, _, ..] =>
+      :post(parse_label(label), parse_cases(cases), parse_time(expires), parse_contents(words[4..]))
+    ["POST", ..] => fail usage("POST label cases expires contents")
+    else => fail Refusal.unknown_command
+  }
+}
+
+fn usage(form: Str) -> Refusal { :bad_request("write {form}") }
+
+fn bad_name(what: Str) -> Refusal {
+  :bad_request(
+    "{what} is up to {terms.max_name_size} letters, digits, dots, dashes and underscores"
+  )
+}
+
+fn parse_label(word: Str) -> Label { Label.of(word) else fail bad_name("a label") }
+
+fn parse_cases(word: Str) -> Cases {
+  if word.parse_digits(10) is some(number) and Cases.of(number) is some(cases) { return cases }
+  fail Refusal.bad_request("cases is a number from 1 to {terms.max_cases}")
+}
+
+fn parse_time(word: Str) -> Moment {
+  time.parse(word) else fail Refusal.bad_request("a time is written like 2027-01-06T17:00:00Z")
+}
+
+fn parse_contents(words: [Str]) -> Contents {
+  Contents.of(words.join(" "))
+    else fail Refusal.bad_request("contents is up to {terms.max_contents_size} bytes of plain text")
+}

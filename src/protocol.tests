@@ -1,0 +1,27 @@
+const noon = "2027-01-06T12:00:00Z"
+
+test "a post is parsed, whatever its spacing and its time zone" {
+  expected = Request.post("P-1", 40, Moment.from_seconds(1_799_236_800), "crème fraîche")
+  expect parse("POST P-1 40 {noon} crème fraîche") == expected
+  expect parse(" POST  P-1 40 2027-01-06T07:00:00-05:00 crème \t fraîche ") == expected
+}
+
+test "a count has to be a whole number in range" {
+  cases = each("0", "-1", "+1", "1.5", "1000001", "99999999999999999999", "ten")
+  expect parse("POST p {cases} {noon} pears") fails :bad_request(_)
+}
+
+test "contents can't pass for another line, or control a terminal" {
+  contents = each("a\u{1b}[2J", "a\u{0}", "a\u{85}OK", "a\u{2028}OK", "x".repeat(501))
+  expect parse("POST p 1 {noon} {contents}") fails :bad_request(_)
+}
+
+expect parse("POST a/b 1 {noon} pears") fails :bad_request(_)
+expect parse("POST {"x".repeat(65)} 1 {noon} pears") fails :bad_request(_)
+expect parse("POST p 1 2027-02-30T12:00:00Z pears") fails :bad_request(_)
+expect parse("POST p 1 2027-01-06T12:00:00 pears") fails :bad_request(_)
+expect parse([0xff]) fails :bad_request(_)
+
+test "no line makes the parser panic" (line: List<u8>) {
+  _ = parse(line) catch _ { return }
+}

@@ -1,0 +1,23 @@
+// The values that requests are made of. Each one's limits are part of its type, so they're checked
+// once, where it's read from a client or from the disk.
+
+pub const max_name_size = 64
+pub const max_contents_size = 500
+pub const max_cases = 1_000_000
+
+// The food bank's own name for a pallet.
+pub type Label = Text where is_name(it)
+
+pub type Contents = Text where is_contents(it)
+pub type Cases = Int where 1 <= it <= max_cases
+pub type CaseCount = Int where 0 <= it <= max_cases
+
+fn is_name(text: Str) -> Bool {
+  1 <= text.size <= max_name_size
+    and text.bytes.all(c => c is 'a'..='z' | 'A'..='Z' | '0'..='9' | '-' | '_' | '.')
+}
+
+// Every client is sent this text, so it mustn't be able to start a line of its own.
+fn is_contents(text: Str) -> Bool {
+  1 <= text.size <= max_contents_size and text.chars.all(c => not c.is_unsafe_to_print())
+}
