@@ -14,3 +14,6 @@
 7. A connected pantry hears of every new pallet, and is never left with an old count.
 
 ## Other rules
+- Tokens are read at startup, so adding or removing a client takes a restart. The server won't start without a token named `bank`.
+- A client has 30 seconds to log in, and to finish a line that it has begun. Otherwise it may stay silent for good.
+- A blank line is ignored once the client has logged in, and each run of spaces in a pallet's contents becomes one space.

@@ -1,4 +1,4 @@
-// pantry-server --listen HOST:PORT
+// TOKENS=bank:TOKEN,NAME:TOKEN,… pantry-server --listen HOST:PORT
 //
 // Announces surplus pallets to pantries, and grants claims on their cases. It keeps its data in the
 // folder that DATA names. README.md has the protocol.
@@ -6,8 +6,10 @@ import cli
 import net
 import system
 import tasks
+import server/config
 import server/listener
 import server/saved_state
+import ./access
 import ./state { database }
 import ./talk
 
@@ -15,13 +17,13 @@ data Options is cli.Cli {
   listen: net.Address,  // where clients connect
 }
 
-fn serve(address: net.Address) {
+fn serve(address: net.Address, tokens: config.Tokens) {
   has_listened = listener.serve(
     address.host,
     address.port,
     talk.options,
     port => Console.line("listening on {address.line_with_port(port)}"),
-    connection => talk.handle_connection(edit connection),
+    connection => talk.handle_connection(edit connection, tokens),
     talk.send_goodbye,
   )
   if not has_listened { tasks.quit(1) }
@@ -32,5 +34,8 @@ fn serve(address: net.Address) {
 fn main() {
   system.private_file_modes()  // so that this machine's other users can't read what it saves
   options = cli.read<Options>("pantry-server")
-  with saved_state.Store = database.open() { database.upkeep().run(() => serve(options.listen)) }
+  tokens = access.read_tokens()
+  with saved_state.Store = database.open() {
+    database.upkeep().run(() => serve(options.listen, tokens))
+  }
 }

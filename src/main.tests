@@ -1,61 +1,92 @@
 // These tests run the real main on a simulated network, disk and clock.
-import server/scenarios { checkpoint, power_loss, send_sigterm, start, write_bytes }
+import server/scenarios {
+  checkpoint, power_loss, run_command, send_sigterm, start, wait, write_bytes,
+}
+import ./clients { ask, far_off, outcome, reconnect, with_server }
 
 with scenarios
 
-fn with_server(scenario: fn()) {
-  scenarios.run(main, settings: ["--listen", "127.0.0.1:8090"], scenario)
-}
+// ## Connections
 
-// Sends a request on the named connection, which stays open. Returns the reply, which is empty if
-// there wasn't one.
-fn ask(connection: Str, request: Str) -> Text {
-  write_bytes(connection, "{request}\n", 10s).bytes().utf8_lossy().trim_end()
-}
-
-// Like `ask`, but a refusal is cut down to its code.
-fn outcome(connection: Str, request: Str) -> Text {
-  reply = ask(connection, request)
-  if reply.words().list() is ["ERR", code, ..] { code } else { reply }
-}
-
-const far_off = "2999-01-01T00:00:00.000Z"
-
-test "a label names one pallet, even after a power failure" {
-  with_server(() => {
-    expect outcome("bank", "POST p1 40 {far_off} pears") == "OK"
-    power_loss()
-    start([])
-    expect outcome("again", "POST p1 40 {far_off} pears") == "OK"
-    expect outcome("again", "POST p1 41 {far_off} pears") == "label_reused"
-    expect outcome("again", "POST p1 40 {far_off} plums") == "label_reused"
-    expect outcome("again", "POST p1 40 2998-01-01T00:00:00Z pears") == "label_reused"
+test "a token says who the client is" {
+  with_server(main, () => {
+    expect ask("one", "LOGIN token-for-bank-0123456789") == "OK bank"
+    expect ask("two", "LOGIN token-for-cy-0123456789\r") == "OK pantry cy"
   })
 }
 
-test "food that has expired can't be posted" {
-  with_server(() => {
-    expect outcome("bank", "POST p1 40 1960-01-01T00:00:00Z pears") == "expired"
+test "a client without a good token is disconnected, and its later lines aren't run" {
+  with_server(main, () => {
+    (greeting, code) =
+      each(("LOGIN bank", "bad_token"), ("LOGIN", "login_first"), ("PING", "login_first"))
+    reply = write_bytes("stranger", "{greeting}\nPOST p1 40 {far_off} pears\n", 1s)
+    expect reply.bytes().utf8_lossy().lines().size == 1
+    expect reply.bytes().starts_with("ERR {code} ") and reply.is_closed()
+    expect outcome("bank", "POST p1 7 {far_off} plums") == "OK"
+  })
+}
+
+test "the server won't start without the bank's token, or with a name that it couldn't send" {
+  tokens = each("ann:0123456789abcdef", "bank:0123456789abcdef,a/b:fedcba9876543210")
+  scenarios.run(main, autostart: false, settings: ["TOKENS={tokens}"], () => {
+    expect run_command("--listen 127.0.0.1:8090").exit_code == 2
+  })
+}
+
+test "only a client that has logged in may stay silent" {
+  with_server(main, () => {
+    _ = write_bytes("stranger", "", 1s)
+    wait(1m)
+    expect write_bytes("stranger", "", 1s).is_closed()
+    wait(24h)
+    expect ask("ann", "\nPING") == "OK"
   })
 }
 
 test "a line that isn't a command closes the connection, but a bad argument doesn't" {
-  with_server(() => {
+  with_server(main, () => {
     expect ask("bank", "POST p1") == "ERR bad_request write POST label cases expires contents"
     reply = write_bytes("bank", "HELLO\nPOST p1 40 {far_off} pears\n", 1s)
     expect reply.bytes() == "ERR unknown_command there's no such command\n"
     expect reply.is_closed()
-    expect ask("long", "x".repeat(1_025)) == "BYE too_long"
+    expect ask("ann", "x".repeat(1_025)) == "BYE too_long"
   })
 }
 
 test "a shutdown doesn't wait for an idle client" {
-  with_server(() => {
+  with_server(main, () => {
     expect outcome("bank", "POST p1 40 {far_off} pears") == "OK"
     since = checkpoint()
     send_sigterm()
     expect since.exit_codes() == [0]
     expect checkpoint().at - since.at < 1000
     expect write_bytes("bank", "", 1s).bytes() == "BYE shutdown\n"
+  })
+}
+
+// ## Posting
+
+test "a label names one pallet, even after a power failure" {
+  with_server(main, () => {
+    expect outcome("bank", "POST p1 40 {far_off} pears") == "OK"
+    power_loss()
+    start([])
+    reconnect("bank")
+    expect outcome("bank", "POST p1 40 {far_off} pears") == "OK"
+    expect outcome("bank", "POST p1 41 {far_off} pears") == "label_reused"
+    expect outcome("bank", "POST p1 40 {far_off} plums") == "label_reused"
+    expect outcome("bank", "POST p1 40 2998-01-01T00:00:00Z pears") == "label_reused"
+  })
+}
+
+test "food that has expired can't be posted" {
+  with_server(main, () => {
+    expect outcome("bank", "POST p1 40 1960-01-01T00:00:00Z pears") == "expired"
+  })
+}
+
+test "a pantry can't post" {
+  with_server(main, () => {
+    expect outcome("ann", "POST p1 40 {far_off} pears") == "forbidden"
   })
 }

@@ -3,14 +3,28 @@ import time
 import ./refusal { Refusal }
 import ./terms { Cases, Contents, Label }
 
-pub type Request = post(label: Label, cases: Cases, expires: Moment, contents: Contents)
+// Requests are grouped by who may make them.
+pub type Request = ping | by_bank(BankCommand)
+
+pub type BankCommand = post(label: Label, cases: Cases, expires: Moment, contents: Contents)
+
+// Parses a connection's first line, and returns its token.
+pub fn parse_login(line: [u8]) -> Text {
+  ["LOGIN", token] =
+    (line.utf8() else fail Refusal.login_first).words().list() else fail Refusal.login_first
+  token
+}
 
 pub fn parse(line: [u8]) -> Request {
   text = line.utf8() else fail Refusal.bad_request("a line has to be UTF-8")
   words = text.words().list()
   match words[..] {
-    ["POST", label, cases, expires, _, ..] =>
+    ["PING"] => :ping
+    ["POST", label, cases, expires, _, ..] => :by_bank(
       :post(parse_label(label), parse_cases(cases), parse_time(expires), parse_contents(words[4..]))
+    )
+    ["LOGIN", ..] => fail Refusal.bad_request("you've already logged in")
+    ["PING", ..] => fail usage("PING")
     ["POST", ..] => fail usage("POST label cases expires contents")
     else => fail Refusal.unknown_command
   }

@@ -1,7 +1,7 @@
 const noon = "2027-01-06T12:00:00Z"
 
 test "a post is parsed, whatever its spacing and its time zone" {
-  expected = Request.post("P-1", 40, Moment.from_seconds(1_799_236_800), "crème fraîche")
+  expected = Request.by_bank(:post("P-1", 40, Moment.from_seconds(1_799_236_800), "crème fraîche"))
   expect parse("POST P-1 40 {noon} crème fraîche") == expected
   expect parse(" POST  P-1 40 2027-01-06T07:00:00-05:00 crème \t fraîche ") == expected
 }

@@ -1,26 +1,50 @@
-// Handles one connection. A write gets its reply only once it's safely on disk.
+// Handles one connection: it identifies the client, and then answers each request in turn.
 import error
 import net
+import server/config
 import server/listener
-import server/rules
+import ./access { Caller }
+import ./commands
 import ./protocol { Request }
 import ./refusal { Refusal }
-import ./state { database }
 
 const max_line_size = 1_024
 
 pub const options: listener.Options = listener.Options {
+  idle_timeout: 30s,  // This only applies until the client has logged in.
   read_timeout: 30s,
   request_read_timeout: 30s,
   shutdown_timeout: 4s,
   files_per_connection: 0,
 }
 
-pub fn handle_connection(edit connection: listener.Connection) {
+pub fn handle_connection(edit connection: listener.Connection, tokens: config.Tokens) {
+  connection.mark_idle()
+  greeting = connection.read_line(max_line_size)
+  caller = access.identify(
+    connection.socket,
+    protocol.parse_login(greeting),
+    tokens,
+  ) catch refusal {
+    return connection.send(refusal_line(refusal))
+  }
+
+  connection.send(match caller {
+    :bank => "OK bank\n"
+    :pantry(name) => "OK pantry {name}\n"
+  })
+
+  connection.idle_timeout = forever  // A client may only listen. TCP keepalive drops a dead one.
+  serve_requests(edit connection, caller)
+}
+
+fn serve_requests(edit connection: listener.Connection, caller: Caller) {
   loop {
     connection.mark_idle()  // A shutdown doesn't wait for a connection that is between requests.
     line = connection.read_line(max_line_size)
-    reply = respond(protocol.parse(line)) catch e {
+    if line.trim().is_empty() { continue }
+
+    reply = respond(caller, protocol.parse(line)) catch e {
       match e {
         // The client may be speaking another protocol, so its later lines mustn't run as commands.
         Refusal(:unknown_command) => return connection.send(refusal_line(:unknown_command))
@@ -38,14 +62,12 @@ pub fn handle_connection(edit connection: listener.Connection) {
 
 fn refusal_line(refusal: Refusal) -> Text { "ERR {refusal.explanation()}\n" }
 
-fn respond(request: Request) -> Text {
+fn respond(caller: Caller, request: Request) -> Text {
   match request {
-    :post(label, cases, expires, contents) => {
-      database.change(
-        rules.no_caller(),
-        (state, tx) => state.post(label, cases, expires, contents, tx.now),
-      )
-      "OK\n"
+    :ping => "OK\n"
+    :by_bank(command) => {
+      if caller is not :bank { fail Refusal.forbidden }
+      commands.run_for_bank(command)
     }
   }
 }

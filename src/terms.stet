@@ -5,8 +5,8 @@ pub const max_name_size = 64
 pub const max_contents_size = 500
 pub const max_cases = 1_000_000
 
-// The food bank's own name for a pallet.
-pub type Label = Text where is_name(it)
+pub type Name = Text where is_name(it)   // A pantry's name.
+pub type Label = Text where is_name(it)  // The food bank's own name for a pallet.
 
 pub type Contents = Text where is_contents(it)
 pub type Cases = Int where 1 <= it <= max_cases

@@ -1,0 +1,32 @@
+// Who a client is. The operator gives each one a name and a token, in the variable TOKENS.
+import net
+import server/auth_throttle
+import server/config
+import ./refusal { Refusal }
+import ./terms { Name }
+
+const bank_name = "bank"  // Every other name is a pantry's.
+
+pub type Caller = bank | pantry(Name)
+
+pub fn read_tokens() -> config.Tokens {
+  tokens = config.tokens_from_env("TOKENS")
+  if not tokens.has(bank_name) { fail config.invalid("TOKENS", "it has no token named bank") }
+  if tokens.names().any(name => Name.of(name) is none) {
+    fail config.invalid(
+      "TOKENS",
+      "a name is up to 64 letters, digits, dots, dashes and underscores",
+    )
+  }
+
+  tokens
+}
+
+pub fn identify(socket: net.Conn, token: Str, tokens: config.Tokens) -> Caller {
+  match auth_throttle.verify_token_text(socket, token, tokens) {
+    :valid(name) if name == bank_name => :bank
+    :valid(name) => :pantry(Name.of(name) else panic("read_tokens checked the names"))
+    :invalid => fail Refusal.bad_token
+    :try_later => fail Refusal.try_later
+  }
+}
