@@ -2,7 +2,7 @@
 import server/scenarios {
   checkpoint, power_loss, run_command, send_sigterm, start, wait, write_bytes,
 }
-import ./clients { ask, far_off, outcome, reconnect, with_server }
+import ./clients { ask, far_off, log_in, outcome, reconnect, with_server }
 
 with scenarios
 
@@ -88,5 +88,23 @@ test "food that has expired can't be posted" {
 test "a pantry can't post" {
   with_server(main, () => {
     expect outcome("ann", "POST p1 40 {far_off} pears") == "forbidden"
+  })
+}
+
+// ## Listing
+
+test "LIST gives every pallet, in the order of their labels" {
+  with_server(main, () => {
+    expect ask("ann", "LIST") == "OK"
+
+    count = each(1, 50, 51, 120)
+    labels = List.filled_by(count, i => "p{i.zero_pad(3)}")
+    _ = ask(
+      "bank",
+      labels.reversed().map(label => "POST {label} 40 {far_off} ripe pears").join("\n"),
+    )
+    expected = labels.map(label => "PALLET {label} open 40 40 {far_off} ripe pears\n").join("")
+    log_in("cy")
+    expect ask("cy", "LIST") == "{expected}OK"
   })
 }

@@ -1,8 +1,23 @@
 // The pallets that the food bank has posted.
 part of state
 
-pub data Pallet { contents: Contents, expires: Moment, posted: Cases, available: CaseCount }
-  where available <= posted
+pub type PalletStatus = open | expired
+
+pub data Pallet {
+  contents: Contents,
+  expires: Moment,
+  posted: Cases,
+  available: CaseCount,
+  status: PalletStatus = :open,
+} where available <= posted
+
+pub data PalletIndexes { open: store.Index<Label> }
+
+pub PalletIndexes is store.Indexes<Label, Pallet> {
+  fn add_keys(edit self, label: Label, pallet: Pallet) {
+    if pallet.status is :open { @open.add(label) }
+  }
+}
 
 // Posting the same pallet again changes nothing, so the food bank can retry after a lost reply.
 pub fn State.post(
@@ -22,4 +37,9 @@ pub fn State.post(
 
   if expires <= now { fail Refusal.expired }
   @pallets.insert(label, Pallet { contents, expires, posted: cases, available: cases })
+}
+
+// Returns the next `limit` open pallets, in the order of their labels.
+pub fn State.open_pallets(self, after: Label?, limit: Size) -> List<(Label, Pallet)> {
+  @pallets.all_by(it => it.open).after(after).limit(limit).to_list()
 }

@@ -4,7 +4,7 @@ import ./refusal { Refusal }
 import ./terms { Cases, Contents, Label }
 
 // Requests are grouped by who may make them.
-pub type Request = ping | by_bank(BankCommand)
+pub type Request = ping | list_pallets | by_bank(BankCommand)
 
 pub type BankCommand = post(label: Label, cases: Cases, expires: Moment, contents: Contents)
 
@@ -20,11 +20,13 @@ pub fn parse(line: [u8]) -> Request {
   words = text.words().list()
   match words[..] {
     ["PING"] => :ping
+    ["LIST"] => :list_pallets
     ["POST", label, cases, expires, _, ..] => :by_bank(
       :post(parse_label(label), parse_cases(cases), parse_time(expires), parse_contents(words[4..]))
     )
     ["LOGIN", ..] => fail Refusal.bad_request("you've already logged in")
     ["PING", ..] => fail usage("PING")
+    ["LIST", ..] => fail usage("LIST")
     ["POST", ..] => fail usage("POST label cases expires contents")
     else => fail Refusal.unknown_command
   }

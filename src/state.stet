@@ -6,7 +6,9 @@ import server/store
 import ./refusal { Refusal }
 import ./terms { CaseCount, Cases, Contents, Label }
 
-pub type State { pub readonly pallets: store.Table<Label, Pallet> = store.Table() }
+pub type State {
+  pub readonly pallets: store.Table<Label, Pallet, store.InMemory, PalletIndexes> = store.Table(),
+}
 
 pub State is store.Tables
 

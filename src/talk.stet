@@ -5,6 +5,8 @@ import server/config
 import server/listener
 import ./access { Caller }
 import ./commands
+import ./lines
+import ./listings
 import ./protocol { Request }
 import ./refusal { Refusal }
 
@@ -16,6 +18,7 @@ pub const options: listener.Options = listener.Options {
   request_read_timeout: 30s,
   shutdown_timeout: 4s,
   files_per_connection: 0,
+  memory_per_connection: 128 << 10,  // A batch of the longest lines, as rows and as text.
 }
 
 pub fn handle_connection(edit connection: listener.Connection, tokens: config.Tokens) {
@@ -26,7 +29,7 @@ pub fn handle_connection(edit connection: listener.Connection, tokens: config.To
     protocol.parse_login(greeting),
     tokens,
   ) catch refusal {
-    return connection.send(refusal_line(refusal))
+    return connection.send(lines.refused(refusal))
   }
 
   connection.send(match caller {
@@ -44,14 +47,15 @@ fn serve_requests(edit connection: listener.Connection, caller: Caller) {
     line = connection.read_line(max_line_size)
     if line.trim().is_empty() { continue }
 
-    reply = respond(caller, protocol.parse(line)) catch e {
+    reply = respond(edit connection, caller, protocol.parse(line)) catch e {
       match e {
         // The client may be speaking another protocol, so its later lines mustn't run as commands.
-        Refusal(:unknown_command) => return connection.send(refusal_line(:unknown_command))
-        Refusal(refusal) => refusal_line(refusal)
+        Refusal(:unknown_command) => return connection.send(lines.refused(:unknown_command))
+        Refusal(refusal) => lines.refused(refusal)
+        listener.EndReason(reason) => fail reason
         error.Error(failure) => {
           Log.line("can't save a change: {failure}")
-          refusal_line(if failure.had_no_effect() { :try_later } else { :unsure })
+          lines.refused(if failure.had_no_effect() { :try_later } else { :unsure })
         }
       }
     }
@@ -60,11 +64,14 @@ fn serve_requests(edit connection: listener.Connection, caller: Caller) {
   }
 }
 
-fn refusal_line(refusal: Refusal) -> Text { "ERR {refusal.explanation()}\n" }
-
-fn respond(caller: Caller, request: Request) -> Text {
+// Sends any lines that come before the reply, and returns the reply.
+fn respond(edit connection: listener.Connection, caller: Caller, request: Request) -> Text {
   match request {
-    :ping => "OK\n"
+    :ping => lines.ok
+    :list_pallets => {
+      listings.send_open_pallets(edit connection)
+      lines.ok
+    }
     :by_bank(command) => {
       if caller is not :bank { fail Refusal.forbidden }
       commands.run_for_bank(command)

@@ -1,0 +1,14 @@
+// The lines that the server sends.
+import time
+import ./refusal { Refusal }
+import ./state { Pallet }
+import ./terms { Label }
+
+pub const ok: Text = "OK\n"
+
+pub fn refused(refusal: Refusal) -> Text { "ERR {refusal.explanation()}\n" }
+
+pub fn pallet(label: Label, row: Pallet) -> Text {
+  counts = "{row.available} {row.posted}"
+  "PALLET {label} {row.status.name} {counts} {time.format(row.expires)} {row.contents}\n"
+}
