@@ -2,13 +2,23 @@
 // and its reply is returned only once it's safely on disk.
 import server/rules
 import ./lines
-import ./protocol { BankCommand }
+import ./protocol { BankCommand, PantryCommand }
 import ./state { database }
+import ./terms { Name }
 
 pub fn run_for_bank(command: BankCommand) -> Text {
   database.change(rules.no_caller(), (state, tx) => match command {
     :post(label, cases, expires, contents) => {
       state.post(label, cases, expires, contents, tx.now)
+      lines.ok
+    }
+  })
+}
+
+pub fn run_for_pantry(pantry: Name, command: PantryCommand) -> Text {
+  database.change(rules.no_caller(), (state, _) => match command {
+    :set_window(window) => {
+      state.set_window(pantry, window)
       lines.ok
     }
   })

@@ -11,7 +11,7 @@ with scenarios
 test "a token says who the client is" {
   with_server(main, () => {
     expect ask("one", "LOGIN token-for-bank-0123456789") == "OK bank"
-    expect ask("two", "LOGIN token-for-cy-0123456789\r") == "OK pantry cy"
+    expect ask("two", "LOGIN token-for-cy-0123456789\r") == "OK pantry cy none"
   })
 }
 
@@ -106,5 +106,17 @@ test "LIST gives every pallet, in the order of their labels" {
     expected = labels.map(label => "PALLET {label} open 40 40 {far_off} ripe pears\n").join("")
     log_in("cy")
     expect ask("cy", "LIST") == "{expected}OK"
+  })
+}
+
+// ## Travel windows
+
+test "a pantry's latest window is remembered, and is its own" {
+  with_server(main, () => {
+    for minutes in [30, 45] { expect outcome("ann", "WINDOW {minutes}") == "OK" }
+    expect outcome("bank", "WINDOW 5") == "forbidden"
+    start([])
+    expect ask("one", "LOGIN token-for-ann-0123456789") == "OK pantry ann 45"
+    expect ask("two", "LOGIN token-for-bo-0123456789") == "OK pantry bo none"
   })
 }

@@ -1,12 +1,13 @@
 // Parses a line into a request. README.md lists the commands.
 import time
 import ./refusal { Refusal }
-import ./terms { Cases, Contents, Label }
+import ./terms { Cases, Contents, Label, Window }
 
 // Requests are grouped by who may make them.
-pub type Request = ping | list_pallets | by_bank(BankCommand)
+pub type Request = ping | list_pallets | by_bank(BankCommand) | by_pantry(PantryCommand)
 
 pub type BankCommand = post(label: Label, cases: Cases, expires: Moment, contents: Contents)
+pub type PantryCommand = set_window(Window)
 
 // Parses a connection's first line, and returns its token.
 pub fn parse_login(line: [u8]) -> Text {
@@ -24,10 +25,12 @@ pub fn parse(line: [u8]) -> Request {
     ["POST", label, cases, expires, _, ..] => :by_bank(
       :post(parse_label(label), parse_cases(cases), parse_time(expires), parse_contents(words[4..]))
     )
+    ["WINDOW", minutes] => :by_pantry(:set_window(parse_window(minutes)))
     ["LOGIN", ..] => fail Refusal.bad_request("you've already logged in")
     ["PING", ..] => fail usage("PING")
     ["LIST", ..] => fail usage("LIST")
     ["POST", ..] => fail usage("POST label cases expires contents")
+    ["WINDOW", ..] => fail usage("WINDOW minutes")
     else => fail Refusal.unknown_command
   }
 }
@@ -45,6 +48,14 @@ fn parse_label(word: Str) -> Label { Label.of(word) else fail bad_name("a label"
 fn parse_cases(word: Str) -> Cases {
   if word.parse_digits(10) is some(number) and Cases.of(number) is some(cases) { return cases }
   fail Refusal.bad_request("cases is a number from 1 to {terms.max_cases}")
+}
+
+fn parse_window(word: Str) -> Window {
+  if word.parse_digits(10) is some(minutes) and Window.of(minutes * 1m) is some(window) {
+    return window
+  }
+
+  fail Refusal.bad_request("minutes is a number from 1 to {terms.max_window_minutes}")
 }
 
 fn parse_time(word: Str) -> Moment {

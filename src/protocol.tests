@@ -16,6 +16,14 @@ test "contents can't pass for another line, or control a terminal" {
   expect parse("POST p 1 {noon} {contents}") fails :bad_request(_)
 }
 
+test "a window is from a minute to a week" {
+  expect parse("WINDOW 1") == :by_pantry(:set_window(1m))
+  expect parse("WINDOW 10080") == :by_pantry(:set_window(168h))
+  expect parse(
+    "WINDOW {each("0", "-5", "10081", "9223372036854775807", "30m", "")}"
+  ) fails :bad_request(_)
+}
+
 expect parse("POST a/b 1 {noon} pears") fails :bad_request(_)
 expect parse("POST {"x".repeat(65)} 1 {noon} pears") fails :bad_request(_)
 expect parse("POST p 1 2027-02-30T12:00:00Z pears") fails :bad_request(_)

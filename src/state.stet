@@ -1,13 +1,14 @@
 // The stored data, and the rules that every change to it has to follow.
-part pallets
+part pallets, claims
 
 import server/saved_state
 import server/store
 import ./refusal { Refusal }
-import ./terms { CaseCount, Cases, Contents, Label }
+import ./terms { CaseCount, Cases, Contents, Label, Name, Window }
 
 pub type State {
   pub readonly pallets: store.Table<Label, Pallet, store.InMemory, PalletIndexes> = store.Table(),
+  pub readonly windows: store.Table<Name, Window> = store.Table(),
 }
 
 pub State is store.Tables

@@ -9,6 +9,7 @@ import ./lines
 import ./listings
 import ./protocol { Request }
 import ./refusal { Refusal }
+import ./state { database }
 
 const max_line_size = 1_024
 
@@ -32,13 +33,15 @@ pub fn handle_connection(edit connection: listener.Connection, tokens: config.To
     return connection.send(lines.refused(refusal))
   }
 
-  connection.send(match caller {
-    :bank => "OK bank\n"
-    :pantry(name) => "OK pantry {name}\n"
-  })
-
+  connection.send(welcome(caller))
   connection.idle_timeout = forever  // A client may only listen. TCP keepalive drops a dead one.
   serve_requests(edit connection, caller)
+}
+
+fn welcome(caller: Caller) -> Text {
+  :pantry(name) = caller else return "OK bank\n"
+  window = database.state().windows.get(name) else return "OK pantry {name} none\n"
+  "OK pantry {name} {window / 1m}\n"
 }
 
 fn serve_requests(edit connection: listener.Connection, caller: Caller) {
@@ -75,6 +78,10 @@ fn respond(edit connection: listener.Connection, caller: Caller, request: Reques
     :by_bank(command) => {
       if caller is not :bank { fail Refusal.forbidden }
       commands.run_for_bank(command)
+    }
+    :by_pantry(command) => {
+      :pantry(name) = caller else fail Refusal.forbidden
+      commands.run_for_pantry(name, command)
     }
   }
 }

@@ -4,6 +4,7 @@
 pub const max_name_size = 64
 pub const max_contents_size = 500
 pub const max_cases = 1_000_000
+pub const max_window_minutes = 7 * 24 * 60
 
 pub type Name = Text where is_name(it)   // A pantry's name.
 pub type Label = Text where is_name(it)  // The food bank's own name for a pallet.
@@ -11,6 +12,9 @@ pub type Label = Text where is_name(it)  // The food bank's own name for a palle
 pub type Contents = Text where is_contents(it)
 pub type Cases = Int where 1 <= it <= max_cases
 pub type CaseCount = Int where 0 <= it <= max_cases
+
+// The time that a pantry needs to collect food and bring it back.
+pub type Window = Duration where 1m <= it <= max_window_minutes * 1m
 
 fn is_name(text: Str) -> Bool {
   1 <= text.size <= max_name_size
