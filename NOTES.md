@@ -17,3 +17,5 @@
 - Tokens are read at startup, so adding or removing a client takes a restart. The server won't start without a token named `bank`.
 - A client has 30 seconds to log in, and to finish a line that it has begun. Otherwise it may stay silent for good.
 - A blank line is ignored once the client has logged in, and each run of spaces in a pallet's contents becomes one space.
+- If several reasons to refuse a new claim apply, it gets the first of `no_such_pallet`, `no_window`, `expired`, `shelf_life`, `not_enough` and `quota`.
+- A new window doesn't change the claims that a pantry already has.

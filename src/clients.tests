@@ -1,5 +1,6 @@
 // Helpers for tests that run the real main on a simulated network, disk and clock.
-import server/scenarios { close, write_bytes }
+import time
+import server/scenarios { checkpoint, close, write_bytes }
 
 pub const far_off = "2999-01-01T00:00:00.000Z"
 
@@ -31,8 +32,27 @@ pub fn ask(connection: Str, request: Str) -> Text {
   write_bytes(connection, "{request}\n", 10s).bytes().utf8_lossy().trim_end()
 }
 
-// Like `ask`, but a refusal is cut down to its code.
+// Like `ask`, but returns just "OK" or a refusal's code.
 pub fn outcome(connection: Str, request: Str) -> Text {
   reply = ask(connection, request)
-  if reply.words().list() is ["ERR", code, ..] { code } else { reply }
+  match reply.words().list() {
+    ["ERR", code, ..] => code
+    ["OK", ..] => "OK"
+    else => reply
+  }
+}
+
+// Posts a pallet of pears that expires this long from now.
+pub fn post(label: Str, cases: Int, shelf_life: Duration) {
+  expires = time.format(Moment.from_ms(checkpoint().at) + shelf_life)
+  expect ask("bank", "POST {label} {cases} {expires} pears") == "OK"
+}
+
+// Returns how many cases LIST shows as available, or none if it doesn't show the pallet.
+pub fn available(label: Str) -> Int? {
+  log_in("cy/list")
+  listing = ask("cy/list", "LIST")
+  close("cy/list")
+  line = try listing.lines().first_where(line => line.starts_with("PALLET {label} "))
+  (try line.words().get(3)).to_int()
 }

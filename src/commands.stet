@@ -16,10 +16,12 @@ pub fn run_for_bank(command: BankCommand) -> Text {
 }
 
 pub fn run_for_pantry(pantry: Name, command: PantryCommand) -> Text {
-  database.change(rules.no_caller(), (state, _) => match command {
+  database.change(rules.no_caller(), (state, tx) => match command {
     :set_window(window) => {
       state.set_window(pantry, window)
       lines.ok
     }
+    :claim_cases(key, label, cases) =>
+      lines.granted(key, state.grant((pantry, key), label, cases, tx.now))
   })
 }

@@ -1,12 +1,16 @@
 // The lines that the server sends.
 import time
 import ./refusal { Refusal }
-import ./state { Pallet }
-import ./terms { Label }
+import ./state { Claim, Pallet }
+import ./terms { ClaimKey, Label }
 
 pub const ok: Text = "OK\n"
 
 pub fn refused(refusal: Refusal) -> Text { "ERR {refusal.explanation()}\n" }
+
+pub fn granted(key: ClaimKey, row: Claim) -> Text {
+  "OK {key} {row.pallet} {row.cases} {time.format(row.deadline)}\n"
+}
 
 pub fn pallet(label: Label, row: Pallet) -> Text {
   counts = "{row.available} {row.posted}"

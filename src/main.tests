@@ -1,8 +1,9 @@
 // These tests run the real main on a simulated network, disk and clock.
+import tasks
 import server/scenarios {
   checkpoint, power_loss, run_command, send_sigterm, start, wait, write_bytes,
 }
-import ./clients { ask, far_off, log_in, outcome, reconnect, with_server }
+import ./clients { ask, available, far_off, log_in, outcome, post, reconnect, with_server }
 
 with scenarios
 
@@ -118,5 +119,89 @@ test "a pantry's latest window is remembered, and is its own" {
     start([])
     expect ask("one", "LOGIN token-for-ann-0123456789") == "OK pantry ann 45"
     expect ask("two", "LOGIN token-for-bo-0123456789") == "OK pantry bo none"
+  })
+}
+
+// ## Claiming
+
+// Starts with the pallet p1, which has 10 cases and two hours left. Ann's and Bo's trips take 30m.
+fn with_pallet(scenario: fn()) {
+  with_server(main, () => {
+    post("p1", 10, 2h)
+    for pantry in ["ann", "bo"] { expect outcome(pantry, "WINDOW 30") == "OK" }
+    scenario()
+  })
+}
+
+test "a pantry claims some or all of a pallet, but never part of what it asked for" {
+  with_pallet(() => {
+    expect ask("ann", "CLAIM k p1 4").starts_with("OK k p1 4 2027-03-01T09:30:0")
+    expect ask("bo", "CLAIM k p1 7") == "ERR not_enough the pallet has 6 cases available"
+    expect available("p1") == 6
+    expect outcome("bo", "CLAIM k p1 6") == "OK"
+    expect available("p1") == 0
+  })
+}
+
+test "a claim needs a pallet, a pantry and a window" {
+  with_pallet(() => {
+    log_in("cy")
+    expect outcome("cy", "CLAIM k p1 1") == "no_window"
+    expect outcome("ann", "CLAIM k p2 1") == "no_such_pallet"
+    expect outcome("bank", "CLAIM k p1 1") == "forbidden"
+    expect available("p1") == 10
+  })
+}
+
+test "a claim is refused, with the reason, once the food wouldn't last the trip" {
+  with_pallet(() => {
+    expect outcome("bo", "WINDOW 10") == "OK"
+    wait(89m)
+    expect outcome("ann", "CLAIM early p1 1") == "OK"
+    wait(1m)
+    expect ask("ann", "CLAIM late p1 1")
+      == "ERR shelf_life the food expires in 29m59s, and your trip takes 30m00s"
+    expect outcome("bo", "CLAIM late p1 1") == "OK"
+    expect available("p1") == 8
+    wait(30m)
+    expect outcome("bo", "CLAIM later p1 1") == "expired"
+  })
+}
+
+test "a claim that's sent again gets the same reply, and no more cases" {
+  with_pallet(() => {
+    first = ask("ann", "CLAIM k p1 4")
+    reconnect("ann")
+    expect ask("ann", "CLAIM k p1 4") == first
+
+    power_loss()
+    start([])
+    reconnect("ann")
+    expect outcome("ann", "WINDOW 600") == "OK"
+    expect ask("ann", "CLAIM k p1 4") == first
+    expect outcome("ann", "CLAIM k p1 5") == "key_reused"
+    expect outcome("ann", "CLAIM k p2 4") == "key_reused"
+    expect available("p1") == 6
+  })
+}
+
+// With `only: []` there are no faults, and just the order of the server's tasks changes.
+test "when pantries claim at once, each gets all that it asked for or nothing" {
+  with_pallet(() => {
+    log_in("ann/2")
+    pantries = ["ann", "bo", "ann/2"]
+    replies =
+      simulate(only: [], () => tasks.map_index(3, i => outcome(pantries[i], "CLAIM k{i} p1 4")))
+    expect replies.sorted() == ["OK", "OK", "not_enough"]
+    expect available("p1") == 2
+  })
+}
+
+test "a claim that arrives on two connections at once is granted once" {
+  with_pallet(() => {
+    log_in("ann/2")
+    replies = simulate(only: [], () => tasks.map(["ann", "ann/2"], ann => ask(ann, "CLAIM k p1 4")))
+    expect replies[0].starts_with("OK k p1 4 ") and replies[1] == replies[0]
+    expect available("p1") == 6
   })
 }

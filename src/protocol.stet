@@ -1,13 +1,13 @@
 // Parses a line into a request. README.md lists the commands.
 import time
 import ./refusal { Refusal }
-import ./terms { Cases, Contents, Label, Window }
+import ./terms { Cases, ClaimKey, Contents, Label, Window }
 
 // Requests are grouped by who may make them.
 pub type Request = ping | list_pallets | by_bank(BankCommand) | by_pantry(PantryCommand)
 
 pub type BankCommand = post(label: Label, cases: Cases, expires: Moment, contents: Contents)
-pub type PantryCommand = set_window(Window)
+pub type PantryCommand = set_window(Window) | claim_cases(key: ClaimKey, label: Label, cases: Cases)
 
 // Parses a connection's first line, and returns its token.
 pub fn parse_login(line: [u8]) -> Text {
@@ -26,11 +26,14 @@ pub fn parse(line: [u8]) -> Request {
       :post(parse_label(label), parse_cases(cases), parse_time(expires), parse_contents(words[4..]))
     )
     ["WINDOW", minutes] => :by_pantry(:set_window(parse_window(minutes)))
+    ["CLAIM", key, label, cases] =>
+      :by_pantry(:claim_cases(parse_key(key), parse_label(label), parse_cases(cases)))
     ["LOGIN", ..] => fail Refusal.bad_request("you've already logged in")
     ["PING", ..] => fail usage("PING")
     ["LIST", ..] => fail usage("LIST")
     ["POST", ..] => fail usage("POST label cases expires contents")
     ["WINDOW", ..] => fail usage("WINDOW minutes")
+    ["CLAIM", ..] => fail usage("CLAIM key label cases")
     else => fail Refusal.unknown_command
   }
 }
@@ -44,6 +47,7 @@ fn bad_name(what: Str) -> Refusal {
 }
 
 fn parse_label(word: Str) -> Label { Label.of(word) else fail bad_name("a label") }
+fn parse_key(word: Str) -> ClaimKey { ClaimKey.of(word) else fail bad_name("a key") }
 
 fn parse_cases(word: Str) -> Cases {
   if word.parse_digits(10) is some(number) and Cases.of(number) is some(cases) { return cases }

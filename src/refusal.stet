@@ -7,7 +7,13 @@ pub type Refusal =
   | bad_token
   | forbidden
   | label_reused
+  | no_such_pallet
+  | no_window
   | expired
+  | shelf_life(left: Duration, window: Duration)
+  | not_enough(available: Int)
+  | key_reused
+  | quota
   | try_later
   | unsure
 
@@ -20,8 +26,19 @@ pub fn Refusal.explanation(self) -> Text {
     :bad_token => "bad_token that token isn't known"
     :forbidden => "forbidden that command isn't for this kind of client"
     :label_reused => "label_reused a different pallet already has that label"
+    :no_such_pallet => "no_such_pallet no pallet has that label"
+    :no_window => "no_window declare your travel window first, with WINDOW minutes"
     :expired => "expired the food has expired"
+    :shelf_life(left, window) =>
+      "shelf_life the food expires in {in_minutes(left)}, and your trip takes {in_minutes(window)}"
+    :not_enough(available) =>
+      "not_enough the pallet has {available.with_noun("case", "cases")} available"
+    :key_reused => "key_reused you've already used that key for a different claim"
+    :quota => "quota you've made too many claims today"
     :try_later => "try_later the server can't do that now, and nothing was changed"
     :unsure => "unsure that may or may not have been saved, so send it again"
   }
 }
+
+// This rounds down, so a shelf life that's too short never looks long enough.
+fn in_minutes(time: Duration) -> Text { "{time / 1m}m{(time / 1s % 60).zero_pad(2)}s" }

@@ -4,11 +4,12 @@ part pallets, claims
 import server/saved_state
 import server/store
 import ./refusal { Refusal }
-import ./terms { CaseCount, Cases, Contents, Label, Name, Window }
+import ./terms { CaseCount, Cases, ClaimKey, Contents, Label, Name, Window }
 
 pub type State {
   pub readonly pallets: store.Table<Label, Pallet, store.InMemory, PalletIndexes> = store.Table(),
   pub readonly windows: store.Table<Name, Window> = store.Table(),
+  pub readonly claims: store.Table<ClaimId, Claim, store.InMemory, ClaimIndexes> = store.Table(),
 }
 
 pub State is store.Tables
@@ -27,5 +28,31 @@ pub State is saved_state.Stored {
     })
 
     tx.guard_rule("what was posted is never changed or removed", posts_are_fixed)
+
+    counts_add_up = after.claims.totals_match(
+      before.claims,
+      key: row => row.pallet,
+      amount: row => row.cases,
+      totals: after.pallets,
+      totals_before: before.pallets,
+      total: pallet => pallet.posted - pallet.available,
+    )
+    tx.guard_rule("claimed and available cases add up to what was posted", counts_add_up)
+
+    now = tx.now
+    food_outlasts_trips = after.claims.all_changes(before.claims, (id, old_row, new_row) => {
+      if old_row is not none { return true }
+      row = new_row else return true
+      window = after.windows.get(id.0) else return false
+      after.pallets.get(row.pallet) is some(pallet) and pallet.expires - now >= window
+    })
+
+    tx.guard_rule(
+      "no claim is granted on food that expires before the trip ends",
+      food_outlasts_trips,
+    )
+
+    keys_are_used_once = after.claims.all_old_rows(before.claims, _ => false)
+    tx.guard_rule("a claim's key is never used again", keys_are_used_once)
   }
 }

@@ -1,0 +1,66 @@
+const noon = Moment.from_seconds(1_799_236_800)
+const ann_1: ClaimId = ("ann", "1")
+const ann_2: ClaimId = ("ann", "2")
+
+// The pallet p1 has 10 cases and expires at 14:00. Ann's trip takes 30m, and she claimed 4 at noon.
+fn sample() -> State {
+  var state = State {}
+  state.post("p1", 10, noon + 2h, "pears", noon)
+  state.set_window("ann", 30m)
+  _ = state.grant(ann_1, "p1", 4, noon)
+  state
+}
+
+test "a shelf life that equals the window is enough, and a microsecond less isn't" {
+  var state = sample()
+  expect state.grant(ann_2, "p1", 1, noon + 90m + 1us) fails :shelf_life(_, _)
+  expect state.grant(ann_2, "p1", 1, noon + 90m).deadline == noon + 2h
+}
+
+test "a pantry's quota is its own, and starts again each day" {
+  var state = sample()
+  state.post("big", 1_000_000, noon + 48h, "rice", noon)
+  state.set_window("bo", 30m)
+  for i in 2..=10_000 { _ = state.grant(("ann", "{i}"), "big", 1, noon) }
+
+  expect state.grant(("ann", "more"), "big", 1, noon) fails :quota
+  expect state.grant(ann_1, "p1", 4, noon).cases == 4
+  expect state.grant(("bo", "more"), "big", 1, noon).cases == 1
+  expect state.grant(("ann", "more"), "big", 1, noon + 12h).cases == 1
+}
+
+// ## The rules
+// These tests break each rule in `State.rules` on purpose, which the commands never do.
+
+// Returns whether the rules allow this edit of the sample, at this time.
+fn is_allowed(now: Moment, make_edit: fn(edit State) fails Refusal) -> Bool {
+  before = sample()
+  var after = copy before, tx = saved_state.fake_tx("", now)
+  make_edit(edit after)
+  saved_state.run_rules(before, after, edit tx)
+  tx.broken_rule is none
+}
+
+fn State.edit_p1(edit self, make_edit: fn(edit Pallet)) {
+  expect @pallets.update("p1", pallet => make_edit(edit pallet))
+}
+
+test "what was posted can't be changed" {
+  expect not is_allowed(noon, state => state.edit_p1(pallet => { pallet.expires += 1h }))
+}
+
+test "a count can't change without a claim" {
+  expect not is_allowed(noon, state => state.edit_p1(pallet => { pallet.available += 1 }))
+}
+
+test "a claim can't be granted by a clock that's behind" {
+  expect is_allowed(noon + 90m, state => { _ = state.grant(ann_2, "p1", 1, noon) })
+  expect not is_allowed(noon + 91m, state => { _ = state.grant(ann_2, "p1", 1, noon) })
+}
+
+test "a claim can't be forgotten" {
+  expect not is_allowed(noon, state => {
+    state.claims.remove(ann_1)
+    state.edit_p1(pallet => { pallet.available += 4 })
+  })
+}
