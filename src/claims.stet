@@ -6,8 +6,32 @@ const max_claims_per_day = 10_000
 
 pub type ClaimId = (Name, ClaimKey)
 
+pub type ClaimStatus = held | collected | released
+
 // A claim's cases are held until its deadline, which is when the pantry's trip should be over.
-pub data Claim { pallet: Label, cases: Cases, granted: Moment, deadline: Moment }
+pub data Claim {
+  pallet: Label,
+  cases: Cases,
+  granted: Moment,
+  deadline: Moment,
+  status: ClaimStatus = :held,
+}
+
+// How many of its pallet's cases this claim keeps from other pantries.
+fn Claim.cases_taken(self) -> CaseCount {
+  match @status {
+    :held | :collected => @cases
+    :released => 0
+  }
+}
+
+fn Claim.check_held(self) {
+  match @status {
+    :held => {}
+    :collected => fail Refusal.collected
+    :released => fail Refusal.released
+  }
+}
 
 pub data ClaimIndexes { pantry_and_day: store.Index<(Name, Moment)> }
 
@@ -20,10 +44,11 @@ pub ClaimIndexes is store.Indexes<ClaimId, Claim> {
 pub fn State.set_window(edit self, pantry: Name, window: Window) { @windows.put(pantry, window) }
 
 // Returns the claim that now holds the cases. If the pantry has used this key before, nothing
-// changes, and it gets the claim that it made then.
+// changes, and it gets the claim that it made then, or is told how that ended.
 pub fn State.grant(edit self, id: ClaimId, label: Label, cases: Cases, now: Moment) -> Claim {
   if @claims.get(id) is some(earlier) {
     if earlier.pallet != label or earlier.cases != cases { fail Refusal.key_reused }
+    earlier.check_held()
     return earlier
   }
 
@@ -49,4 +74,27 @@ fn Pallet.check_shelf_life(self, window: Window, now: Moment) {
 
 fn State.claims_today(self, pantry: Name, now: Moment) -> Int {
   @claims.count_by(it => it.pantry_and_day, (pantry, now.round_down(24h)))
+}
+
+pub fn State.release(edit self, id: ClaimId) {
+  var row = @held_claim(id)
+  var pallet = @pallets.get(row.pallet) else panic("a pallet is never removed")
+  pallet.available += row.cases
+  @pallets.put(row.pallet, pallet)
+  row.status = :released
+  @claims.put(id, row)
+}
+
+// Returns the claim to hand over. A second pickup is refused, so that it's handed over only once.
+pub fn State.pick_up(edit self, id: ClaimId) -> Claim {
+  var row = @held_claim(id)
+  row.status = :collected
+  @claims.put(id, row)
+  row
+}
+
+fn State.held_claim(self, id: ClaimId) -> Claim {
+  row = @claims.get(id) else fail Refusal.no_such_claim
+  row.check_held()
+  row
 }

@@ -12,6 +12,7 @@ pub fn run_for_bank(command: BankCommand) -> Text {
       state.post(label, cases, expires, contents, tx.now)
       lines.ok
     }
+    :pick_up(pantry, key) => lines.ok_claim(key, state.pick_up((pantry, key)))
   })
 }
 
@@ -22,6 +23,10 @@ pub fn run_for_pantry(pantry: Name, command: PantryCommand) -> Text {
       lines.ok
     }
     :claim_cases(key, label, cases) =>
-      lines.granted(key, state.grant((pantry, key), label, cases, tx.now))
+      lines.ok_claim(key, state.grant((pantry, key), label, cases, tx.now))
+    :release(key) => {
+      state.release((pantry, key))
+      lines.ok
+    }
   })
 }

@@ -8,7 +8,7 @@ pub const ok: Text = "OK\n"
 
 pub fn refused(refusal: Refusal) -> Text { "ERR {refusal.explanation()}\n" }
 
-pub fn granted(key: ClaimKey, row: Claim) -> Text {
+pub fn ok_claim(key: ClaimKey, row: Claim) -> Text {
   "OK {key} {row.pallet} {row.cases} {time.format(row.deadline)}\n"
 }
 

@@ -205,3 +205,51 @@ test "a claim that arrives on two connections at once is granted once" {
     expect available("p1") == 6
   })
 }
+
+// ## Releases and pickups
+
+test "a release puts the cases back once, and the claim can't be used again" {
+  with_pallet(() => {
+    expect outcome("ann", "CLAIM k p1 4") == "OK"
+    expect outcome("ann", "RELEASE k") == "OK"
+    expect outcome("ann", "RELEASE k") == "released"
+    expect outcome("ann", "CLAIM k p1 4") == "released"
+    expect outcome("bank", "PICKUP ann k") == "released"
+    expect outcome("bo", "CLAIM k p1 10") == "OK"
+    expect available("p1") == 0
+  })
+}
+
+test "a claim is picked up once, and can't be released after that" {
+  with_pallet(() => {
+    granted = ask("ann", "CLAIM k p1 4")
+    expect ask("bank", "PICKUP ann k") == granted
+    expect outcome("bank", "PICKUP ann k") == "collected"
+    expect outcome("ann", "RELEASE k") == "collected"
+    expect outcome("ann", "CLAIM k p1 4") == "collected"
+    expect available("p1") == 6
+  })
+}
+
+test "only its pantry can release a claim, and only the bank can hand it over" {
+  with_pallet(() => {
+    expect outcome("ann", "CLAIM k p1 4") == "OK"
+    expect outcome("bo", "RELEASE k") == "no_such_claim"
+    expect outcome("bank", "RELEASE k") == "forbidden"
+    expect outcome("ann", "PICKUP ann k") == "forbidden"
+    expect outcome("bank", "PICKUP bo k") == "no_such_claim"
+    expect available("p1") == 6
+  })
+}
+
+test "when a release races a pickup, only one of them happens" {
+  with_pallet(() => {
+    expect outcome("ann", "CLAIM k p1 4") == "OK"
+    (release, pickup) = simulate(only: [], () => {
+      tasks.all(() => outcome("ann", "RELEASE k"), () => outcome("bank", "PICKUP ann k"))
+    })
+
+    ending = (release, pickup, available("p1") else panic("p1 is listed"))
+    expect ending is ("OK", "released", 10) | ("collected", "OK", 6)
+  })
+}

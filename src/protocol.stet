@@ -1,13 +1,19 @@
 // Parses a line into a request. README.md lists the commands.
 import time
 import ./refusal { Refusal }
-import ./terms { Cases, ClaimKey, Contents, Label, Window }
+import ./terms { Cases, ClaimKey, Contents, Label, Name, Window }
 
 // Requests are grouped by who may make them.
 pub type Request = ping | list_pallets | by_bank(BankCommand) | by_pantry(PantryCommand)
 
-pub type BankCommand = post(label: Label, cases: Cases, expires: Moment, contents: Contents)
-pub type PantryCommand = set_window(Window) | claim_cases(key: ClaimKey, label: Label, cases: Cases)
+pub type BankCommand =
+  | post(label: Label, cases: Cases, expires: Moment, contents: Contents)
+  | pick_up(pantry: Name, key: ClaimKey)
+
+pub type PantryCommand =
+  | set_window(Window)
+  | claim_cases(key: ClaimKey, label: Label, cases: Cases)
+  | release(ClaimKey)
 
 // Parses a connection's first line, and returns its token.
 pub fn parse_login(line: [u8]) -> Text {
@@ -25,15 +31,19 @@ pub fn parse(line: [u8]) -> Request {
     ["POST", label, cases, expires, _, ..] => :by_bank(
       :post(parse_label(label), parse_cases(cases), parse_time(expires), parse_contents(words[4..]))
     )
+    ["PICKUP", pantry, key] => :by_bank(:pick_up(parse_name(pantry), parse_key(key)))
     ["WINDOW", minutes] => :by_pantry(:set_window(parse_window(minutes)))
     ["CLAIM", key, label, cases] =>
       :by_pantry(:claim_cases(parse_key(key), parse_label(label), parse_cases(cases)))
+    ["RELEASE", key] => :by_pantry(:release(parse_key(key)))
     ["LOGIN", ..] => fail Refusal.bad_request("you've already logged in")
     ["PING", ..] => fail usage("PING")
     ["LIST", ..] => fail usage("LIST")
     ["POST", ..] => fail usage("POST label cases expires contents")
+    ["PICKUP", ..] => fail usage("PICKUP pantry key")
     ["WINDOW", ..] => fail usage("WINDOW minutes")
     ["CLAIM", ..] => fail usage("CLAIM key label cases")
+    ["RELEASE", ..] => fail usage("RELEASE key")
     else => fail Refusal.unknown_command
   }
 }
@@ -46,6 +56,7 @@ fn bad_name(what: Str) -> Refusal {
   )
 }
 
+fn parse_name(word: Str) -> Name { Name.of(word) else fail bad_name("a name") }
 fn parse_label(word: Str) -> Label { Label.of(word) else fail bad_name("a label") }
 fn parse_key(word: Str) -> ClaimKey { ClaimKey.of(word) else fail bad_name("a key") }
 

@@ -14,6 +14,9 @@ pub type Refusal =
   | not_enough(available: Int)
   | key_reused
   | quota
+  | no_such_claim
+  | collected
+  | released
   | try_later
   | unsure
 
@@ -35,6 +38,9 @@ pub fn Refusal.explanation(self) -> Text {
       "not_enough the pallet has {available.with_noun("case", "cases")} available"
     :key_reused => "key_reused you've already used that key for a different claim"
     :quota => "quota you've made too many claims today"
+    :no_such_claim => "no_such_claim the pantry has no claim with that key"
+    :collected => "collected that claim has already been picked up"
+    :released => "released that claim has been released"
     :try_later => "try_later the server can't do that now, and nothing was changed"
     :unsure => "unsure that may or may not have been saved, so send it again"
   }

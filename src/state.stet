@@ -32,7 +32,7 @@ pub State is saved_state.Stored {
     counts_add_up = after.claims.totals_match(
       before.claims,
       key: row => row.pallet,
-      amount: row => row.cases,
+      amount: row => row.cases_taken(),
       totals: after.pallets,
       totals_before: before.pallets,
       total: pallet => pallet.posted - pallet.available,
@@ -52,7 +52,12 @@ pub State is saved_state.Stored {
       food_outlasts_trips,
     )
 
-    keys_are_used_once = after.claims.all_old_rows(before.claims, _ => false)
-    tx.guard_rule("a claim's key is never used again", keys_are_used_once)
+    claims_only_end = after.claims.all_changes(before.claims, (_, old_row, new_row) => {
+      earlier = old_row else return true
+      later = new_row else return false
+      earlier.status is :held and later == Claim { ..earlier, status: later.status }
+    })
+
+    tx.guard_rule("a claim is never forgotten, and only changes by ending once", claims_only_end)
   }
 }

@@ -64,3 +64,13 @@ test "a claim can't be forgotten" {
     state.edit_p1(pallet => { pallet.available += 4 })
   })
 }
+
+test "a claim that has been picked up can't be put back on offer" {
+  var before = sample()
+  row = before.pick_up(ann_1)
+  var after = copy before, tx = saved_state.fake_tx("", noon)
+  after.claims.put(ann_1, Claim { ..row, status: :released })
+  after.edit_p1(pallet => { pallet.available += 4 })
+  saved_state.run_rules(before, after, edit tx)
+  expect tx.broken_rule is not none
+}
