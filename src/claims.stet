@@ -6,7 +6,7 @@ const max_claims_per_day = 10_000
 
 pub type ClaimId = (Name, ClaimKey)
 
-pub type ClaimStatus = held | collected | released
+pub type ClaimStatus = held | collected | released | lapsed
 
 // A claim's cases are held until its deadline, which is when the pantry's trip should be over.
 pub data Claim {
@@ -21,23 +21,26 @@ pub data Claim {
 fn Claim.cases_taken(self) -> CaseCount {
   match @status {
     :held | :collected => @cases
-    :released => 0
+    :released | :lapsed => 0
   }
 }
 
-fn Claim.check_held(self) {
+// This goes by the deadline, since `lapse` may run late.
+fn Claim.check_held(self, now: Moment) {
   match @status {
-    :held => {}
+    :held => if now >= @deadline { fail Refusal.lapsed }
     :collected => fail Refusal.collected
     :released => fail Refusal.released
+    :lapsed => fail Refusal.lapsed
   }
 }
 
-pub data ClaimIndexes { pantry_and_day: store.Index<(Name, Moment)> }
+pub data ClaimIndexes { pantry_and_day: store.Index<(Name, Moment)>, lapses: store.Due }
 
 pub ClaimIndexes is store.Indexes<ClaimId, Claim> {
   fn add_keys(edit self, id: ClaimId, row: Claim) {
     @pantry_and_day.add((id.0, row.granted.round_down(24h)))
+    if row.status is :held { @lapses.add(row.deadline) }
   }
 }
 
@@ -48,7 +51,7 @@ pub fn State.set_window(edit self, pantry: Name, window: Window) { @windows.put(
 pub fn State.grant(edit self, id: ClaimId, label: Label, cases: Cases, now: Moment) -> Claim {
   if @claims.get(id) is some(earlier) {
     if earlier.pallet != label or earlier.cases != cases { fail Refusal.key_reused }
-    earlier.check_held()
+    earlier.check_held(now)
     return earlier
   }
 
@@ -76,25 +79,35 @@ fn State.claims_today(self, pantry: Name, now: Moment) -> Int {
   @claims.count_by(it => it.pantry_and_day, (pantry, now.round_down(24h)))
 }
 
-pub fn State.release(edit self, id: ClaimId) {
-  var row = @held_claim(id)
-  var pallet = @pallets.get(row.pallet) else panic("a pallet is never removed")
-  pallet.available += row.cases
-  @pallets.put(row.pallet, pallet)
-  row.status = :released
-  @claims.put(id, row)
+pub fn State.release(edit self, id: ClaimId, now: Moment) {
+  @put_back(id, Claim { ..@held_claim(id, now), status: :released })
+}
+
+// Ends a claim that nobody picked up by its deadline.
+pub fn State.lapse(edit self, id: ClaimId) {
+  row = @claims.get(id) else panic("a claim that's due is there")
+  if row.status is not :held { panic("only a held claim is ever due") }
+  @put_back(id, Claim { ..row, status: :lapsed })
+}
+
+// Saves a claim that has just ended without a pickup, and puts its cases back on offer.
+fn State.put_back(edit self, id: ClaimId, ended: Claim) {
+  var pallet = @pallets.get(ended.pallet) else panic("a pallet is never removed")
+  pallet.available += ended.cases
+  @pallets.put(ended.pallet, pallet)
+  @claims.put(id, ended)
 }
 
 // Returns the claim to hand over. A second pickup is refused, so that it's handed over only once.
-pub fn State.pick_up(edit self, id: ClaimId) -> Claim {
-  var row = @held_claim(id)
+pub fn State.pick_up(edit self, id: ClaimId, now: Moment) -> Claim {
+  var row = @held_claim(id, now)
   row.status = :collected
   @claims.put(id, row)
   row
 }
 
-fn State.held_claim(self, id: ClaimId) -> Claim {
+fn State.held_claim(self, id: ClaimId, now: Moment) -> Claim {
   row = @claims.get(id) else fail Refusal.no_such_claim
-  row.check_held()
+  row.check_held(now)
   row
 }

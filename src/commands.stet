@@ -12,7 +12,7 @@ pub fn run_for_bank(command: BankCommand) -> Text {
       state.post(label, cases, expires, contents, tx.now)
       lines.ok
     }
-    :pick_up(pantry, key) => lines.ok_claim(key, state.pick_up((pantry, key)))
+    :pick_up(pantry, key) => lines.ok_claim(key, state.pick_up((pantry, key), tx.now))
   })
 }
 
@@ -25,7 +25,7 @@ pub fn run_for_pantry(pantry: Name, command: PantryCommand) -> Text {
     :claim_cases(key, label, cases) =>
       lines.ok_claim(key, state.grant((pantry, key), label, cases, tx.now))
     :release(key) => {
-      state.release((pantry, key))
+      state.release((pantry, key), tx.now)
       lines.ok
     }
   })

@@ -10,6 +10,7 @@ import server/config
 import server/listener
 import server/saved_state
 import ./access
+import ./deadlines
 import ./state { database }
 import ./talk
 
@@ -25,6 +26,7 @@ fn serve(address: net.Address, tokens: config.Tokens) {
     port => Console.line("listening on {address.line_with_port(port)}"),
     connection => talk.handle_connection(edit connection, tokens),
     talk.send_goodbye,
+    background: deadlines.run,
   )
   if not has_listened { tasks.quit(1) }
 }

@@ -1,7 +1,7 @@
 // These tests run the real main on a simulated network, disk and clock.
 import tasks
 import server/scenarios {
-  checkpoint, power_loss, run_command, send_sigterm, start, wait, write_bytes,
+  checkpoint, kill, move_clock, power_loss, run_command, send_sigterm, start, wait, write_bytes,
 }
 import ./clients { ask, available, far_off, log_in, outcome, post, reconnect, with_server }
 
@@ -251,5 +251,47 @@ test "when a release races a pickup, only one of them happens" {
 
     ending = (release, pickup, available("p1") else panic("p1 is listed"))
     expect ending is ("OK", "released", 10) | ("collected", "OK", 6)
+  })
+}
+
+// ## Deadlines
+
+test "a claim that nobody picks up goes back on offer when the trip should have ended" {
+  with_pallet(() => {
+    for pantry in ["ann", "bo"] { expect outcome(pantry, "CLAIM k p1 4") == "OK" }
+    expect outcome("ann", "WINDOW 60") == "OK"
+    wait(29m)
+    expect outcome("bank", "PICKUP bo k") == "OK"
+    expect available("p1") == 2
+
+    wait(1m)
+    expect available("p1") == 6
+    expect outcome("bank", "PICKUP ann k") == "lapsed"
+    expect outcome("ann", "CLAIM k p1 4") == "lapsed"
+    expect outcome("ann", "CLAIM again p1 6") == "OK"
+  })
+}
+
+test "deadlines that passed while the server was down are met when it starts" {
+  with_pallet(() => {
+    post("p2", 5, 40m)
+    expect outcome("ann", "CLAIM k p1 4") == "OK"
+    kill()
+    move_clock(1h)
+    start([])
+    wait(2s)
+    expect available("p1") == 10
+    expect available("p2") is none
+  })
+}
+
+test "setting the clock back doesn't revive a pallet or a claim" {
+  with_pallet(() => {
+    expect outcome("ann", "CLAIM k p1 4") == "OK"
+    wait(2h)
+    expect available("p1") is none
+    move_clock(-2h)
+    expect outcome("bo", "CLAIM k p1 1") == "expired"
+    expect outcome("bank", "PICKUP ann k") == "lapsed"
   })
 }

@@ -11,11 +11,14 @@ pub data Pallet {
   status: PalletStatus = :open,
 } where available <= posted
 
-pub data PalletIndexes { open: store.Index<Label> }
+pub data PalletIndexes { open: store.Index<Label>, expires: store.Due }
 
 pub PalletIndexes is store.Indexes<Label, Pallet> {
   fn add_keys(edit self, label: Label, pallet: Pallet) {
-    if pallet.status is :open { @open.add(label) }
+    if pallet.status is :open {
+      @open.add(label)
+      @expires.add(pallet.expires)
+    }
   }
 }
 
@@ -37,6 +40,13 @@ pub fn State.post(
 
   if expires <= now { fail Refusal.expired }
   @pallets.insert(label, Pallet { contents, expires, posted: cases, available: cases })
+}
+
+// Takes a pallet off offer for good. Its counts stay as they are.
+pub fn State.expire(edit self, label: Label) {
+  var pallet = @pallets.get(label) else panic("a pallet that's due is there")
+  pallet.status = :expired
+  @pallets.put(label, pallet)
 }
 
 // Returns the next `limit` open pallets, in the order of their labels.

@@ -17,6 +17,7 @@ pub type Refusal =
   | no_such_claim
   | collected
   | released
+  | lapsed
   | try_later
   | unsure
 
@@ -41,6 +42,7 @@ pub fn Refusal.explanation(self) -> Text {
     :no_such_claim => "no_such_claim the pantry has no claim with that key"
     :collected => "collected that claim has already been picked up"
     :released => "released that claim has been released"
+    :lapsed => "lapsed that claim wasn't picked up in time"
     :try_later => "try_later the server can't do that now, and nothing was changed"
     :unsure => "unsure that may or may not have been saved, so send it again"
   }

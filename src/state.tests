@@ -17,6 +17,14 @@ test "a shelf life that equals the window is enough, and a microsecond less isn'
   expect state.grant(ann_2, "p1", 1, noon + 90m).deadline == noon + 2h
 }
 
+test "a claim is over at its deadline, even if it hasn't been put back yet" {
+  var state = sample()
+  expect state.pick_up(ann_1, noon + 30m) fails :lapsed
+  expect state.release(ann_1, noon + 30m) fails :lapsed
+  expect state.grant(ann_1, "p1", 4, noon + 30m) fails :lapsed
+  expect state.pick_up(ann_1, noon + 30m - 1us).status == :collected
+}
+
 test "a pantry's quota is its own, and starts again each day" {
   var state = sample()
   state.post("big", 1_000_000, noon + 48h, "rice", noon)
@@ -67,7 +75,7 @@ test "a claim can't be forgotten" {
 
 test "a claim that has been picked up can't be put back on offer" {
   var before = sample()
-  row = before.pick_up(ann_1)
+  row = before.pick_up(ann_1, noon)
   var after = copy before, tx = saved_state.fake_tx("", noon)
   after.claims.put(ann_1, Claim { ..row, status: :released })
   after.edit_p1(pallet => { pallet.available += 4 })
