@@ -35,12 +35,19 @@ fn Claim.check_held(self, now: Moment) {
   }
 }
 
-pub data ClaimIndexes { pantry_and_day: store.Index<(Name, Moment)>, lapses: store.Due }
+pub data ClaimIndexes {
+  pantry_and_day: store.Index<(Name, Moment)>,
+  held: store.Index<ClaimId>,
+  lapses: store.Due,
+}
 
 pub ClaimIndexes is store.Indexes<ClaimId, Claim> {
   fn add_keys(edit self, id: ClaimId, row: Claim) {
     @pantry_and_day.add((id.0, row.granted.round_down(24h)))
-    if row.status is :held { @lapses.add(row.deadline) }
+    if row.status is :held {
+      @held.add(id)
+      @lapses.add(row.deadline)
+    }
   }
 }
 
@@ -110,4 +117,18 @@ fn State.held_claim(self, id: ClaimId, now: Moment) -> Claim {
   row = @claims.get(id) else fail Refusal.no_such_claim
   row.check_held(now)
   row
+}
+
+// Returns the next `limit` held claims that the caller may see, by pantry and then by key.
+pub fn State.held_claims(
+  self,
+  caller: Caller,
+  after: ClaimId?,
+  limit: Size,
+) -> List<(ClaimId, Claim)> {
+  held = @claims.all_by(it => it.held).after(after)
+  match caller {
+    :bank => held.limit(limit).to_list()
+    :pantry(name) => held.under(name).limit(limit).to_list()
+  }
 }

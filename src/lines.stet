@@ -1,7 +1,7 @@
 // The lines that the server sends.
 import time
 import ./refusal { Refusal }
-import ./state { Claim, Pallet }
+import ./state { Claim, ClaimId, Pallet }
 import ./terms { ClaimKey, Label }
 
 pub const ok: Text = "OK\n"
@@ -12,7 +12,12 @@ pub fn ok_claim(key: ClaimKey, row: Claim) -> Text {
   "OK {key} {row.pallet} {row.cases} {time.format(row.deadline)}\n"
 }
 
-pub fn pallet(label: Label, row: Pallet) -> Text {
+pub fn pallet_status(label: Label, row: Pallet) -> Text {
   counts = "{row.available} {row.posted}"
   "PALLET {label} {row.status.name} {counts} {time.format(row.expires)} {row.contents}\n"
+}
+
+pub fn claim_status(id: ClaimId, row: Claim) -> Text {
+  (pantry, key) = id
+  "CLAIM {pantry} {key} {row.status.name} {row.pallet} {row.cases} {time.format(row.deadline)}\n"
 }

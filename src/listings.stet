@@ -1,8 +1,9 @@
 // Sends lists of any length. Each batch is read just before it's sent, so a slow client holds only
 // one batch in memory, and sees only what's on disk.
 import server/listener
+import ./access { Caller }
 import ./lines
-import ./state { database }
+import ./state { ClaimId, database }
 import ./terms { Label }
 
 pub const batch_size = 50
@@ -13,6 +14,16 @@ pub fn send_open_pallets(edit connection: listener.Connection) {
     batch = database.state().open_pallets(last_sent, batch_size)
     (last_label, _) = batch.last() else return
     last_sent = last_label
-    connection.send(batch.map(((label, pallet)) => lines.pallet(label, pallet)).join(""))
+    connection.send(batch.map(((label, pallet)) => lines.pallet_status(label, pallet)).join(""))
+  }
+}
+
+pub fn send_held_claims(edit connection: listener.Connection, caller: Caller) {
+  var last_sent: ClaimId? = none
+  loop {
+    batch = database.state().held_claims(caller, last_sent, batch_size)
+    (last_id, _) = batch.last() else return
+    last_sent = last_id
+    connection.send(batch.map(((id, row)) => lines.claim_status(id, row)).join(""))
   }
 }

@@ -254,6 +254,26 @@ test "when a release races a pickup, only one of them happens" {
   })
 }
 
+test "CLAIMS gives a pantry its own held claims, and the bank everyone's" {
+  with_pallet(() => {
+    post("big", 500, 2h)
+    keys = List.filled_by(70, i => "k{i.zero_pad(2)}")
+    for pantry in ["ann", "bo"] {
+      _ = ask(pantry, keys.map(key => "CLAIM {key} big 2").join("\n"))
+      expect outcome(pantry, "RELEASE k00") == "OK"
+      expect outcome("bank", "PICKUP {pantry} k01") == "OK"
+    }
+
+    (viewer, pantries) = each(("ann/2", "ann"), ("bo/2", "bo"), ("bank/2", "ann bo"), ("cy", ""))
+    expected = pantries.words()
+      .list()
+      .flat_map(pantry => keys[2..].map(key => "CLAIM {pantry} {key} held big 2"))
+    log_in(viewer)
+    listed = ask(viewer, "CLAIMS").lines().map(line => copy line.cut_text(" 2027-").0)
+    expect listed == expected + ["OK"]
+  })
+}
+
 // ## Deadlines
 
 test "a claim that nobody picks up goes back on offer when the trip should have ended" {

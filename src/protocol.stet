@@ -4,7 +4,12 @@ import ./refusal { Refusal }
 import ./terms { Cases, ClaimKey, Contents, Label, Name, Window }
 
 // Requests are grouped by who may make them.
-pub type Request = ping | list_pallets | by_bank(BankCommand) | by_pantry(PantryCommand)
+pub type Request =
+  | ping
+  | list_pallets
+  | list_claims
+  | by_bank(BankCommand)
+  | by_pantry(PantryCommand)
 
 pub type BankCommand =
   | post(label: Label, cases: Cases, expires: Moment, contents: Contents)
@@ -28,6 +33,7 @@ pub fn parse(line: [u8]) -> Request {
   match words[..] {
     ["PING"] => :ping
     ["LIST"] => :list_pallets
+    ["CLAIMS"] => :list_claims
     ["POST", label, cases, expires, _, ..] => :by_bank(
       :post(parse_label(label), parse_cases(cases), parse_time(expires), parse_contents(words[4..]))
     )
@@ -39,6 +45,7 @@ pub fn parse(line: [u8]) -> Request {
     ["LOGIN", ..] => fail Refusal.bad_request("you've already logged in")
     ["PING", ..] => fail usage("PING")
     ["LIST", ..] => fail usage("LIST")
+    ["CLAIMS", ..] => fail usage("CLAIMS")
     ["POST", ..] => fail usage("POST label cases expires contents")
     ["PICKUP", ..] => fail usage("PICKUP pantry key")
     ["WINDOW", ..] => fail usage("WINDOW minutes")

@@ -3,6 +3,7 @@ part pallets, claims
 
 import server/saved_state
 import server/store
+import ./access { Caller }
 import ./refusal { Refusal }
 import ./terms { CaseCount, Cases, ClaimKey, Contents, Label, Name, Window }
 

@@ -75,6 +75,10 @@ fn respond(edit connection: listener.Connection, caller: Caller, request: Reques
       listings.send_open_pallets(edit connection)
       lines.ok
     }
+    :list_claims => {
+      listings.send_held_claims(edit connection, caller)
+      lines.ok
+    }
     :by_bank(command) => {
       if caller is not :bank { fail Refusal.forbidden }
       commands.run_for_bank(command)
