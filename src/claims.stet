@@ -15,6 +15,7 @@ pub data Claim {
   granted: Moment,
   deadline: Moment,
   status: ClaimStatus = :held,
+  revision: Int = 0,
 }
 
 // How many of its pallet's cases this claim keeps from other pantries.
@@ -39,10 +40,14 @@ pub data ClaimIndexes {
   pantry_and_day: store.Index<(Name, Moment)>,
   held: store.Index<ClaimId>,
   lapses: store.Due,
+  revision: store.Index<Int>,
+  pantry_and_revision: store.Index<(Name, Int)>,
 }
 
 pub ClaimIndexes is store.Indexes<ClaimId, Claim> {
   fn add_keys(edit self, id: ClaimId, row: Claim) {
+    @revision.add_unique(row.revision)
+    @pantry_and_revision.add((id.0, row.revision))
     @pantry_and_day.add((id.0, row.granted.round_down(24h)))
     if row.status is :held {
       @held.add(id)
@@ -71,8 +76,8 @@ pub fn State.grant(edit self, id: ClaimId, label: Label, cases: Cases, now: Mome
 
   granted = Claim { pallet: label, cases, granted: now, deadline: now + window }
   pallet.available -= cases
-  @pallets.put(label, pallet)
-  @claims.insert(id, granted)
+  @save_pallet(label, pallet)
+  @save_claim(id, granted)
   granted
 }
 
@@ -101,15 +106,15 @@ pub fn State.lapse(edit self, id: ClaimId) {
 fn State.put_back(edit self, id: ClaimId, ended: Claim) {
   var pallet = @pallets.get(ended.pallet) else panic("a pallet is never removed")
   pallet.available += ended.cases
-  @pallets.put(ended.pallet, pallet)
-  @claims.put(id, ended)
+  @save_pallet(ended.pallet, pallet)
+  @save_claim(id, ended)
 }
 
 // Returns the claim to hand over. A second pickup is refused, so that it's handed over only once.
 pub fn State.pick_up(edit self, id: ClaimId, now: Moment) -> Claim {
   var row = @held_claim(id, now)
   row.status = :collected
-  @claims.put(id, row)
+  @save_claim(id, row)
   row
 }
 
@@ -118,6 +123,13 @@ fn State.held_claim(self, id: ClaimId, now: Moment) -> Claim {
   row.check_held(now)
   row
 }
+
+fn State.save_claim(edit self, id: ClaimId, row: Claim) {
+  @revision += 1
+  @claims.put(id, Claim { ..row, revision: @revision })
+}
+
+// ## Reading
 
 // Returns the next `limit` held claims that the caller may see, by pantry and then by key.
 pub fn State.held_claims(
@@ -130,5 +142,23 @@ pub fn State.held_claims(
   match caller {
     :bank => held.limit(limit).to_list()
     :pantry(name) => held.under(name).limit(limit).to_list()
+  }
+}
+
+// Like `pallets_changed`, for the claims that the caller may see.
+pub fn State.claims_changed(
+  self,
+  caller: Caller,
+  since: Int,
+  limit: Size,
+) -> List<(ClaimId, Claim)> {
+  match caller {
+    :bank => @claims.all_by(it => it.revision).after(since).limit(limit).to_list()
+    :pantry(name) => @claims
+      .all_by(it => it.pantry_and_revision)
+      .under(name)
+      .after((name, since))
+      .limit(limit)
+      .to_list()
   }
 }

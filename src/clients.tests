@@ -1,6 +1,6 @@
 // Helpers for tests that run the real main on a simulated network, disk and clock.
 import time
-import server/scenarios { checkpoint, close, write_bytes }
+import server/scenarios { Reply, checkpoint, close, write_bytes, write_bytes_until }
 
 pub const far_off = "2999-01-01T00:00:00.000Z"
 
@@ -26,11 +26,27 @@ pub fn reconnect(connection: Str) {
   log_in(connection)
 }
 
-// Sends a request on the named connection, which stays open. Returns the reply, which is empty if
-// there wasn't one.
+// Sends requests on the named connection, which stays open. Returns the replies without any news,
+// so it's empty if there weren't any.
 pub fn ask(connection: Str, request: Str) -> Text {
-  write_bytes(connection, "{request}\n", 10s).bytes().utf8_lossy().trim_end()
+  count = request.lines().count(line => not line.is_blank())
+  received =
+    write_bytes_until(connection, "{request}\n", 10s, so_far => replies_in(so_far).size >= count)
+  replies_in(received).join("\n")
 }
+
+fn replies_in(received: Reply) -> List<Text> {
+  text = received.bytes().utf8_lossy()
+  lines = text.lines().map(line => copy line)
+  lines.filter(line => not line.starts_with("PALLET ") and not line.starts_with("CLAIM "))
+}
+
+// Sends text, and returns every line that has arrived or soon does.
+pub fn exchange(connection: Str, text: Str) -> Text {
+  write_bytes(connection, text, 1s).bytes().utf8_lossy().trim_end()
+}
+
+pub fn hear(connection: Str) -> Text { exchange(connection, "") }
 
 // Like `ask`, but returns just "OK" or a refusal's code.
 pub fn outcome(connection: Str, request: Str) -> Text {
@@ -51,7 +67,7 @@ pub fn post(label: Str, cases: Int, shelf_life: Duration) {
 // Returns how many cases LIST shows as available, or none if it doesn't show the pallet.
 pub fn available(label: Str) -> Int? {
   log_in("cy/list")
-  listing = ask("cy/list", "LIST")
+  listing = exchange("cy/list", "LIST\n")
   close("cy/list")
   line = try listing.lines().first_where(line => line.starts_with("PALLET {label} "))
   (try line.words().get(3)).to_int()

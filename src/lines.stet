@@ -12,12 +12,20 @@ pub fn ok_claim(key: ClaimKey, row: Claim) -> Text {
   "OK {key} {row.pallet} {row.cases} {time.format(row.deadline)}\n"
 }
 
-pub fn pallet_status(label: Label, row: Pallet) -> Text {
+pub fn pallets(rows: [(Label, Pallet)]) -> Text {
+  rows.map(((label, row)) => pallet_status(label, row)).join("")
+}
+
+pub fn claims(rows: [(ClaimId, Claim)]) -> Text {
+  rows.map(((id, row)) => claim_status(id, row)).join("")
+}
+
+fn pallet_status(label: Label, row: Pallet) -> Text {
   counts = "{row.available} {row.posted}"
   "PALLET {label} {row.status.name} {counts} {time.format(row.expires)} {row.contents}\n"
 }
 
-pub fn claim_status(id: ClaimId, row: Claim) -> Text {
+fn claim_status(id: ClaimId, row: Claim) -> Text {
   (pantry, key) = id
   "CLAIM {pantry} {key} {row.status.name} {row.pallet} {row.cases} {time.format(row.deadline)}\n"
 }

@@ -14,7 +14,7 @@ pub fn send_open_pallets(edit connection: listener.Connection) {
     batch = database.state().open_pallets(last_sent, batch_size)
     (last_label, _) = batch.last() else return
     last_sent = last_label
-    connection.send(batch.map(((label, pallet)) => lines.pallet_status(label, pallet)).join(""))
+    connection.send(lines.pallets(batch))
   }
 }
 
@@ -24,6 +24,6 @@ pub fn send_held_claims(edit connection: listener.Connection, caller: Caller) {
     batch = database.state().held_claims(caller, last_sent, batch_size)
     (last_id, _) = batch.last() else return
     last_sent = last_id
-    connection.send(batch.map(((id, row)) => lines.claim_status(id, row)).join(""))
+    connection.send(lines.claims(batch))
   }
 }

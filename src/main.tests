@@ -3,7 +3,9 @@ import tasks
 import server/scenarios {
   checkpoint, kill, move_clock, power_loss, run_command, send_sigterm, start, wait, write_bytes,
 }
-import ./clients { ask, available, far_off, log_in, outcome, post, reconnect, with_server }
+import ./clients {
+  ask, available, exchange, far_off, hear, log_in, outcome, post, reconnect, with_server,
+}
 
 with scenarios
 
@@ -56,7 +58,6 @@ test "a line that isn't a command closes the connection, but a bad argument does
 
 test "a shutdown doesn't wait for an idle client" {
   with_server(main, () => {
-    expect outcome("bank", "POST p1 40 {far_off} pears") == "OK"
     since = checkpoint()
     send_sigterm()
     expect since.exit_codes() == [0]
@@ -96,7 +97,7 @@ test "a pantry can't post" {
 
 test "LIST gives every pallet, in the order of their labels" {
   with_server(main, () => {
-    expect ask("ann", "LIST") == "OK"
+    expect exchange("ann", "LIST\n") == "OK"
 
     count = each(1, 50, 51, 120)
     labels = List.filled_by(count, i => "p{i.zero_pad(3)}")
@@ -106,7 +107,7 @@ test "LIST gives every pallet, in the order of their labels" {
     )
     expected = labels.map(label => "PALLET {label} open 40 40 {far_off} ripe pears\n").join("")
     log_in("cy")
-    expect ask("cy", "LIST") == "{expected}OK"
+    expect exchange("cy", "LIST\n") == "{expected}OK"
   })
 }
 
@@ -269,7 +270,7 @@ test "CLAIMS gives a pantry its own held claims, and the bank everyone's" {
       .list()
       .flat_map(pantry => keys[2..].map(key => "CLAIM {pantry} {key} held big 2"))
     log_in(viewer)
-    listed = ask(viewer, "CLAIMS").lines().map(line => copy line.cut_text(" 2027-").0)
+    listed = exchange(viewer, "CLAIMS\n").lines().map(line => copy line.cut_text(" 2027-").0)
     expect listed == expected + ["OK"]
   })
 }
@@ -313,5 +314,93 @@ test "setting the clock back doesn't revive a pallet or a claim" {
     move_clock(-2h)
     expect outcome("bo", "CLAIM k p1 1") == "expired"
     expect outcome("bank", "PICKUP ann k") == "lapsed"
+  })
+}
+
+// ## News
+
+// Returns the lines that have arrived, each up to its first time.
+fn headlines(connection: Str) -> List<Text> {
+  hear(connection).lines().map(line => copy line.cut_text(" 2027-").0)
+}
+
+test "pantries hear of a new pallet without asking, and a stranger doesn't" {
+  with_server(main, () => {
+    expect hear("stranger") == ""
+    expect outcome("bank", "POST p1 40 {far_off} ripe pears") == "OK"
+    for pantry in ["ann", "bo"] {
+      expect hear(pantry) == "PALLET p1 open 40 40 {far_off} ripe pears"
+    }
+
+    expect hear("stranger") == ""
+  })
+}
+
+fn expect_news(claim_line: Text, pallet_line: Text) {
+  for watcher in ["ann/2", "bank/2"] { expect headlines(watcher) == [claim_line, pallet_line] }
+  expect headlines("cy") == [pallet_line]
+}
+
+test "everyone hears each count, but only its pantry and the bank hear of a claim" {
+  with_pallet(() => {
+    for watcher in ["ann/2", "bank/2", "cy"] { log_in(watcher) }
+    expect outcome("ann", "CLAIM a p1 4") == "OK"
+    expect_news("CLAIM ann a held p1 4", "PALLET p1 open 6 10")
+    expect outcome("ann", "RELEASE a") == "OK"
+    expect_news("CLAIM ann a released p1 4", "PALLET p1 open 10 10")
+    expect outcome("ann", "CLAIM b p1 3") == "OK"
+    expect_news("CLAIM ann b held p1 3", "PALLET p1 open 7 10")
+
+    // Neither a repeat nor a refusal is news.
+    expect outcome("ann", "CLAIM b p1 3") == "OK"
+    expect outcome("ann", "CLAIM c p1 8") == "not_enough"
+    wait(30m)
+    expect_news("CLAIM ann b lapsed p1 3", "PALLET p1 open 10 10")
+    wait(90m)
+    expect headlines("cy") == ["PALLET p1 expired 10 10"]
+  })
+}
+
+test "news doesn't disturb a request that has only partly arrived" {
+  with_pallet(() => {
+    _ = exchange("ann", "CLAIM k p")
+    expect outcome("bo", "CLAIM k p1 3") == "OK"
+    expect headlines("ann") == ["PALLET p1 open 7 10"]
+    expect outcome("ann", "1 7") == "OK"
+  })
+}
+
+test "a client that stops reading holds up nobody, and then catches up" {
+  with_pallet(() => {
+    log_in("cy")
+
+    // This is about twice what the network holds for a client.
+    labels = List.filled_by(250, i => "q{i}")
+    posts = labels.map(label => "POST {label} 5 {far_off} {"x".repeat(500)}")
+    for batch in posts.chunks(25) {
+      expect ask("bank", batch.join("\n")).lines() == List.filled(25, "OK")
+    }
+
+    for key in ["a", "b"] { expect outcome("ann", "CLAIM {key} q0 1") == "OK" }
+
+    counts = hear("cy").lines().map(line => copy line.cut_text(" 2999-").0)
+    expect counts == labels.map(label => "PALLET {label} open 5 5") + ["PALLET q0 open 3 5"]
+  })
+}
+
+test "a pantry that logs in and lists while others claim ends up with the right count" {
+  with_pallet(() => {
+    (_, first_heard) = simulate(
+      only: [],
+      () => tasks.all(
+        () => tasks.map(["ann", "bo"], pantry => outcome(pantry, "CLAIM k p1 4")),
+        () => exchange("cy", "LOGIN token-for-cy-0123456789\nLIST\n"),
+      ),
+    )
+
+    heard = "{first_heard}\n{hear("cy")}"
+    counts = heard.lines()
+      .filter_map(line => (try line.strip_prefix("PALLET p1 open ")).cut(' ').0.to_int())
+    expect counts.last() == 2 and counts.reversed().is_sorted()
   })
 }

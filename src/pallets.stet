@@ -9,12 +9,14 @@ pub data Pallet {
   posted: Cases,
   available: CaseCount,
   status: PalletStatus = :open,
+  revision: Int = 0,
 } where available <= posted
 
-pub data PalletIndexes { open: store.Index<Label>, expires: store.Due }
+pub data PalletIndexes { open: store.Index<Label>, expires: store.Due, revision: store.Index<Int> }
 
 pub PalletIndexes is store.Indexes<Label, Pallet> {
   fn add_keys(edit self, label: Label, pallet: Pallet) {
+    @revision.add_unique(pallet.revision)
     if pallet.status is :open {
       @open.add(label)
       @expires.add(pallet.expires)
@@ -39,17 +41,29 @@ pub fn State.post(
   }
 
   if expires <= now { fail Refusal.expired }
-  @pallets.insert(label, Pallet { contents, expires, posted: cases, available: cases })
+  @save_pallet(label, Pallet { contents, expires, posted: cases, available: cases })
 }
 
 // Takes a pallet off offer for good. Its counts stay as they are.
 pub fn State.expire(edit self, label: Label) {
   var pallet = @pallets.get(label) else panic("a pallet that's due is there")
   pallet.status = :expired
-  @pallets.put(label, pallet)
+  @save_pallet(label, pallet)
 }
+
+fn State.save_pallet(edit self, label: Label, pallet: Pallet) {
+  @revision += 1
+  @pallets.put(label, Pallet { ..pallet, revision: @revision })
+}
+
+// ## Reading
 
 // Returns the next `limit` open pallets, in the order of their labels.
 pub fn State.open_pallets(self, after: Label?, limit: Size) -> List<(Label, Pallet)> {
   @pallets.all_by(it => it.open).after(after).limit(limit).to_list()
+}
+
+// Returns the first `limit` pallets that have changed since a revision, in the order of revisions.
+pub fn State.pallets_changed(self, since: Int, limit: Size) -> List<(Label, Pallet)> {
+  @pallets.all_by(it => it.revision).after(since).limit(limit).to_list()
 }

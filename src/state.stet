@@ -11,6 +11,9 @@ pub type State {
   pub readonly pallets: store.Table<Label, Pallet, store.InMemory, PalletIndexes> = store.Table(),
   pub readonly windows: store.Table<Name, Window> = store.Table(),
   pub readonly claims: store.Table<ClaimId, Claim, store.InMemory, ClaimIndexes> = store.Table(),
+
+  // Each pallet or claim that's saved takes the next revision, which is how clients hear of it.
+  pub readonly revision: Int = 0,
 }
 
 pub State is store.Tables
@@ -56,9 +59,20 @@ pub State is saved_state.Stored {
     claims_only_end = after.claims.all_changes(before.claims, (_, old_row, new_row) => {
       earlier = old_row else return true
       later = new_row else return false
-      earlier.status is :held and later == Claim { ..earlier, status: later.status }
+      earlier.status is :held
+        and later == Claim { ..earlier, status: later.status, revision: later.revision }
     })
 
     tx.guard_rule("a claim is never forgotten, and only changes by ending once", claims_only_end)
+
+    changes_are_news = before.revision <= after.revision
+      and after.pallets.all_changes(before.pallets, (_, _, new_pallet) => {
+        new_pallet is some(pallet) and before.revision < pallet.revision <= after.revision
+      })
+      and after.claims.all_changes(before.claims, (_, _, new_row) => {
+        new_row is some(row) and before.revision < row.revision <= after.revision
+      })
+
+    tx.guard_rule("each change to a pallet or a claim has a new revision", changes_are_news)
   }
 }

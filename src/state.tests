@@ -50,7 +50,9 @@ fn is_allowed(now: Moment, make_edit: fn(edit State) fails Refusal) -> Bool {
 }
 
 fn State.edit_p1(edit self, make_edit: fn(edit Pallet)) {
-  expect @pallets.update("p1", pallet => make_edit(edit pallet))
+  var pallet = @pallets.get("p1") else panic("the sample has p1")
+  make_edit(edit pallet)
+  @save_pallet("p1", pallet)
 }
 
 test "what was posted can't be changed" {
@@ -77,8 +79,15 @@ test "a claim that has been picked up can't be put back on offer" {
   var before = sample()
   row = before.pick_up(ann_1, noon)
   var after = copy before, tx = saved_state.fake_tx("", noon)
-  after.claims.put(ann_1, Claim { ..row, status: :released })
+  after.save_claim(ann_1, Claim { ..row, status: :released })
   after.edit_p1(pallet => { pallet.available += 4 })
   saved_state.run_rules(before, after, edit tx)
   expect tx.broken_rule is not none
+}
+
+test "a change can't be kept from the clients" {
+  expect is_allowed(noon, state => state.expire("p1"))
+  expect not is_allowed(noon, state => {
+    expect state.pallets.update("p1", pallet => { pallet.status = :expired })
+  })
 }

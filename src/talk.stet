@@ -1,4 +1,5 @@
-// Handles one connection: it identifies the client, and then answers each request in turn.
+// Handles one connection: it identifies the client, and then answers each request in turn, with
+// news in between.
 import error
 import net
 import server/config
@@ -7,6 +8,7 @@ import ./access { Caller }
 import ./commands
 import ./lines
 import ./listings
+import ./news { Feed }
 import ./protocol { Request }
 import ./refusal { Refusal }
 import ./state { database }
@@ -19,7 +21,7 @@ pub const options: listener.Options = listener.Options {
   request_read_timeout: 30s,
   shutdown_timeout: 4s,
   files_per_connection: 0,
-  memory_per_connection: 128 << 10,  // A batch of the longest lines, as rows and as text.
+  memory_per_connection: 192 << 10,  // A batch of the longest lines, as rows and as text.
 }
 
 pub fn handle_connection(edit connection: listener.Connection, tokens: config.Tokens) {
@@ -33,7 +35,6 @@ pub fn handle_connection(edit connection: listener.Connection, tokens: config.To
     return connection.send(lines.refused(refusal))
   }
 
-  connection.send(welcome(caller))
   connection.idle_timeout = forever  // A client may only listen. TCP keepalive drops a dead one.
   serve_requests(edit connection, caller)
 }
@@ -45,9 +46,11 @@ fn welcome(caller: Caller) -> Text {
 }
 
 fn serve_requests(edit connection: listener.Connection, caller: Caller) {
+  // The feed starts before the welcome is sent, so the client misses nothing that comes after that.
+  var feed = Feed(caller, database.state())
+  connection.send(welcome(caller))
   loop {
-    connection.mark_idle()  // A shutdown doesn't wait for a connection that is between requests.
-    line = connection.read_line(max_line_size)
+    line = next_line(edit connection, edit feed)
     if line.trim().is_empty() { continue }
 
     reply = respond(edit connection, caller, protocol.parse(line)) catch e {
@@ -64,6 +67,20 @@ fn serve_requests(edit connection: listener.Connection, caller: Caller) {
     }
 
     connection.send(reply)
+  }
+}
+
+// Sends the client news until its next line arrives.
+fn next_line(edit connection: listener.Connection, edit feed: Feed) -> List<u8> {
+  loop {
+    connection.send(feed.advance(database.state()))
+    connection.mark_idle()  // A shutdown doesn't wait for a connection that is between requests.
+    more = database.watch(state => feed.is_behind(state)) catch failure {
+      Log.line("can't watch for changes: {failure}")
+      fail listener.EndReason.aborted
+    }
+
+    return connection.read_line_or(max_line_size, more.key, () => more.is_due()) else continue
   }
 }
 
