@@ -21,58 +21,99 @@ pub State is store.Tables
 pub const database = saved_state.Database<State>.new()
 
 pub State is saved_state.Stored {
-  // This runs after every change, and nothing is saved if a rule is broken.
+  // These are proved of every change. They also run after each, which isn't saved if one is broken.
   fn rules(before: State, after: State, edit tx: saved_state.Tx) {
-    posts_are_fixed = after.pallets.all_changes(before.pallets, (_, old_pallet, new_pallet) => {
-      earlier = old_pallet else return true
-      new_pallet is some(later)
-        and later.posted == earlier.posted
-        and later.expires == earlier.expires
-        and later.contents == earlier.contents
-    })
+    kept_posts =
+      tx.keeps_rule("what was posted is never changed or removed", posts_are_fixed(before, after))
+    proved require kept_posts
 
-    tx.guard_rule("what was posted is never changed or removed", posts_are_fixed)
-
-    counts_add_up = after.claims.totals_match(
-      before.claims,
-      key: row => row.pallet,
-      amount: row => row.cases_taken(),
-      totals: after.pallets,
-      totals_before: before.pallets,
-      total: pallet => pallet.posted - pallet.available,
+    kept_counts = tx.keeps_rule(
+      "claimed and available cases add up to what was posted",
+      counts_add_up(before, after),
     )
-    tx.guard_rule("claimed and available cases add up to what was posted", counts_add_up)
+    proved require kept_counts
 
-    now = tx.now
-    food_outlasts_trips = after.claims.all_changes(before.claims, (id, old_row, new_row) => {
-      if old_row is not none { return true }
-      row = new_row else return true
-      window = after.windows.get(id.0) else return false
-      after.pallets.get(row.pallet) is some(pallet) and pallet.expires - now >= window
-    })
-
-    tx.guard_rule(
+    kept_shelf_life = tx.keeps_rule(
       "no claim is granted on food that expires before the trip ends",
-      food_outlasts_trips,
+      food_outlasts_trips(before, after, tx.now),
     )
+    proved require kept_shelf_life
 
-    claims_only_end = after.claims.all_changes(before.claims, (_, old_row, new_row) => {
-      earlier = old_row else return true
-      later = new_row else return false
-      earlier.status is :held
-        and later == Claim { ..earlier, status: later.status, revision: later.revision }
-    })
+    kept_pickups = tx.keeps_rule(
+      "a claim is only picked up before its deadline",
+      pickups_are_in_time(before, after, tx.now),
+    )
+    proved require kept_pickups
 
-    tx.guard_rule("a claim is never forgotten, and only changes by ending once", claims_only_end)
+    kept_claims = tx.keeps_rule(
+      "a claim is never forgotten, and only changes by ending once",
+      claims_only_end(before, after),
+    )
+    proved require kept_claims
 
-    changes_are_news = before.revision <= after.revision
-      and after.pallets.all_changes(before.pallets, (_, _, new_pallet) => {
-        new_pallet is some(pallet) and before.revision < pallet.revision <= after.revision
-      })
-      and after.claims.all_changes(before.claims, (_, _, new_row) => {
-        new_row is some(row) and before.revision < row.revision <= after.revision
-      })
-
-    tx.guard_rule("each change to a pallet or a claim has a new revision", changes_are_news)
+    kept_news = tx.keeps_rule(
+      "each change to a pallet or a claim has a new revision",
+      changes_are_news(before, after),
+    )
+    proved require kept_news
   }
+}
+
+fn posts_are_fixed(before: State, after: State) -> Bool {
+  after.pallets.all_changes(before.pallets, (_, old_pallet, new_pallet) => {
+    earlier = old_pallet else return true
+    new_pallet is some(later)
+      and later.posted == earlier.posted
+      and later.expires == earlier.expires
+      and later.contents == earlier.contents
+  })
+}
+
+fn counts_add_up(before: State, after: State) -> Bool {
+  after.claims.totals_match(
+    before.claims,
+    key: row => row.pallet,
+    amount: row => row.cases_taken(),
+    totals: after.pallets,
+    totals_before: before.pallets,
+    total: pallet => pallet.posted - pallet.available,
+  )
+}
+
+// With `pickups_are_in_time`, this also means that expired food is never handed over.
+fn food_outlasts_trips(before: State, after: State, now: Moment) -> Bool {
+  after.claims.all_changes(before.claims, (id, old_row, new_row) => {
+    if old_row is not none { return true }
+    row = new_row else return true
+    window = after.windows.get(id.0) else return false
+    after.pallets.get(row.pallet) is some(pallet)
+      and pallet.expires - now >= window
+      and row.deadline <= pallet.expires
+  })
+}
+
+fn pickups_are_in_time(before: State, after: State, now: Moment) -> Bool {
+  after.claims.all_changes(before.claims, (_, _, new_row) => {
+    row = new_row else return true
+    row.status is not :collected or now < row.deadline
+  })
+}
+
+fn claims_only_end(before: State, after: State) -> Bool {
+  after.claims.all_changes(before.claims, (_, old_row, new_row) => {
+    earlier = old_row else return true
+    later = new_row else return false
+    earlier.status is :held
+      and later == Claim { ..earlier, status: later.status, revision: later.revision }
+  })
+}
+
+fn changes_are_news(before: State, after: State) -> Bool {
+  before.revision <= after.revision
+    and after.pallets.all_changes(before.pallets, (_, _, new_pallet) => {
+      new_pallet is some(pallet) and before.revision < pallet.revision <= after.revision
+    })
+    and after.claims.all_changes(before.claims, (_, _, new_row) => {
+      new_row is some(row) and before.revision < row.revision <= after.revision
+    })
 }

@@ -68,6 +68,11 @@ test "a claim can't be granted by a clock that's behind" {
   expect not is_allowed(noon + 91m, state => { _ = state.grant(ann_2, "p1", 1, noon) })
 }
 
+test "a claim can't be picked up late" {
+  expect is_allowed(noon + 29m, state => { _ = state.pick_up(ann_1, noon) })
+  expect not is_allowed(noon + 30m, state => { _ = state.pick_up(ann_1, noon) })
+}
+
 test "a claim can't be forgotten" {
   expect not is_allowed(noon, state => {
     state.claims.remove(ann_1)
