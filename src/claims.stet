@@ -26,6 +26,8 @@ fn Claim.cases_taken(self) -> CaseCount {
   }
 }
 
+spec fn Claim.is_waiting(self, now: Moment) -> Bool { @status is :held and now < @deadline }
+
 // This goes by the deadline, since `lapse` may run late.
 fn Claim.check_held(self, now: Moment) {
   match @status {
@@ -61,6 +63,44 @@ pub fn State.set_window(edit self, pantry: Name, window: Window) { @windows.put(
 // Returns the claim that now holds the cases. If the pantry has used this key before, nothing
 // changes, and it gets the claim that it made then, or is told how that ended.
 pub fn State.grant(edit self, id: ClaimId, label: Label, cases: Cases, now: Moment) -> Claim {
+  spec is_repeat = old @claims.row(id) is not none
+
+  // Neither a repeat nor a refusal changes anything.
+  claim if is_repeat or fails { identical(self, old self) }
+
+  // A repeat is confirmed exactly when that same claim is still held.
+  claim if old @claims.row(id) is some(first) {
+    succeeds == (first.pallet == label and first.cases == cases and first.is_waiting(now))
+      and if succeeds { result == first }
+  }
+
+  // A new claim is granted exactly when the food will last, the cases are there and the pantry is
+  // within its quota. If the food won't last, that's the reason given.
+  claim if not is_repeat {
+    if old @pallets.row(label) is some(offer) and old @windows.row(id.0) is some(trip) {
+      if offer.status is :expired or offer.expires <= now {
+        fails Refusal.expired
+      } else if offer.expires - now < trip {
+        fails Refusal.shelf_life(_, _)
+      } else {
+        succeeds == (cases <= offer.available and old @claims_today(id.0, now) < max_claims_per_day)
+      }
+    } else {
+      fails
+    }
+  }
+
+  // It takes just the cases that were asked for, and is saved under its key until the trip ends.
+  claim if succeeds and not is_repeat {
+    @available(label) == old @available(label) - cases
+      and @claims.row(id) is some(saved)
+      and saved == Claim { ..result, revision: saved.revision }
+      and saved.status is :held
+      and saved.pallet == label
+      and saved.cases == cases
+      and @windows.row(id.0) == some(saved.deadline - now)
+  }
+
   if @claims.get(id) is some(earlier) {
     if earlier.pallet != label or earlier.cases != cases { fail Refusal.key_reused }
     earlier.check_held(now)
@@ -92,11 +132,21 @@ fn State.claims_today(self, pantry: Name, now: Moment) -> Int {
 }
 
 pub fn State.release(edit self, id: ClaimId, now: Moment) {
+  // A claim can be released exactly while it's waiting for pickup, and all of its cases go back.
+  claim succeeds == (old @claims.row(id) is some(row) and row.is_waiting(now))
+  claim if succeeds and old @claims.row(id) is some(row) {
+    @available(row.pallet) == old @available(row.pallet) + row.cases
+  }
+
   @put_back(id, Claim { ..@held_claim(id, now), status: :released })
 }
 
 // Ends a claim that nobody picked up by its deadline.
 pub fn State.lapse(edit self, id: ClaimId) {
+  claim if old @claims.row(id) is some(due) {
+    @available(due.pallet) == old @available(due.pallet) + due.cases
+  }
+
   row = @claims.get(id) else panic("a claim that's due is there")
   if row.status is not :held { panic("only a held claim is ever due") }
   @put_back(id, Claim { ..row, status: :lapsed })
@@ -112,6 +162,9 @@ fn State.put_back(edit self, id: ClaimId, ended: Claim) {
 
 // Returns the claim to hand over. A second pickup is refused, so that it's handed over only once.
 pub fn State.pick_up(edit self, id: ClaimId, now: Moment) -> Claim {
+  claim succeeds == (old @claims.row(id) is some(waiting) and waiting.is_waiting(now))
+  claim if succeeds { @claims.row(id)?.status == :collected }
+
   var row = @held_claim(id, now)
   row.status = :collected
   @save_claim(id, row)

@@ -24,6 +24,8 @@ pub PalletIndexes is store.Indexes<Label, Pallet> {
   }
 }
 
+spec fn State.available(self, label: Label) -> Int { @pallets.row(label)?.available else 0 }
+
 // Posting the same pallet again changes nothing, so the food bank can retry after a lost reply.
 pub fn State.post(
   edit self,
