@@ -20,6 +20,8 @@ pub State is store.Tables
 
 pub const database = saved_state.Database<State>.new()
 
+pub fn State.new() -> State { State {} }
+
 pub State is saved_state.Stored {
   // These are proved of every change. They also run after each, which isn't saved if one is broken.
   fn rules(before: State, after: State, edit tx: saved_state.Tx) {

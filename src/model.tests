@@ -1,0 +1,141 @@
+// Compares the state with a plain model, over generated steps. The model stores no counts and
+// never sweeps: it works everything out from the lists of what was posted and granted.
+import ./news { Feed }
+import ./state { State }
+
+// There are few of each, so that steps often meet.
+type Pantry = ann | bo
+type Lot = pears | rice
+type Key = one | two | three
+type Few = Int where 1 <= it <= 6
+
+type Step =
+  | post(Lot, cases: Few, shelf_life: Few)
+  | window(Pantry, minutes: Few)
+  | request(Pantry, Key, Lot, cases: Few)
+  | release(Pantry, Key)
+  | pick_up(Pantry, Key)
+  | wait(minutes: Few)
+
+data Post { lot: Lot, cases: Int, expires: Int }
+data Grant { pantry: Pantry, key: Key, lot: Lot, cases: Int, until: Int, ending: Text? = none }
+
+// Times are in minutes.
+data Model {
+  now: Int = 0,
+  posts: List<Post> = [],
+  windows: Map<Pantry, Int> = Map(),
+  grants: List<Grant> = [],
+}
+
+fn Grant.status(self, now: Int) -> Text {
+  @ending else if now < @until { "held" } else { "lapsed" }
+}
+
+fn Model.available(self, post: Post) -> Int {
+  taken = @grants.filter(it => it.lot == post.lot and it.status(@now) is "held" | "collected")
+  post.cases - taken.sum(it => it.cases)
+}
+
+// Returns "OK" or a refusal's code.
+fn Model.apply(edit self, step: Step) -> Text {
+  match step {
+    :post(lot, cases, shelf_life) => {
+      post = Post { lot, cases, expires: @now + shelf_life }
+      if @posts.any(it => it.lot == lot and it != post) { return "label_reused" }
+      @posts.push_unique(post)
+    }
+    :window(pantry, minutes) => @windows[pantry] = minutes
+    :request(pantry, key, lot, cases) => return @request(pantry, key, lot, cases)
+    :release(pantry, key) => return @end(pantry, key, "released")
+    :pick_up(pantry, key) => return @end(pantry, key, "collected")
+    :wait(minutes) => @now += minutes
+  }
+
+  "OK"
+}
+
+fn Model.request(edit self, pantry: Pantry, key: Key, lot: Lot, cases: Int) -> Text {
+  if @grants.first_where(it => it.pantry == pantry and it.key == key) is some(first) {
+    if first.lot != lot or first.cases != cases { return "key_reused" }
+    return if first.status(@now) == "held" { "OK" } else { first.status(@now) }
+  }
+
+  post = @posts.first_where(it => it.lot == lot) else return "no_such_pallet"
+  home_at = @now + (@windows.get(pantry) else return "no_window")
+  if post.expires <= @now { return "expired" }
+  if post.expires < home_at { return "shelf_life" }
+  if @available(post) < cases { return "not_enough" }
+  @grants.push(Grant { pantry, key, lot, cases, until: home_at })
+  "OK"
+}
+
+fn Model.end(edit self, pantry: Pantry, key: Key, ending: Str) -> Text {
+  at = @grants.find_where(it => it.pantry == pantry and it.key == key) else return "no_such_claim"
+  status = @grants[at].status(@now)
+  if status != "held" { return status }
+  @grants[at].ending = ending
+  "OK"
+}
+
+// The latest line that the bank should have heard about each pallet and claim, up to its time.
+fn Model.board(self) -> List<Text> {
+  pallets = @posts.map(post => {
+    status = if @now < post.expires { "open" } else { "expired" }
+    "PALLET {post.lot.name} {status} {@available(post)} {post.cases}"
+  })
+
+  claims = @grants.map(it => {
+    "CLAIM {it.pantry.name} {it.key.name} {it.status(@now)} {it.lot.name} {it.cases}"
+  })
+
+  (pallets + claims).sorted()
+}
+
+fn apply(edit state: State, edit now: Moment, step: Step) {
+  match step {
+    :post(lot, cases, shelf_life) => state.post(lot.name, cases, now + shelf_life * 1m, "food", now)
+    :window(pantry, minutes) => state.set_window(pantry.name, minutes * 1m)
+    :request(pantry, key, lot, cases) =>
+      _ = state.grant((pantry.name, key.name), lot.name, cases, now)
+    :release(pantry, key) => state.release((pantry.name, key.name), now)
+    :pick_up(pantry, key) => _ = state.pick_up((pantry.name, key.name), now)
+    :wait(minutes) => {
+      now += minutes * 1m
+      for id in state.claims.all_by(it => it.lapses.index).through(now).keys() { state.lapse(id) }
+      for label in state.pallets.all_by(it => it.expires.index).through(now).keys() {
+        state.expire(label)
+      }
+    }
+  }
+}
+
+// Keeps the latest line about each pallet and claim, as a client would.
+fn catch_up(edit feed: Feed, state: State, edit heard: Map<Text, Text>) {
+  while feed.is_behind(state) {
+    for line in feed.advance(state).lines() {
+      words = line.words().list()
+      subject = words.first_items(if words[0] == "PALLET" { 2 } else { 3 }).join(" ")
+      heard[subject] = line.cut_text(" 1970-").0
+    }
+  }
+}
+
+// Each Bool says whether the client reads its news after that step, or falls behind.
+test "the replies and the news agree with a plain model" (steps: List<(Step, Bool)>) {
+  var state = State.new(), now = Moment.epoch(), model = Model {}
+  var feed = Feed(:bank, state), heard = Map<Text, Text>()
+
+  // Half of the runs have a head start, so that more of their claims are granted.
+  opening: List<Step> = [:post(:pears, 6, 6), :window(:ann, 2), :request(:ann, :one, :pears, 2)]
+  for (step, is_reading) in opening[..each(0, 3)].map(step => (step, false)) + steps {
+    var outcome: Text = "OK"
+    apply(edit state, edit now, step) catch refusal { outcome = refusal.explanation().cut(' ').0 }
+
+    expect outcome == model.apply(step)
+    if is_reading {
+      catch_up(edit feed, state, edit heard)
+      expect heard.values().sorted() == model.board()
+    }
+  }
+}
