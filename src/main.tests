@@ -1,7 +1,8 @@
 // These tests run the real main on a simulated network, disk and clock.
 import tasks
 import server/scenarios {
-  checkpoint, kill, move_clock, power_loss, run_command, send_sigterm, start, wait, write_bytes,
+  checkpoint, kill, move_clock, power_loss, run_command, send_sigterm, set_disk_fault, start, wait,
+  write_bytes,
 }
 import ./clients {
   ask, available, exchange, far_off, hear, log_in, outcome, post, reconnect, with_server,
@@ -402,5 +403,79 @@ test "a pantry that logs in and lists while others claim ends up with the right 
     counts = heard.lines()
       .filter_map(line => (try line.strip_prefix("PALLET p1 open ")).cut(' ').0.to_int())
     expect counts.last() == 2 and counts.reversed().is_sorted()
+  })
+}
+
+// ## Failures
+
+fn restart_and_reconnect() {
+  power_loss()
+  start([])
+  for name in ["bank", "ann", "bo"] { reconnect(name) }
+}
+
+// This runs many times, each with a different fault inside `simulate`: a crash, a power loss, a
+// full disk or a failed sync, at each write and sync in turn.
+test "whatever fails, a confirmed claim is kept, and a resent one gets its cases once" {
+  with_pallet(() => {
+    first = simulate(() => ask("ann", "CLAIM k p1 4"))
+    restart_and_reconnect()
+
+    left = available("p1")
+    if first.starts_with("OK") { expect left == 6 }
+    if first.starts_with("ERR try_later") { expect left == 10 }
+    expect left == 6 or left == 10
+
+    second = ask("ann", "CLAIM k p1 4")
+    expect second.starts_with("OK k p1 4 ")
+    if first.starts_with("OK") { expect second == first }
+    expect available("p1") == 6
+  })
+}
+
+test "whatever fails, a resent release puts its cases back once" {
+  with_pallet(() => {
+    for pantry in ["ann", "bo"] { expect outcome(pantry, "CLAIM k p1 4") == "OK" }
+    first = simulate(() => outcome("ann", "RELEASE k"))
+    restart_and_reconnect()
+
+    second = outcome("ann", "RELEASE k")
+    expect second == "released" or (second == "OK" and first != "OK")
+    expect available("p1") == 6
+  })
+}
+
+test "a claim that isn't on disk yet is neither announced nor confirmed to its repeat" {
+  with_pallet(() => {
+    for connection in ["ann/2", "cy"] { log_in(connection) }
+    _ = hear("ann")
+    set_disk_fault(:slow(8s))
+    for ann in ["ann", "ann/2"] { expect exchange(ann, "CLAIM k p1 4\n") == "" }
+    expect hear("cy") == ""
+  })
+}
+
+test "a claim that can't be saved takes nothing, and works once there's room" {
+  with_pallet(() => {
+    set_disk_fault(:full)
+    expect outcome("ann", "CLAIM k p1 4") == "try_later"
+    expect available("p1") == 10
+    set_disk_fault(:ok)
+    expect outcome("ann", "CLAIM k p1 4") == "OK"
+    expect available("p1") == 6
+  })
+}
+
+test "a shutdown waits for a claim that has begun" {
+  with_pallet(() => {
+    set_disk_fault(:slow(1s))
+    (reply, _) = tasks.all(
+      () => ask("ann", "CLAIM k p1 4"),
+      () => {
+        wait(100ms)
+        send_sigterm()
+      },
+    )
+    expect reply.starts_with("OK k p1 4 ")
   })
 }
