@@ -141,14 +141,18 @@ pub fn State.release(edit self, id: ClaimId, now: Moment) {
   @put_back(id, Claim { ..@held_claim(id, now), status: :released })
 }
 
-// Ends a claim that nobody picked up by its deadline.
-pub fn State.lapse(edit self, id: ClaimId) {
-  claim if old @claims.row(id) is some(due) {
-    @available(due.pallet) == old @available(due.pallet) + due.cases
+// Ends a claim that nobody picked up, if its deadline has come.
+pub fn State.lapse(edit self, id: ClaimId, now: Moment) {
+  claim if old @claims.row(id) is some(due) and due.deadline <= now {
+    @claims.row(id)?.status == :lapsed
+      and @available(due.pallet) == old @available(due.pallet) + due.cases
+  } else {
+    identical(self, old self)
   }
 
   row = @claims.get(id) else panic("a claim that's due is there")
   if row.status is not :held { panic("only a held claim is ever due") }
+  if now < row.deadline { return }
   @put_back(id, Claim { ..row, status: :lapsed })
 }
 

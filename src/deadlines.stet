@@ -9,12 +9,12 @@ pub fn run() {
     () => jobs.when_due(
       database,
       state => state.claims.times(it => it.lapses),
-      (state, _, id) => state.lapse(id),
+      (state, tx, id) => state.lapse(id, tx.now),
     ),
     () => jobs.when_due(
       database,
       state => state.pallets.times(it => it.expires),
-      (state, _, label) => state.expire(label),
+      (state, tx, label) => state.expire(label, tx.now),
     ),
   )
 }

@@ -318,6 +318,19 @@ test "setting the clock back doesn't revive a pallet or a claim" {
   })
 }
 
+test "if the clock is set back, a claim and a pallet last until it reaches their times" {
+  with_pallet(() => {
+    post("p2", 5, 30m)
+    expect outcome("ann", "CLAIM k p1 4") == "OK"
+    wait(29m)
+    move_clock(-10m)
+    wait(10m)
+    expect available("p1") == 6 and available("p2") == 5
+    wait(1m)
+    expect available("p1") == 10 and available("p2") is none
+  })
+}
+
 // ## News
 
 // Returns the lines that have arrived, each up to its first time.

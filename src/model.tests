@@ -102,9 +102,12 @@ fn apply(edit state: State, edit now: Moment, step: Step) {
     :pick_up(pantry, key) => _ = state.pick_up((pantry.name, key.name), now)
     :wait(minutes) => {
       now += minutes * 1m
-      for id in state.claims.all_by(it => it.lapses.index).through(now).keys() { state.lapse(id) }
+      for id in state.claims.all_by(it => it.lapses.index).through(now).keys() {
+        state.lapse(id, now)
+      }
+
       for label in state.pallets.all_by(it => it.expires.index).through(now).keys() {
-        state.expire(label)
+        state.expire(label, now)
       }
     }
   }

@@ -46,9 +46,16 @@ pub fn State.post(
   @save_pallet(label, Pallet { contents, expires, posted: cases, available: cases })
 }
 
-// Takes a pallet off offer for good. Its counts stay as they are.
-pub fn State.expire(edit self, label: Label) {
+// Takes a pallet off offer for good, if its time has come. Its counts stay as they are.
+pub fn State.expire(edit self, label: Label, now: Moment) {
+  claim if old @pallets.row(label) is some(due) and due.expires <= now {
+    @pallets.row(label)?.status == :expired and @available(label) == due.available
+  } else {
+    identical(self, old self)
+  }
+
   var pallet = @pallets.get(label) else panic("a pallet that's due is there")
+  if now < pallet.expires { return }
   pallet.status = :expired
   @save_pallet(label, pallet)
 }

@@ -47,6 +47,18 @@ pub State is saved_state.Stored {
     )
     proved require kept_pickups
 
+    kept_lapses = tx.keeps_rule(
+      "a claim only lapses once its deadline has come",
+      lapses_are_due(before, after, tx.now),
+    )
+    proved require kept_lapses
+
+    kept_expiry = tx.keeps_rule(
+      "a pallet only expires once its time has come, and never opens again",
+      expiry_is_due_and_final(before, after, tx.now),
+    )
+    proved require kept_expiry
+
     kept_claims = tx.keeps_rule(
       "a claim is never forgotten, and only changes by ending once",
       claims_only_end(before, after),
@@ -98,6 +110,23 @@ fn pickups_are_in_time(before: State, after: State, now: Moment) -> Bool {
   after.claims.all_changes(before.claims, (_, _, new_row) => {
     row = new_row else return true
     row.status is not :collected or now < row.deadline
+  })
+}
+
+// An early lapse would offer cases that a pantry is on its way to collect.
+fn lapses_are_due(before: State, after: State, now: Moment) -> Bool {
+  after.claims.all_changes(before.claims, (_, _, new_row) => {
+    row = new_row else return true
+    row.status is not :lapsed or row.deadline <= now
+  })
+}
+
+// An expired pallet's count can still change, even after the clock has been set back.
+fn expiry_is_due_and_final(before: State, after: State, now: Moment) -> Bool {
+  after.pallets.all_changes(before.pallets, (_, old_pallet, new_pallet) => {
+    pallet = new_pallet else return true
+    if old_pallet?.status == :expired { return pallet.status is :expired }
+    pallet.status is :open or pallet.expires <= now
   })
 }
 

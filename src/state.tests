@@ -25,6 +25,13 @@ test "a claim is over at its deadline, even if it hasn't been put back yet" {
   expect state.pick_up(ann_1, noon + 30m - 1us).status == :collected
 }
 
+test "a sweep that comes a microsecond early changes nothing" {
+  var state = sample()
+  state.lapse(ann_1, noon + 30m - 1us)
+  state.expire("p1", noon + 2h - 1us)
+  expect state.revision == sample().revision
+}
+
 test "a pantry's quota is its own, and starts again each day" {
   var state = sample()
   state.post("big", 1_000_000, noon + 48h, "rice", noon)
@@ -42,7 +49,10 @@ test "a pantry's quota is its own, and starts again each day" {
 
 // Returns whether the rules allow this edit of the sample, at this time.
 fn is_allowed(now: Moment, make_edit: fn(edit State) fails Refusal) -> Bool {
-  before = sample()
+  is_allowed_from(sample(), now, make_edit)
+}
+
+fn is_allowed_from(before: State, now: Moment, make_edit: fn(edit State) fails Refusal) -> Bool {
   var after = copy before, tx = saved_state.fake_tx("", now)
   make_edit(edit after)
   saved_state.run_rules(before, after, edit tx)
@@ -73,6 +83,25 @@ test "a claim can't be picked up late" {
   expect not is_allowed(noon + 30m, state => { _ = state.pick_up(ann_1, noon) })
 }
 
+test "a claim can't lapse early" {
+  expect is_allowed(noon + 30m, state => state.lapse(ann_1, noon + 30m))
+  expect not is_allowed(noon + 30m - 1ms, state => state.lapse(ann_1, noon + 30m))
+}
+
+test "a pallet can't expire early" {
+  expect is_allowed(noon + 2h, state => state.expire("p1", noon + 2h))
+  expect not is_allowed(noon + 2h - 1ms, state => state.expire("p1", noon + 2h))
+}
+
+test "an expired pallet can't open again, though cases can still go back to it" {
+  var before = sample()
+  before.expire("p1", noon + 2h)
+
+  now = each(noon, noon + 2h)
+  expect not is_allowed_from(before, now, state => state.edit_p1(it => { it.status = :open }))
+  expect is_allowed_from(before, noon, state => state.release(ann_1, noon))
+}
+
 test "a claim can't be forgotten" {
   expect not is_allowed(noon, state => {
     state.claims.remove(ann_1)
@@ -91,8 +120,8 @@ test "a claim that has been picked up can't be put back on offer" {
 }
 
 test "a change can't be kept from the clients" {
-  expect is_allowed(noon, state => state.expire("p1"))
-  expect not is_allowed(noon, state => {
+  expect is_allowed(noon + 2h, state => state.expire("p1", noon + 2h))
+  expect not is_allowed(noon + 2h, state => {
     expect state.pallets.update("p1", pallet => { pallet.status = :expired })
   })
 }
