@@ -121,9 +121,13 @@ pub fn State.grant(edit self, id: ClaimId, label: Label, cases: Cases, now: Mome
   granted
 }
 
+fn Pallet.check_unexpired(self, now: Moment) {
+  if @status is :expired or @expires <= now { fail Refusal.expired }
+}
+
 fn Pallet.check_shelf_life(self, window: Window, now: Moment) {
+  @check_unexpired(now)
   left = @expires - now
-  if @status is :expired or left <= 0s { fail Refusal.expired }
   if left < window { fail Refusal.shelf_life(left, window) }
 }
 
@@ -166,10 +170,20 @@ fn State.put_back(edit self, id: ClaimId, ended: Claim) {
 
 // Returns the claim to hand over. A second pickup is refused, so that it's handed over only once.
 pub fn State.pick_up(edit self, id: ClaimId, now: Moment) -> Claim {
-  claim succeeds == (old @claims.row(id) is some(waiting) and waiting.is_waiting(now))
+  claim succeeds
+    == (old @claims.row(id) is some(waiting)
+      and waiting.is_waiting(now)
+      and old @pallets.row(waiting.pallet) is some(food)
+      and food.status is :open
+      and now < food.expires)
   claim if succeeds { @claims.row(id)?.status == :collected }
 
   var row = @held_claim(id, now)
+
+  // A claim can outlive its pallet if the clock is set back before `lapse` has reached it.
+  pallet = @pallets.get(row.pallet) else panic("a pallet is never removed")
+  pallet.check_unexpired(now)
+
   row.status = :collected
   @save_claim(id, row)
   row

@@ -1,8 +1,8 @@
 // These tests run the real main on a simulated network, disk and clock.
 import tasks
 import server/scenarios {
-  checkpoint, kill, move_clock, power_loss, run_command, send_sigterm, set_disk_fault, start, wait,
-  write_bytes,
+  becomes_true, checkpoint, kill, move_clock, power_loss, run_command, send_sigterm, set_disk_fault,
+  start, wait, write_bytes,
 }
 import ./clients {
   ask, available, exchange, far_off, hear, log_in, outcome, post, reconnect, with_server,
@@ -315,6 +315,23 @@ test "setting the clock back doesn't revive a pallet or a claim" {
     move_clock(-2h)
     expect outcome("bo", "CLAIM k p1 1") == "expired"
     expect outcome("bank", "PICKUP ann k") == "lapsed"
+  })
+}
+
+test "setting the clock back before the sweep reaches a claim doesn't let expired food out" {
+  with_pallet(() => {
+    post("big", 40, 2h)
+    _ = ask("ann", List.filled_by(40, i => "CLAIM k{i} big 1").join("\n"))
+    set_disk_fault(:slow(2s))
+    move_clock(2h)
+    expect becomes_true(1m, () => hear("bo").contains("PALLET big expired "))
+    move_clock(-2h)
+    set_disk_fault(:ok)
+    wait(5s)
+
+    log_in("ann/2")
+    key = exchange("ann/2", "CLAIMS\n").words().get(2) else panic("a claim is still held")
+    expect outcome("bank", "PICKUP ann {key}") == "expired"
   })
 }
 

@@ -47,6 +47,12 @@ pub State is saved_state.Stored {
     )
     proved require kept_pickups
 
+    kept_food_safe = tx.keeps_rule(
+      "expired food is never promised or handed over",
+      expired_food_stays_in(before, after, tx.now),
+    )
+    proved require kept_food_safe
+
     kept_lapses = tx.keeps_rule(
       "a claim only lapses once its deadline has come",
       lapses_are_due(before, after, tx.now),
@@ -94,7 +100,6 @@ fn counts_add_up(before: State, after: State) -> Bool {
   )
 }
 
-// With `pickups_are_in_time`, this also means that expired food is never handed over.
 fn food_outlasts_trips(before: State, after: State, now: Moment) -> Bool {
   after.claims.all_changes(before.claims, (id, old_row, new_row) => {
     if old_row is not none { return true }
@@ -110,6 +115,17 @@ fn pickups_are_in_time(before: State, after: State, now: Moment) -> Bool {
   after.claims.all_changes(before.claims, (_, _, new_row) => {
     row = new_row else return true
     row.status is not :collected or now < row.deadline
+  })
+}
+
+// A pallet that has been marked expired stays so, whatever the clock says.
+fn expired_food_stays_in(before: State, after: State, now: Moment) -> Bool {
+  after.claims.all_changes(before.claims, (_, _, new_row) => {
+    row = new_row else return true
+    if row.status is :released | :lapsed { return true }
+    after.pallets.get(row.pallet) is some(pallet)
+      and pallet.status is :open
+      and now < pallet.expires
   })
 }
 

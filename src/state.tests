@@ -83,6 +83,21 @@ test "a claim can't be picked up late" {
   expect not is_allowed(noon + 30m, state => { _ = state.pick_up(ann_1, noon) })
 }
 
+test "a pallet that's marked expired can't be claimed or picked up, though the clock is set back" {
+  var before = sample()
+  before.expire("p1", noon + 2h)
+  row = before.claims.get(ann_1) else panic("the sample has ann_1")
+
+  expect not is_allowed_from(before, noon, state => {
+    state.save_claim(ann_1, Claim { ..row, status: :collected })
+  })
+
+  expect not is_allowed_from(before, noon, state => {
+    state.save_claim(ann_2, row)
+    state.edit_p1(pallet => { pallet.available -= 4 })
+  })
+}
+
 test "a claim can't lapse early" {
   expect is_allowed(noon + 30m, state => state.lapse(ann_1, noon + 30m))
   expect not is_allowed(noon + 30m - 1ms, state => state.lapse(ann_1, noon + 30m))
