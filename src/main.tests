@@ -1,5 +1,6 @@
 // These tests run the real main on a simulated network, disk and clock.
 import tasks
+import time
 import server/scenarios {
   becomes_true, checkpoint, kill, move_clock, power_loss, run_command, send_sigterm, set_disk_fault,
   start, wait, write_bytes,
@@ -79,6 +80,20 @@ test "a label names one pallet, even after a power failure" {
     expect outcome("bank", "POST p1 41 {far_off} pears") == "label_reused"
     expect outcome("bank", "POST p1 40 {far_off} plums") == "label_reused"
     expect outcome("bank", "POST p1 40 2998-01-01T00:00:00Z pears") == "label_reused"
+  })
+}
+
+test "a repeated post doesn't restock a pallet, reopen it or announce it again" {
+  with_server(main, () => {
+    expires = time.format(Moment.from_ms(checkpoint().at) + 2h)
+    expect outcome("bank", "POST p1 10 {expires} pears") == "OK"
+    expect ask("ann", "WINDOW 30\nCLAIM k p1 4").lines().all(reply => reply.starts_with("OK"))
+    expect outcome("bank", "PICKUP ann k") == "OK"
+    wait(each(0s, 2h))
+
+    _ = hear("bo")
+    expect outcome("bank", "POST p1 10 {expires} pears") == "OK"
+    expect hear("bo") == ""
   })
 }
 
@@ -460,6 +475,18 @@ test "whatever fails, a confirmed claim is kept, and a resent one gets its cases
     expect second.starts_with("OK k p1 4 ")
     if first.starts_with("OK") { expect second == first }
     expect available("p1") == 6
+  })
+}
+
+test "whatever fails, a confirmed post is kept, and a resent one is offered once" {
+  with_server(main, () => {
+    first = simulate(() => outcome("bank", "POST p1 10 {far_off} pears"))
+    restart_and_reconnect()
+
+    if first == "OK" { expect available("p1") == 10 }
+    if first == "try_later" { expect available("p1") is none }
+    expect outcome("bank", "POST p1 10 {far_off} pears") == "OK"
+    expect available("p1") == 10
   })
 }
 

@@ -35,10 +35,46 @@ pub fn State.post(
   contents: Contents,
   now: Moment,
 ) {
+  spec is_repeat = old @pallets.row(label) is not none
+
+  // Neither a repeat nor a refusal changes anything.
+  claim if is_repeat or fails { identical(self, old self) }
+
+  // A repeat is confirmed exactly when it's the same pallet, even one that has since expired.
+  claim if old @pallets.row(label) is some(first) {
+    if first.posted == cases and first.expires == expires and first.contents == contents {
+      succeeds
+    } else {
+      fails Refusal.label_reused
+    }
+  }
+
+  // A new pallet is accepted unless it has expired, and goes on offer whole, just as it was posted.
+  claim if not is_repeat {
+    if expires <= now {
+      fails Refusal.expired
+    } else {
+      succeeds
+        and @pallets.row(label) is some(saved)
+        and saved.status is :open
+        and saved.posted == cases
+        and saved.available == cases
+        and saved.expires == expires
+        and saved.contents == contents
+    }
+  }
+
+  // No other pallet changes, and nor does any claim or window.
+  claim every other: Label {
+    other == label or @pallets.row(other) == old @pallets.row(other)
+  }
+
+  claim identical(@claims, old @claims) and identical(@windows, old @windows)
+
   if @pallets.get(label) is some(earlier) {
-    is_repeat =
+    is_same =
       earlier.posted == cases and earlier.expires == expires and earlier.contents == contents
-    if not is_repeat { fail Refusal.label_reused }
+    if not is_same { fail Refusal.label_reused }
     return
   }
 
