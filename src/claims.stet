@@ -139,7 +139,8 @@ pub fn State.release(edit self, id: ClaimId, now: Moment) {
   // A claim can be released exactly while it's waiting for pickup, and all of its cases go back.
   claim succeeds == (old @claims.row(id) is some(row) and row.is_waiting(now))
   claim if succeeds and old @claims.row(id) is some(row) {
-    @available(row.pallet) == old @available(row.pallet) + row.cases
+    @claims.row(id)?.status == :released
+      and @available(row.pallet) == old @available(row.pallet) + row.cases
   }
 
   @put_back(id, Claim { ..@held_claim(id, now), status: :released })

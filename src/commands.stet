@@ -3,30 +3,73 @@
 import server/rules
 import ./lines
 import ./protocol { BankCommand, PantryCommand }
-import ./state { database }
-import ./terms { Name }
+import ./state { ClaimId, State, database }
+import ./terms { Label, Name }
 
 pub fn run_for_bank(command: BankCommand) -> Text {
-  database.change(rules.no_caller(), (state, tx) => match command {
-    :post(label, cases, expires, contents) => {
-      state.post(label, cases, expires, contents, tx.now)
-      lines.ok
-    }
-    :pick_up(pantry, key) => lines.ok_claim(key, state.pick_up((pantry, key), tx.now))
-  })
+  database.change(rules.no_caller(), (state, tx) => apply_for_bank(edit state, command, tx.now))
 }
 
 pub fn run_for_pantry(pantry: Name, command: PantryCommand) -> Text {
-  database.change(rules.no_caller(), (state, tx) => match command {
+  database.change(rules.no_caller(), (state, tx) => {
+    apply_for_pantry(edit state, pantry, command, tx.now)
+  })
+}
+
+fn apply_for_bank(edit state: State, command: BankCommand, now: Moment) -> Text {
+  // The bank changes no window, and no claim but the one that it hands over.
+  claim identical(state.windows, old state.windows)
+  claim every id: ClaimId {
+    command == :pick_up(id.0, id.1) or state.claims.row(id) == old state.claims.row(id)
+  }
+
+  match command {
+    :post(label, cases, expires, contents) => {
+      state.post(label, cases, expires, contents, now)
+      lines.ok
+    }
+    :pick_up(pantry, key) => lines.ok_claim(key, state.pick_up((pantry, key), now))
+  }
+}
+
+fn apply_for_pantry(edit state: State, pantry: Name, command: PantryCommand, now: Moment) -> Text {
+  // Other pantries' claims and windows stay as they were.
+  claim every id: ClaimId {
+    id.0 == pantry or state.claims.row(id) == old state.claims.row(id)
+  }
+
+  claim every name: Name {
+    name == pantry or state.windows.row(name) == old state.windows.row(name)
+  }
+
+  // A pantry never posts a pallet, or records a pickup.
+  claim every label: Label {
+    (state.pallets.row(label) is none) == (old state.pallets.row(label) is none)
+  }
+
+  claim every id: ClaimId {
+    if state.claims.row(id)?.status == :collected {
+      state.claims.row(id) == old state.claims.row(id)
+    }
+  }
+
+  // Its own window is the one that it last declared, which is what its claims are judged by.
+  claim if command is :set_window(declared) {
+    succeeds and state.windows.row(pantry) == declared
+  } else {
+    identical(state.windows, old state.windows)
+  }
+
+  match command {
     :set_window(window) => {
       state.set_window(pantry, window)
       lines.ok
     }
     :claim_cases(key, label, cases) =>
-      lines.ok_claim(key, state.grant((pantry, key), label, cases, tx.now))
+      lines.ok_claim(key, state.grant((pantry, key), label, cases, now))
     :release(key) => {
-      state.release((pantry, key), tx.now)
+      state.release((pantry, key), now)
       lines.ok
     }
-  })
+  }
 }
