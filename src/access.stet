@@ -23,6 +23,17 @@ pub fn read_tokens() -> config.Tokens {
 }
 
 pub fn identify(socket: net.Conn, token: Str, tokens: config.Tokens) -> Caller {
+  // A client is whoever its token belongs to, and only the name `bank` is the food bank.
+  claim before auth_throttle.verify_token_text(_, checked, _) { checked == token }
+  claim if succeeds {
+    any auth_throttle.verify_token_text returned :valid(owner) {
+      match result {
+        :bank => owner == "bank"
+        :pantry(pantry) => owner == pantry and owner != "bank"
+      }
+    }
+  }
+
   match auth_throttle.verify_token_text(socket, token, tokens) {
     :valid(name) if name == bank_name => :bank
     :valid(name) => :pantry(Name.of(name) else panic("read_tokens checked the names"))

@@ -10,9 +10,40 @@ import server/config
 import server/listener
 import server/saved_state
 import ./access
+import ./commands
 import ./deadlines
-import ./state { database }
+import ./state { State, database }
 import ./talk
+import ./terms
+
+// Every write is a command or a sweep, so a new kind can't get around the claims in commands.stet.
+claim never uses saved_state.Database.change except [
+  commands.run_for_bank,
+  commands.run_for_pantry,
+  deadlines.run,
+]
+
+// Only a connection that has logged in as the bank posts a pallet or records a pickup.
+claim before State.post inside talk.handle_connection { access.identify returned :bank }
+claim before State.pick_up inside talk.handle_connection { access.identify returned :bank }
+
+// A pantry acts only under the name that it logged in with.
+claim before State.set_window(pantry: name) inside talk.handle_connection { is_pantry(name) }
+claim before State.grant(id: id) inside talk.handle_connection { is_pantry(id.0) }
+claim before State.release(id: id) inside talk.handle_connection { is_pantry(id.0) }
+
+// Claims are only listed or announced for the client that logged in.
+claim before State.held_claims(caller: viewer) inside talk.handle_connection { is_client(viewer) }
+
+claim before State.claims_changed(caller: viewer) inside talk.handle_connection {
+  is_client(viewer)
+}
+
+spec fn is_client(caller: access.Caller) -> Bool {
+  any access.identify returned found { found == caller }
+}
+
+spec fn is_pantry(name: terms.Name) -> Bool { is_client(:pantry(name)) }
 
 data Options is cli.Cli {
   listen: net.Address,  // where clients connect

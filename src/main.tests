@@ -20,6 +20,15 @@ test "a token says who the client is" {
   })
 }
 
+test "a pantry can't become another client by logging in again" {
+  with_pallet(() => {
+    expect outcome("bo", "CLAIM k p1 4") == "OK"
+    expect outcome("ann", "LOGIN token-for-{each("bank", "bo")}-0123456789") == "bad_request"
+    expect outcome("ann", "PICKUP bo k") == "forbidden"
+    expect outcome("ann", "RELEASE k") == "no_such_claim"
+  })
+}
+
 test "a client without a good token is disconnected, and its later lines aren't run" {
   with_server(main, () => {
     (greeting, code) =
