@@ -203,6 +203,10 @@ fn State.save_claim(edit self, id: ClaimId, row: Claim) {
 
 // ## Reading
 
+pub spec fn may_see(caller: Caller, id: ClaimId) -> Bool {
+  caller is :bank or caller == :pantry(id.0)
+}
+
 // Returns the next `limit` held claims that the caller may see, by pantry and then by key.
 pub fn State.held_claims(
   self,
@@ -210,6 +214,10 @@ pub fn State.held_claims(
   after: ClaimId?,
   limit: Size,
 ) -> List<(ClaimId, Claim)> {
+  claim every (id, row) in result {
+    may_see(caller, id) and @claims.row(id) == row and row.status is :held
+  }
+
   held = @claims.all_by(it => it.held).after(after)
   match caller {
     :bank => held.limit(limit).to_list()
@@ -224,6 +232,8 @@ pub fn State.claims_changed(
   since: Int,
   limit: Size,
 ) -> List<(ClaimId, Claim)> {
+  claim every (id, row) in result { may_see(caller, id) and @claims.row(id) == row }
+
   match caller {
     :bank => @claims.all_by(it => it.revision).after(since).limit(limit).to_list()
     :pantry(name) => @claims

@@ -32,7 +32,12 @@ fn apply_for_bank(edit state: State, command: BankCommand, now: Moment) -> Text 
   }
 }
 
-fn apply_for_pantry(edit state: State, pantry: Name, command: PantryCommand, now: Moment) -> Text {
+pub fn apply_for_pantry(
+  edit state: State,
+  pantry: Name,
+  command: PantryCommand,
+  now: Moment,
+) -> Text {
   // Other pantries' claims and windows stay as they were.
   claim every id: ClaimId {
     id.0 == pantry or state.claims.row(id) == old state.claims.row(id)

@@ -416,6 +416,38 @@ test "everyone hears each count, but only its pantry and the bank hear of a clai
   })
 }
 
+// Bo is sent the same lines in each of these worlds. Only the count of cases is public.
+test "a pantry can't tell who claimed the cases, under what key and window, or if they've gone" {
+  with_pallet(() => {
+    log_in("cy")
+    _ = hear("bo")
+    (pantry, key) = (each("ann", "cy"), each("k", "secret"))
+    expect outcome(pantry, "WINDOW {each(20, 45)}") == "OK"
+    expect outcome(pantry, "CLAIM {key} p1 4") == "OK"
+    if each(false, true) { expect outcome("bank", "PICKUP {pantry} {key}") == "OK" }
+
+    requests = [
+      "CLAIMS", "LIST", "RELEASE k", "PICKUP ann k", "CLAIM k p1 7", "CLAIM k p1 1", "CLAIMS",
+    ]
+    heard = exchange("bo", "{requests.join("\n")}\n").lines()
+    expect heard.map(line => copy line.cut_text(" 2027-").0) == [
+      "PALLET p1 open 6 10",
+      "OK",
+      "PALLET p1 open 6 10",
+      "OK",
+      "ERR no_such_claim the pantry has no claim with that key",
+      "ERR forbidden that command isn't for this kind of client",
+      "ERR not_enough the pallet has 6 cases available",
+      "OK k p1 1",
+      "CLAIM bo k held p1 1",
+      "PALLET p1 open 5 10",
+      "CLAIM bo k held p1 1",
+      "OK",
+    ]
+    expect ask("bo/2", "LOGIN token-for-bo-0123456789") == "OK pantry bo 30"
+  })
+}
+
 test "news doesn't disturb a request that has only partly arrived" {
   with_pallet(() => {
     _ = exchange("ann", "CLAIM k p")

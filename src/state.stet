@@ -1,9 +1,11 @@
 // The stored data, and the rules that every change to it has to follow.
-part pallets, claims
+part pallets, claims, privacy
 
 import server/saved_state
 import server/store
 import ./access { Caller }
+import ./commands
+import ./protocol { PantryCommand }
 import ./refusal { Refusal }
 import ./terms { CaseCount, Cases, ClaimKey, Contents, Label, Name, Window }
 

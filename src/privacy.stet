@@ -1,0 +1,45 @@
+// Proves that the reply to a pantry's command gives away nothing about another pantry. Nothing
+// calls this code. It's a part of state so that it can put any row at all in the tables.
+part of state
+
+type Outcome = replied(Text) | refused(Refusal)
+
+fn outcome_of(edit state: State, pantry: Name, command: PantryCommand, now: Moment) -> Outcome {
+  :replied(commands.apply_for_pantry(edit state, pantry, command, now) catch refusal {
+    return :refused(refusal)
+  })
+}
+
+// Adding, changing or removing another pantry's claim or window makes no difference to the reply or
+// the refusal. The pallets stay as they are, since their counts are public.
+pub fn other_pantries_change_no_reply(
+  edit state: State,
+  pantry: Name,
+  command: PantryCommand,
+  now: Moment,
+  other: ClaimId,
+  other_claim: Claim?,
+  other_window: Window?,
+) -> Bool fails nothing {
+  claim result
+
+  if other.0 == pantry { return true }
+  var changed = copy state
+  if other_claim is some(row) {
+    // allow(lost-edit): the copy is only there to be compared with the original.
+    changed.claims.put(other, row)
+  } else {
+    changed.claims.remove(other)
+  }
+
+  if other_window is some(window) {
+    changed.windows.put(other.0, window)
+  } else {
+    changed.windows.remove(other.0)
+  }
+
+  // A quota counts just the pantry's own claims.
+  prove changed.claims_today(pantry, now) == state.claims_today(pantry, now)
+
+  outcome_of(edit state, pantry, command, now) == outcome_of(edit changed, pantry, command, now)
+}
