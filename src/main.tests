@@ -457,21 +457,42 @@ test "news doesn't disturb a request that has only partly arrived" {
   })
 }
 
+// Posts about twice what the network holds for a client, and returns the labels.
+fn post_until_idle_clients_stall() -> List<Text> {
+  labels = List.filled_by(250, i => "q{i}")
+  posts = labels.map(label => "POST {label} 5 {far_off} {"x".repeat(500)}")
+  for batch in posts.chunks(25) {
+    expect ask("bank", batch.join("\n")).lines() == List.filled(25, "OK")
+  }
+
+  labels
+}
+
 test "a client that stops reading holds up nobody, and then catches up" {
   with_pallet(() => {
     log_in("cy")
-
-    // This is about twice what the network holds for a client.
-    labels = List.filled_by(250, i => "q{i}")
-    posts = labels.map(label => "POST {label} 5 {far_off} {"x".repeat(500)}")
-    for batch in posts.chunks(25) {
-      expect ask("bank", batch.join("\n")).lines() == List.filled(25, "OK")
-    }
-
+    labels = post_until_idle_clients_stall()
     for key in ["a", "b"] { expect outcome("ann", "CLAIM {key} q0 1") == "OK" }
 
     counts = hear("cy").lines().map(line => copy line.cut_text(" 2999-").0)
     expect counts == labels.map(label => "PALLET {label} open 5 5") + ["PALLET q0 open 3 5"]
+  })
+}
+
+test "a pantry that's several batches behind hears of each of its claims, and of no other's" {
+  with_pallet(() => {
+    log_in("ann/2")
+    _ = post_until_idle_clients_stall()
+    keys = List.filled_by(120, i => "q{i}")
+    for pantry in ["ann", "bo"] {
+      _ = ask(pantry, keys.map(key => "CLAIM {key} {key} 1").join("\n"))
+    }
+
+    expect outcome("ann", "RELEASE q0") == "OK"
+
+    heard = headlines("ann/2").filter(line => line.starts_with("CLAIM "))
+    held = keys[1..].map(key => "CLAIM ann {key} held {key} 1")
+    expect heard == held + ["CLAIM ann q0 released q0 1"]
   })
 }
 

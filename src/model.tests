@@ -1,13 +1,16 @@
 // Compares the state with a plain model, over generated steps. The model stores no counts and
 // never sweeps: it works everything out from the lists of what was posted and granted.
+import ./access { Caller }
 import ./news { Feed }
 import ./state { State }
 
 // There are few of each, so that steps often meet.
 type Pantry = ann | bo
+type Viewer = bank | ann | bo
 type Lot = pears | rice
 type Key = one | two | three
 type Few = Int where 1 <= it <= 6
+type SmallBatch = Int where 1 <= it <= 3
 
 type Step =
   | post(Lot, cases: Few, shelf_life: Few)
@@ -78,14 +81,15 @@ fn Model.end(edit self, pantry: Pantry, key: Key, ending: Str) -> Text {
   "OK"
 }
 
-// The latest line that the bank should have heard about each pallet and claim, up to its time.
-fn Model.board(self) -> List<Text> {
+// The latest line that this client should have heard about each pallet and claim, up to its time.
+fn Model.board(self, viewer: Viewer) -> List<Text> {
   pallets = @posts.map(post => {
     status = if @now < post.expires { "open" } else { "expired" }
     "PALLET {post.lot.name} {status} {@available(post)} {post.cases}"
   })
 
-  claims = @grants.map(it => {
+  visible = @grants.filter(it => viewer is :bank or viewer.name == it.pantry.name)
+  claims = visible.map(it => {
     "CLAIM {it.pantry.name} {it.key.name} {it.status(@now)} {it.lot.name} {it.cases}"
   })
 
@@ -113,32 +117,74 @@ fn apply(edit state: State, edit now: Moment, step: Step) {
   }
 }
 
-// Keeps the latest line about each pallet and claim, as a client would.
-fn catch_up(edit feed: Feed, state: State, edit heard: Map<Text, Text>) {
-  while feed.is_behind(state) {
-    for line in feed.advance(state).lines() {
-      words = line.words().list()
-      subject = words.first_items(if words[0] == "PALLET" { 2 } else { 3 }).join(" ")
-      heard[subject] = line.cut_text(" 1970-").0
-    }
+// `heard` has the latest line about each pallet and claim, as a client would keep it.
+data Client { viewer: Viewer, feed: Feed, heard: Map<Text, Text> = Map() }
+
+fn Viewer.caller(self) -> Caller {
+  if self is :bank { :bank } else { :pantry(@name) }
+}
+
+fn connect(viewer: Viewer, state: State) -> Client {
+  Client { viewer, feed: Feed(viewer.caller(), state) }
+}
+
+// Whatever a client is sent has to be true now, and meant for it.
+fn Client.hear(edit self, text: Str, model: Model) {
+  for line in text.lines() {
+    words = line.words().list()
+    subject = words.first_items(if words[0] == "PALLET" { 2 } else { 3 }).join(" ")
+    (headline, _) = line.cut_text(" 1970-")
+    expect model.board(@viewer).has(headline)
+    @heard[subject] = headline
   }
 }
 
-// Each Bool says whether the client reads its news after that step, or falls behind.
-test "the replies and the news agree with a plain model" (steps: List<(Step, Bool)>) {
-  var state = State.new(), now = Moment.epoch(), model = Model {}
-  var feed = Feed(:bank, state), heard = Map<Text, Text>()
+fn Client.read_batch(edit self, state: State, model: Model, batch_size: SmallBatch) {
+  @hear(@feed.advance(state, batch_size), model)
+}
 
-  // Half of the runs have a head start, so that more of their claims are granted.
-  opening: List<Step> = [:post(:pears, 6, 6), :window(:ann, 2), :request(:ann, :one, :pears, 2)]
-  for (step, is_reading) in opening[..each(0, 3)].map(step => (step, false)) + steps {
+fn Client.catch_up(edit self, state: State, model: Model, batch_size: SmallBatch) {
+  while @feed.is_behind(state) { @read_batch(state, model, batch_size) }
+  expect @heard.values().sorted() == model.board(@viewer)
+}
+
+// What a client does after a step.
+type Reading = falls_behind | reads_a_batch | catches_up
+
+// With the longer openings, more claims are granted, and the first batch of news is already full.
+const opening: List<Step> = [
+  :post(:pears, 6, 6),
+  :window(:ann, 2),
+  :request(:ann, :one, :pears, 2),
+  :post(:rice, 6, 4),
+  :window(:bo, 3),
+  :request(:bo, :one, :rice, 1),
+  :request(:ann, :two, :rice, 1),
+  :request(:bo, :two, :pears, 1),
+]
+
+// The three Readings are the bank's, Ann's and Bo's.
+test "the replies and each client's news agree with a plain model" (
+  steps: List<(Step, [Reading; 3])>,
+  batch_size: SmallBatch,
+) {
+  var state = State.new(), now = Moment.epoch(), model = Model {}
+  var clients = Viewer.all.map(viewer => connect(viewer, state))
+
+  head_start = opening[..each(0, 3, 8)].map(step => (step, [Reading.falls_behind; 3]))
+  for (step, readings) in head_start + steps {
     var outcome: Text = "OK"
     apply(edit state, edit now, step) catch refusal { outcome = refusal.explanation().cut(' ').0 }
-
     expect outcome == model.apply(step)
-    if is_reading {
-      catch_up(edit feed, state, edit heard)
-      expect heard.values().sorted() == model.board()
+
+    for i, reading in readings {
+      match reading {
+        :falls_behind => {}
+        :reads_a_batch => clients[i].read_batch(state, model, batch_size)
+        :catches_up => clients[i].catch_up(state, model, batch_size)
+      }
     }
   }
+
+  for edit client in clients { client.catch_up(state, model, batch_size) }
 }

@@ -5,8 +5,9 @@
 // before the client is ready, it's sent only the latest.
 import ./access { Caller }
 import ./lines
-import ./listings { batch_size }
 import ./state { State }
+
+pub type BatchSize = Size where it >= 1
 
 // The client has been sent every row that it may see, up to these revisions.
 pub type Feed { caller: Caller, pallets_through: Int, claims_through: Int }
@@ -20,8 +21,8 @@ pub fn Feed.is_behind(self, state: State) -> Bool {
   min(@pallets_through, @claims_through) < state.revision
 }
 
-// Returns the next batch of lines, which may be empty.
-pub fn Feed.advance(edit self, state: State) -> Text {
+// Returns the next lines, about at most `batch_size` claims and as many pallets. There may be none.
+pub fn Feed.advance(edit self, state: State, batch_size: BatchSize) -> Text {
   claims = state.claims_changed(@caller, @claims_through, batch_size)
   pallets = state.pallets_changed(@pallets_through, batch_size)
 

@@ -73,7 +73,7 @@ fn serve_requests(edit connection: listener.Connection, caller: Caller) {
 // Sends the client news until its next line arrives.
 fn next_line(edit connection: listener.Connection, edit feed: Feed) -> List<u8> {
   loop {
-    connection.send(feed.advance(database.state()))
+    connection.send(feed.advance(database.state(), listings.batch_size))
     connection.mark_idle()  // A shutdown doesn't wait for a connection that is between requests.
     more = database.watch(state => feed.is_behind(state)) catch failure {
       Log.line("can't watch for changes: {failure}")
