@@ -232,15 +232,41 @@ pub fn State.claims_changed(
   since: Int,
   limit: Size,
 ) -> List<(ClaimId, Claim)> {
-  claim every (id, row) in result { may_see(caller, id) and @claims.row(id) == row }
+  claim result.size <= limit
+  claim every (id, row) in result {
+    may_see(caller, id) and @claims.row(id) == row and row.revision > since
+  }
+
+  claim every id: ClaimId {
+    if may_see(caller, id) and @claims.row(id) is some(changed) and changed.revision > since {
+      result.has((id, changed))
+        or (result.size == limit
+          and every (_, earlier) in result { earlier.revision <= changed.revision })
+    }
+  }
 
   match caller {
     :bank => @claims.all_by(it => it.revision).after(since).limit(limit).to_list()
-    :pantry(name) => @claims
-      .all_by(it => it.pantry_and_revision)
-      .under(name)
-      .after((name, since))
-      .limit(limit)
-      .to_list()
+    :pantry(name) => {
+      later = @claims.all_by(it => it.pantry_and_revision).after((name, since))
+      prove @reaches_changes(later.plan, name, since)
+      own = later.under(name)
+      prove @reaches_changes(own.plan, name, since)
+      own.limit(limit).to_list()
+    }
+  }
+}
+
+// Whether a walk includes each of this pantry's claims that has changed since a revision.
+spec fn State.reaches_changes(
+  self,
+  walk: store.WalkPlan<ClaimId, Claim>,
+  pantry: Name,
+  since: Int,
+) -> Bool {
+  every id: ClaimId {
+    if id.0 == pantry and @claims.row(id) is some(row) and row.revision > since {
+      walk.rows.get(id) == some(row)
+    }
   }
 }

@@ -5,29 +5,81 @@
 // before the client is ready, it's sent only the latest.
 import ./access { Caller }
 import ./lines
-import ./state { State }
+import ./state { Claim, ClaimId, Pallet, State, may_see }
+import ./terms { Label }
 
 pub type BatchSize = Size where it >= 1
 
 // The client has been sent every row that it may see, up to these revisions.
 pub type Feed { caller: Caller, pallets_through: Int, claims_through: Int }
 
+data Batch { claims: List<(ClaimId, Claim)>, pallets: List<(Label, Pallet)> }
+
+// Whether the client has yet to be sent this pallet or claim as it is in `state`.
+spec fn Feed.owes_pallet(self, state: State, label: Label) -> Bool {
+  state.pallets.row(label) is some(pallet) and pallet.revision > @pallets_through
+}
+
+spec fn Feed.owes_claim(self, state: State, id: ClaimId) -> Bool {
+  may_see(@caller, id) and state.claims.row(id) is some(row) and row.revision > @claims_through
+}
+
+// Each change takes a later revision than `state` has, so this means that it will be owed.
+spec fn Feed.is_not_ahead_of(self, state: State) -> Bool {
+  @pallets_through <= state.revision and @claims_through <= state.revision
+}
+
 // Starts with whatever happens after `state`.
 pub fn Feed.new(caller: Caller, state: State) -> Feed {
+  claim result.caller == caller and result.is_not_ahead_of(state)
+
   Feed { caller, pallets_through: state.revision, claims_through: state.revision }
 }
 
 pub fn Feed.is_behind(self, state: State) -> Bool {
+  // A feed only rests when it owes nothing.
+  claim if state.has_sound_revisions() and not result {
+    every label: Label { not @owes_pallet(state, label) }
+      and every id: ClaimId { not @owes_claim(state, id) }
+  }
+
   min(@pallets_through, @claims_through) < state.revision
 }
 
 // Returns the next lines, about at most `batch_size` claims and as many pallets. There may be none.
 pub fn Feed.advance(edit self, state: State, batch_size: BatchSize) -> Text {
-  claims = state.claims_changed(@caller, @claims_through, batch_size)
-  pallets = state.pallets_changed(@pallets_through, batch_size)
+  batch = @next_batch(state, batch_size)
+  lines.claims(batch.claims) + lines.pallets(batch.pallets)
+}
+
+fn Feed.next_batch(edit self, state: State, size: BatchSize) -> Batch {
+  // Nothing is skipped: whatever was owed is either in this batch or still owed.
+  claim if state.has_sound_revisions() {
+    every label: Label {
+      if (old self).owes_pallet(state, label) and state.pallets.row(label) is some(pallet) {
+        result.pallets.has((label, pallet)) or @owes_pallet(state, label)
+      }
+    }
+  }
+
+  claim if state.has_sound_revisions() {
+    every id: ClaimId {
+      if (old self).owes_claim(state, id) and state.claims.row(id) is some(row) {
+        result.claims.has((id, row)) or @owes_claim(state, id)
+      }
+    }
+  }
+
+  // It moves on until it has caught up, and never gets ahead.
+  claim @pallets_through > old @pallets_through or @pallets_through == state.revision
+  claim @claims_through > old @claims_through or @claims_through == state.revision
+  claim if state.has_sound_revisions() { @is_not_ahead_of(state) }
+
+  claims = state.claims_changed(@caller, @claims_through, size)
+  pallets = state.pallets_changed(@pallets_through, size)
 
   // Only a full batch can have left anything out.
-  @claims_through = claims.get(batch_size - 1)?.1.revision else state.revision
-  @pallets_through = pallets.get(batch_size - 1)?.1.revision else state.revision
-  lines.claims(claims) + lines.pallets(pallets)
+  @claims_through = claims.get(size - 1)?.1.revision else state.revision
+  @pallets_through = pallets.get(size - 1)?.1.revision else state.revision
+  Batch { claims, pallets }
 }

@@ -110,5 +110,19 @@ pub fn State.open_pallets(self, after: Label?, limit: Size) -> List<(Label, Pall
 
 // Returns the first `limit` pallets that have changed since a revision, in the order of revisions.
 pub fn State.pallets_changed(self, since: Int, limit: Size) -> List<(Label, Pallet)> {
+  claim result.size <= limit
+  claim every (label, pallet) in result {
+    @pallets.row(label) == pallet and pallet.revision > since
+  }
+
+  // A change is only left out if the list is full of ones that came no later.
+  claim every label: Label {
+    if @pallets.row(label) is some(changed) and changed.revision > since {
+      result.has((label, changed))
+        or (result.size == limit
+          and every (_, earlier) in result { earlier.revision <= changed.revision })
+    }
+  }
+
   @pallets.all_by(it => it.revision).after(since).limit(limit).to_list()
 }
