@@ -318,6 +318,21 @@ test "a claim that nobody picks up goes back on offer when the trip should have 
   })
 }
 
+test "when a pickup races the deadline, the cases are either handed over or put back" {
+  with_pallet(() => {
+    granted = ask("ann", "CLAIM k p1 4").words().get(4) else panic("a grant has a deadline")
+    deadline = time.parse(granted) else panic("a deadline is a time")
+
+    // The request takes a millisecond to arrive.
+    (offset, expected) = each((-2ms, "OK"), (-1ms, "lapsed"), (0ms, "lapsed"))
+    wait(deadline + offset - Moment.from_ms(checkpoint().at))
+
+    expect outcome("bank", "PICKUP ann k") == expected
+    wait(5s)
+    expect available("p1") == if expected == "OK" { 6 } else { 10 }
+  })
+}
+
 test "deadlines that passed while the server was down are met when it starts" {
   with_pallet(() => {
     post("p2", 5, 40m)
@@ -560,6 +575,23 @@ test "whatever fails, a resent release puts its cases back once" {
 
     second = outcome("ann", "RELEASE k")
     expect second == "released" or (second == "OK" and first != "OK")
+    expect available("p1") == 6
+  })
+}
+
+test "whatever fails, a claim is handed over once, and its cases don't go back on offer" {
+  with_pallet(() => {
+    expect outcome("ann", "CLAIM k p1 4") == "OK"
+    first = simulate(() => outcome("bank", "PICKUP ann k"))
+    restart_and_reconnect()
+
+    second = outcome("bank", "PICKUP ann k")
+    if first == "OK" { expect second == "collected" }
+    if first == "try_later" { expect second == "OK" }
+    expect second is "OK" | "collected"
+
+    move_clock(1h)
+    wait(5s)
     expect available("p1") == 6
   })
 }
