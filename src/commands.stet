@@ -17,6 +17,8 @@ pub fn run_for_pantry(pantry: Name, command: PantryCommand) -> Text {
 }
 
 fn apply_for_bank(edit state: State, command: BankCommand, now: Moment) -> Text {
+  claim if fails { identical(state, old state) }
+
   // The bank changes no window, and no claim but the one that it hands over.
   claim identical(state.windows, old state.windows)
   claim every id: ClaimId {
@@ -38,6 +40,8 @@ pub fn apply_for_pantry(
   command: PantryCommand,
   now: Moment,
 ) -> Text {
+  claim if fails { identical(state, old state) }
+
   // Other pantries' claims and windows stay as they were.
   claim every id: ClaimId {
     id.0 == pantry or state.claims.row(id) == old state.claims.row(id)
