@@ -10,8 +10,10 @@
 3. A request takes effect whole, or changes nothing.
 4. A pantry that sends a claim again never gets the cases twice, even after a reconnect, a release or a restart.
 5. What the server has confirmed survives a crash or a power failure.
-6. Only the food bank posts pallets and hands them over, and no pantry can see or release another's claims.
+6. Only the food bank posts pallets and hands them over, and no pantry can see or change another's claims or window.
 7. A connected pantry hears of every new pallet, and is never left with an old count.
+8. Nothing ends early: a claim doesn't lapse before its deadline, and a pallet doesn't expire before its time.
+9. An expired pallet never opens again, and its food is never handed over.
 
 ## Other rules
 - Tokens are read at startup, so adding or removing a client takes a restart. The server won't start without a token named `bank`.

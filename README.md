@@ -86,18 +86,35 @@ The server may also end a connection with `BYE shutdown`, `full`, `timeout` or `
 
 ## What's proved
 
-These hold for every change that the server can save. The proofs take the store library's word for how its tables work.
+The proofs take the store library's word for how its tables and indexes work. Times are by the server's clock.
+
+**Every change that the server can save** keeps these rules, which are also checked before each save:
 - A pallet's available cases, plus those in its held and collected claims, equal what was posted. What was posted never changes.
-- No claim is granted when the shelf life is shorter than the pantry's window, and no pickup is recorded once the claim's deadline has passed or the food has expired.
+- No claim is granted when the shelf life is shorter than the pantry's window, and no pickup is recorded once the claim's deadline has come.
+- Nothing is granted or picked up from a pallet whose time has come, or that has been marked expired.
+- A claim lapses only once its deadline has come. A pallet is marked expired only once its time has come, and never opens again.
 - A claim is never forgotten or resized, and ends at most once.
 
-These are about the functions in src/claims.stet that the commands call:
-- A claim under a key that the pantry has used before changes nothing, and nor does one that's refused.
-- A new claim from a pantry with a window is granted exactly when the food will last, the cases are there and the pantry is within its quota. It takes just the cases that were asked for. If the food won't last, that's the reason given.
-- A claim can be released or picked up exactly while it's held and before its deadline. A release or a lapse puts all of its cases back.
+**Each command,** as the functions in src/commands.stet, src/pallets.stet and src/claims.stet carry it out. These start after parsing, and stop before the reply is put into words.
+- A refused command changes nothing. Nor does a post under a label that's in use, or a claim under a key that the pantry has used before.
+- A new post is accepted exactly when it hasn't expired. It's saved as it was given, with all of its cases on offer, and nothing else changes. A repeat is confirmed exactly when it's the same pallet.
+- A new claim from a pantry with a window is granted exactly when the food will last, the cases are there and the pantry is within its quota. It takes just the cases that were asked for, until the end of the window. If the food won't last, that's the reason given.
+- A claim can be released exactly while it's held and before its deadline, and picked up exactly when, besides that, its food hasn't expired. A release or a lapse puts all of its cases back.
+
+**Who may do and see what.** These trust the library that says whose token a client sent.
+- Only a connection that logged in with the bank's token posts a pallet or records a pickup. A pantry declares windows, claims and releases only under its own name.
+- A pantry's command leaves other pantries' claims and windows as they were. The bank changes no window, and no claim but the one that it hands over.
+- The reply to `WINDOW`, `CLAIM` or `RELEASE`, even a refusal, is the same whatever claims and windows other pantries have, given the same pallets. Their counts are public. This says nothing about how long a reply takes.
+- The two functions that fetch claims, for `CLAIMS` and for news, give a pantry only its own, and are only called for the client that logged in. That no other line gives away a claim or a window is only tested.
+
+**News.** Each change to a pallet or a claim is owed to every connected client that may see it. The next batch for a client skips nothing: whatever it was owed is in the batch as it now stands, or is still owed. Each batch moves the client on, and it only counts as caught up when it's owed nothing. This is about which rows are chosen, in data that this server wrote. Waking the connection and sending the lines are only tested.
 
 ## What's only tested
 
-Parsing and the text of replies, logins and who may do or see what, listings and news, counting toward the quota, and that claims lapse and pallets expire on time. So is the store's part: that simultaneous requests take effect one at a time, and that what's confirmed survives a crash, a power loss or a bad disk.
+- Parsing, that each command passes its arguments on, and the text of replies and news.
+- That a good token is accepted, and that `LIST` and `CLAIMS` leave nothing out.
+- Counting toward the quota.
+- That the timers do run, so that claims lapse and pallets expire soon after their times.
+- The store's part: that simultaneous requests take effect one at a time, and that what's confirmed survives a crash, a power loss or a bad disk.
 
-src/main.tests runs the whole server on a simulated network, disk and clock, src/model.tests compares the state with a plain model, and test/run.stet has 200 pantries claim at once from the real build.
+src/main.tests runs the whole server on a simulated network, disk and clock. src/model.tests compares the replies, and the news that the bank and two pantries hear in batches of one to three, with a plain model. src/state.tests checks that the rules refuse bad changes, and test/run.stet has 200 pantries claim at once from the real build.
