@@ -20,6 +20,7 @@ pub fn other_pantries_change_no_reply(
   other: ClaimId,
   other_claim: Claim?,
   other_window: Window?,
+  other_revision: Int,
 ) -> Bool fails nothing {
   claim result
 
@@ -37,6 +38,8 @@ pub fn other_pantries_change_no_reply(
   } else {
     changed.windows.remove(other.0)
   }
+
+  changed.revision = other_revision  // This counts everyone's changes, so it's a secret too.
 
   // A quota counts just the pantry's own claims.
   prove changed.claims_today(pantry, now) == state.claims_today(pantry, now)
