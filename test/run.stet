@@ -7,21 +7,26 @@ import streams
 
 const pantry_count = 200
 const pallet_count = 5_000
+const max_open_files = 512  // The server's limit, which is low enough for one client to reach.
 const far_off = "2999-01-01T00:00:00.000Z"
 
 type Client { socket: net.Conn, reader: streams.LineReader }
 
 fn token(name: Str) -> Text { "token-for-{name}-0123456789" }
 
-fn log_in(port: net.Port, name: Str) -> Client {
+// Returns none if the server turns the client away.
+fn try_to_log_in(port: net.Port, name: Str) -> Client? {
   var client = Client {
     socket: net.connect("127.0.0.1", port),
     reader: streams.LineReader.new(2_000),
   }
 
   client.send("LOGIN {token(name)}")
-  if not client.reply().starts_with("OK") { panic("{name} couldn't log in") }
-  client
+  if client.line().starts_with("OK") { client } else { none }
+}
+
+fn log_in(port: net.Port, name: Str) -> Client {
+  try_to_log_in(port, name) else panic("{name} couldn't log in")
 }
 
 fn Client.send(self, line: Str) { @socket.add("{line}\n".bytes) }
@@ -43,7 +48,8 @@ fn start_server(port: net.Port) -> exec.Child {
   program = Env.get("PROGRAM") else panic("PROGRAM isn't set")
   names = List.filled_by(pantry_count, i => "pantry-{i}") + ["bank"]
   tokens = names.map(name => "{name}:{token(name)}").join(",")
-  command = exec.any_program(program, ["--listen", "127.0.0.1:{port}"])
+  script = "ulimit -n {max_open_files} && exec \"$0\" --listen 127.0.0.1:{port}"
+  command = exec.any_program("/bin/sh", ["-c", script, copy Str(program)])
   options = exec.Start {
     output: :pipe,
     error: :inherit,
@@ -89,6 +95,17 @@ fn check_largest_listing(port: net.Port) {
   if pantry.line() != "OK" { panic("LIST didn't end") }
 }
 
+// One pantry keeps reconnecting, and never closes a connection.
+fn check_runaway_pantry(port: net.Port) {
+  var clients = List<Client>()
+  loop { clients.push(try_to_log_in(port, "pantry-1") else break) }
+  for name in ["bank", "pantry-2", "pantry-3"] { clients.push(log_in(port, name)) }
+  for edit client in clients {
+    client.send("PING")
+    if client.reply() != "OK" { panic("a client that had logged in wasn't served") }
+  }
+}
+
 fn main() {
   port = settings.port("PORT") else panic("PORT isn't set")
   first_server = start_server(port)
@@ -106,5 +123,6 @@ fn main() {
   if rush(port) != replies { panic("a resent claim got a different reply") }
 
   check_largest_listing(port)
+  check_runaway_pantry(port)
   if exec.stop(server, :term, 10s) is not :exited(0) { panic("the server didn't stop cleanly") }
 }
