@@ -2,8 +2,8 @@
 import tasks
 import time
 import server/scenarios {
-  becomes_true, checkpoint, kill, move_clock, power_loss, run_command, send_sigterm, set_disk_fault,
-  start, wait, write_bytes,
+  becomes_true, checkpoint, close, kill, move_clock, power_loss, run_command, send_sigterm,
+  set_disk_fault, start, wait, write_bytes,
 }
 import ./clients {
   ask, available, exchange, far_off, hear, log_in, outcome, post, reconnect, with_server,
@@ -74,6 +74,61 @@ test "a shutdown doesn't wait for an idle client" {
     expect since.exit_codes() == [0]
     expect checkpoint().at - since.at < 1000
     expect write_bytes("bank", "", 1s).bytes() == "BYE shutdown\n"
+  })
+}
+
+// ## Each client's share of the connections
+
+// Logs in on this many new connections, and returns how many were let in.
+fn connect_many(client: Str, prefix: Str, count: Int) -> Int {
+  replies = tasks.map_index(count, i => {
+    outcome("{client}/{prefix}{i}", "LOGIN token-for-{client}-0123456789")
+  })
+
+  expect replies.all(reply => reply is "OK" | "too_many_connections")
+  replies.count(reply => reply == "OK")
+}
+
+type Attempts = Int where 0 <= it <= 100
+
+test "however many connections a client opens at once, it gets 50, and so does every other" (
+  attempts: [Attempts; 3],
+) {
+  with_server(main, () => {
+    clients = ["bank", "ann", "bo"]
+    admitted = tasks.map_index(3, i => connect_many(clients[i], "", attempts[i]))
+
+    // Each had one connection already, which still works.
+    for i, client in clients {
+      expect admitted[i] == min(attempts[i], 49)
+      expect ask(client, "PING") == "OK"
+    }
+  })
+}
+
+type Ending = hangs_up | hangs_up_in_a_claim | bad_command | long_line | half_a_line | stops_reading
+
+test "however a connection ends, its client can open one more in its place" {
+  with_pallet(() => {
+    ending = each(Ending.all)
+    if ending is :stops_reading { _ = post_until_idle_clients_stall() }
+    expect connect_many("ann", "first", 50) == 49
+
+    match ending {
+      :hangs_up => close("ann")
+      :hangs_up_in_a_claim => {
+        set_disk_fault(:slow(5s))
+        _ = exchange("ann", "CLAIM k p1 4\n")
+        close("ann")
+      }
+      :bad_command => expect outcome("ann", "HELLO") == "unknown_command"
+      :long_line => expect ask("ann", "x".repeat(1_025)) == "BYE too_long"
+      :half_a_line => _ = exchange("ann", "CLAIM k")
+      :stops_reading => {}
+    }
+
+    wait(2m)
+    expect connect_many("ann", "second", 2) == 1
   })
 }
 
