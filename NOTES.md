@@ -14,6 +14,7 @@
 7. A connected pantry hears of every new pallet, and is never left with an old count.
 8. Nothing ends early: a claim doesn't lapse before its deadline, and a pallet doesn't expire before its time.
 9. An expired pallet never opens again, and its food is never handed over.
+10. No one client can take up all of the server's connections.
 
 ## Other rules
 - Tokens are read at startup, so adding or removing a client takes a restart. The server won't start without a token named `bank`.

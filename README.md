@@ -78,6 +78,7 @@ Everyone hears about pallets, but only its pantry and the bank hear about a clai
 | `bad_request` | An argument is missing or out of range |
 | `try_later` | Nothing was changed, as when the disk is full |
 | `unsure` | It may have been saved, so send it again. Every other refusal changes nothing |
+| `too_many_connections` | The client is already logged in on 50 connections. The server closes the new one |
 | `login_first`, `bad_token`, `unknown_command` | The server also closes the connection |
 
 The server may also end a connection with `BYE shutdown`, `full`, `timeout` or `too_long`.
@@ -113,7 +114,7 @@ The proofs take the store library's word for how its tables and indexes work. Ti
 
 - Parsing, that each command passes its arguments on, and the text of replies and news.
 - That a good token is accepted, and that `LIST` and `CLAIMS` leave nothing out.
-- Counting toward the quota.
+- Counting toward the quota, and the limit on each client's connections.
 - That the timers do run, so that claims lapse and pallets expire soon after their times.
 - The store's part: that simultaneous requests take effect one at a time, and that what's confirmed survives a crash, a power loss or a bad disk.
 

@@ -12,6 +12,7 @@ import server/saved_state
 import ./access
 import ./commands
 import ./deadlines
+import ./seats
 import ./state { State, database }
 import ./talk
 import ./terms
@@ -68,7 +69,7 @@ fn main() {
   system.private_file_modes()  // so that this machine's other users can't read what it saves
   options = cli.read<Options>("pantry-server")
   tokens = access.read_tokens()
-  with saved_state.Store = database.open() {
+  with saved_state.Store = database.open(), seats.Seats = seats.Roster() {
     database.upkeep().run(() => serve(options.listen, tokens))
   }
 }

@@ -5,6 +5,7 @@ pub type Refusal =
   | bad_request(advice: Text)
   | login_first
   | bad_token
+  | too_many_connections
   | forbidden
   | label_reused
   | no_such_pallet
@@ -28,6 +29,7 @@ pub fn Refusal.explanation(self) -> Text {
     :bad_request(advice) => "bad_request {advice}"
     :login_first => "login_first begin with LOGIN token"
     :bad_token => "bad_token that token isn't known"
+    :too_many_connections => "too_many_connections close one of your other connections first"
     :forbidden => "forbidden that command isn't for this kind of client"
     :label_reused => "label_reused a different pallet already has that label"
     :no_such_pallet => "no_such_pallet no pallet has that label"

@@ -11,6 +11,7 @@ import ./listings
 import ./news { Feed }
 import ./protocol { Request }
 import ./refusal { Refusal }
+import ./seats
 import ./state { database }
 
 const max_line_size = 1_024
@@ -35,6 +36,7 @@ pub fn handle_connection(edit connection: listener.Connection, tokens: config.To
     return connection.send(lines.refused(refusal))
   }
 
+  _seat = seats.reserve(caller) catch refusal { return connection.send(lines.refused(refusal)) }
   connection.idle_timeout = forever  // A client may only listen. TCP keepalive drops a dead one.
   serve_requests(edit connection, caller)
 }
