@@ -401,6 +401,16 @@ test "deadlines that passed while the server was down are met when it starts" {
   })
 }
 
+test "an expired pallet and a lapsed claim aren't listed, though a full disk holds up the sweeps" {
+  with_pallet(() => {
+    expect outcome("ann", "CLAIM k p1 4") == "OK"
+    set_disk_fault(:full)
+    move_clock(2h)
+    log_in("ann/2")
+    expect exchange("ann/2", "{each("LIST", "CLAIMS")}\n") == "OK"
+  })
+}
+
 test "setting the clock back doesn't revive a pallet or a claim" {
   with_pallet(() => {
     expect outcome("ann", "CLAIM k p1 4") == "OK"
