@@ -411,6 +411,45 @@ test "an expired pallet and a lapsed claim aren't listed, though a full disk hol
   })
 }
 
+type Sweeps = on_time | slow_disk | full_disk | failing_disk
+
+// Logs in, and returns the word at this position in each line of a listing.
+fn listed(connection: Str, request: Str, word: Size) -> List<Text> {
+  log_in(connection)
+  lines = exchange(connection, "{request}\n").lines()
+  expect lines.last() == "OK"
+  lines[..lines.size - 1].map(line => line.words().list()[word])
+}
+
+// Each group is 30 pallets with a claim on each, so two in a row are more than a batch.
+test "however late the sweeps are, the listings have exactly what hasn't reached its time" {
+  with_server(main, () => {
+    soon = time.format(Moment.from_ms(checkpoint().at) + 1h)
+    var still_good = List<Text>()
+    for group in 0..3 {
+      overdue = group == 1 or each(false, true)
+      labels = List.filled_by(30, i => "p{group}-{i.zero_pad(2)}")
+      expires = if overdue { soon } else { far_off }
+      _ = ask("bank", labels.map(label => "POST {label} 5 {expires} pears").join("\n"))
+      expect outcome("ann", "WINDOW {if overdue { 30 } else { 180 }}") == "OK"
+      _ = ask("ann", labels.map(label => "CLAIM {label} {label} 1").join("\n"))
+      if not overdue { still_good.append(labels) }
+    }
+
+    match each(Sweeps.all) {
+      :on_time => {}
+      :slow_disk => set_disk_fault(:slow(1m))
+      :full_disk => set_disk_fault(:full)
+      :failing_disk => set_disk_fault(:error)
+    }
+
+    move_clock(2h)
+    wait(5s)
+    expect listed("cy", "LIST", word: 1) == still_good
+    for viewer in ["ann/2", "bank/2"] { expect listed(viewer, "CLAIMS", word: 2) == still_good }
+  })
+}
+
 test "setting the clock back doesn't revive a pallet or a claim" {
   with_pallet(() => {
     expect outcome("ann", "CLAIM k p1 4") == "OK"
