@@ -22,4 +22,5 @@
 - A blank line is ignored once the client has logged in, and each run of spaces in a pallet's contents becomes one space.
 - If several reasons to refuse a new claim apply, it gets the first of `no_such_pallet`, `no_window`, `expired`, `shelf_life`, `not_enough` and `quota`.
 - A new window doesn't change the claims that a pantry already has.
+- While nothing can be saved, as when the disk is full, there's no news of lapses or expiries, and a lapsed claim's cases aren't back on offer. The commands and the listings still go by the clock.
 - Times are by the server's clock. Setting it back doesn't revive a claim that has lapsed or a pallet that has expired. A claim that's still held on such a pallet can be released, but its `PICKUP` gets `expired`.

@@ -1,5 +1,8 @@
 // Sends lists of any length. Each batch is read just before it's sent, so a slow client holds only
 // one batch in memory, and sees only what's on disk.
+//
+// A sweep may be late, as it is while the disk is full. So these go by the clock, as the commands
+// do, and leave out a row whose time has come.
 import server/listener
 import ./access { Caller }
 import ./lines
@@ -14,7 +17,8 @@ pub fn send_open_pallets(edit connection: listener.Connection) {
     batch = database.state().open_pallets(last_sent, batch_size)
     (last_label, _) = batch.last() else return
     last_sent = last_label
-    connection.send(lines.pallets(batch))
+    now = Clock.now()
+    connection.send(lines.pallets(batch.filter(((_, pallet)) => now < pallet.expires)))
   }
 }
 
@@ -24,6 +28,7 @@ pub fn send_held_claims(edit connection: listener.Connection, caller: Caller) {
     batch = database.state().held_claims(caller, last_sent, batch_size)
     (last_id, _) = batch.last() else return
     last_sent = last_id
-    connection.send(lines.claims(batch))
+    now = Clock.now()
+    connection.send(lines.claims(batch.filter(((_, row)) => now < row.deadline)))
   }
 }

@@ -406,6 +406,7 @@ test "an expired pallet and a lapsed claim aren't listed, though a full disk hol
     expect outcome("ann", "CLAIM k p1 4") == "OK"
     set_disk_fault(:full)
     move_clock(2h)
+    wait(5s)
     log_in("ann/2")
     expect exchange("ann/2", "{each("LIST", "CLAIMS")}\n") == "OK"
   })
