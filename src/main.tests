@@ -20,6 +20,13 @@ test "a token says who the client is" {
   })
 }
 
+test "a token can be a phrase" {
+  settings = ["TOKENS=bank:correct horse battery staple", "--listen", "127.0.0.1:8090"]
+  scenarios.run(main, settings: settings, () => {
+    expect ask("bank", "LOGIN correct horse battery staple") == "OK bank"
+  })
+}
+
 test "a pantry can't become another client by logging in again" {
   with_pallet(() => {
     expect outcome("bo", "CLAIM k p1 4") == "OK"
