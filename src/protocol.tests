@@ -1,5 +1,18 @@
 const noon = "2027-01-06T12:00:00Z"
 
+// TOKENS can hold any text that has no line breaks, and no whitespace around it.
+test "a login gives back the token just as it was written" (pieces: List<Text>) {
+  token = pieces.join(each(" ", "  ", "\t")).replace("\n", "").replace("\r", "").trim()
+  line = each("LOGIN {token}", " LOGIN \t {token} ", "LOGIN\t{token}")
+  if token.is_empty() {
+    expect parse_login(line) fails :login_first
+  } else {
+    expect parse_login(line) == token
+  }
+}
+
+expect parse_login("LOGINS token") fails :login_first
+
 test "a post is parsed, whatever its spacing and its time zone" {
   expected = Request.by_bank(:post("P-1", 40, Moment.from_seconds(1_799_236_800), "crème fraîche"))
   expect parse("POST P-1 40 {noon} crème fraîche") == expected
