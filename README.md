@@ -44,7 +44,7 @@ A request is one line of UTF-8. Each gets one reply, in order, which is `OK …`
 
 | Request | From | What it does | Reply |
 |-|-|-|-|
-| `LOGIN token` | anyone | Has to come first | `OK bank` or `OK pantry name minutes`, with `none` if it has no window yet |
+| `LOGIN token` | anyone | Has to come first. The token is the rest of the line | `OK bank` or `OK pantry name minutes`, with `none` if it has no window yet |
 | `LIST` | anyone | Lists the pallets that haven't expired | `PALLET` lines, and then `OK` |
 | `CLAIMS` | anyone | Lists a pantry's held claims, or for the bank, everyone's | `CLAIM` lines, and then `OK` |
 | `PING` | anyone | Nothing | `OK` |

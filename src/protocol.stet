@@ -20,11 +20,11 @@ pub type PantryCommand =
   | claim_cases(key: ClaimKey, label: Label, cases: Cases)
   | release(ClaimKey)
 
-// Parses a connection's first line, and returns its token.
+// Parses a connection's first line, and returns its token, which may have spaces in it.
 pub fn parse_login(line: [u8]) -> Text {
-  ["LOGIN", token] =
-    (line.utf8() else fail Refusal.login_first).words().list() else fail Refusal.login_first
-  token
+  text = line.utf8() else fail Refusal.login_first
+  ["LOGIN", _, ..] = text.words().list() else fail Refusal.login_first
+  text.trim().trim_prefix("LOGIN").trim()
 }
 
 pub fn parse(line: [u8]) -> Request {
