@@ -100,7 +100,8 @@ The proofs take the store library's word for how its tables and indexes work. Ti
 - A refused command changes nothing. Nor does a post under a label that's in use, or a claim under a key that the pantry has used before.
 - A new post is accepted exactly when it hasn't expired. It's saved as it was given, with all of its cases on offer, and nothing else changes. A repeat is confirmed exactly when it's the same pallet.
 - A new claim from a pantry with a window is granted exactly when the food will last, the cases are there and the pantry is within its quota. It takes just the cases that were asked for, until the end of the window. If the food won't last, that's the reason given.
-- A claim can be released exactly while it's held and before its deadline, and picked up exactly when, besides that, its food hasn't expired. A release or a lapse puts all of its cases back.
+- A claim can be released exactly while it's held and before its deadline, and picked up exactly when, besides that, its food hasn't expired. A release or a lapse puts all of its cases back, and a pickup tells the bank to hand over just what was claimed.
+- Granting, releasing, picking up or lapsing one claim changes no other claim, and no window. A pallet's expiry changes neither.
 
 **Who may do and see what.** These trust the library that says whose token a client sent.
 - Only a connection that logged in with the bank's token posts a pallet or records a pickup. A pantry declares windows, claims and releases only under its own name.

@@ -58,6 +58,13 @@ pub ClaimIndexes is store.Indexes<ClaimId, Claim> {
   }
 }
 
+// Whether this one claim is the only claim or window that differs from `before`.
+spec fn State.changed_only(self, id: ClaimId, before: State) -> Bool {
+  identical(@windows, before.windows) and every other: ClaimId {
+    other == id or @claims.row(other) == before.claims.row(other)
+  }
+}
+
 pub fn State.set_window(edit self, pantry: Name, window: Window) { @windows.put(pantry, window) }
 
 // Returns the claim that now holds the cases. If the pantry has used this key before, nothing
@@ -101,6 +108,8 @@ pub fn State.grant(edit self, id: ClaimId, label: Label, cases: Cases, now: Mome
       and @windows.row(id.0) == some(saved.deadline - now)
   }
 
+  claim @changed_only(id, old self)
+
   if @claims.get(id) is some(earlier) {
     if earlier.pallet != label or earlier.cases != cases { fail Refusal.key_reused }
     earlier.check_held(now)
@@ -143,6 +152,8 @@ pub fn State.release(edit self, id: ClaimId, now: Moment) {
       and @available(row.pallet) == old @available(row.pallet) + row.cases
   }
 
+  claim @changed_only(id, old self)
+
   @put_back(id, Claim { ..@held_claim(id, now), status: :released })
 }
 
@@ -154,6 +165,8 @@ pub fn State.lapse(edit self, id: ClaimId, now: Moment) {
   } else {
     identical(self, old self)
   }
+
+  claim @changed_only(id, old self)
 
   row = @claims.get(id) else panic("a claim that's due is there")
   if row.status is not :held { panic("only a held claim is ever due") }
@@ -178,6 +191,12 @@ pub fn State.pick_up(edit self, id: ClaimId, now: Moment) -> Claim {
       and food.status is :open
       and now < food.expires)
   claim if succeeds { @claims.row(id)?.status == :collected }
+  claim @changed_only(id, old self)
+
+  // The bank is told to hand over just what was claimed.
+  claim if succeeds and old @claims.row(id) is some(granted) {
+    result == Claim { ..granted, status: :collected }
+  }
 
   var row = @held_claim(id, now)
 

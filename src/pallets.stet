@@ -90,6 +90,8 @@ pub fn State.expire(edit self, label: Label, now: Moment) {
     identical(self, old self)
   }
 
+  claim identical(@claims, old @claims) and identical(@windows, old @windows)
+
   var pallet = @pallets.get(label) else panic("a pallet that's due is there")
   if now < pallet.expires { return }
   pallet.status = :expired
