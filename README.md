@@ -83,7 +83,7 @@ Everyone hears about pallets, but only its pantry and the bank hear about a clai
 
 The server may also end a connection with `BYE shutdown`, `full`, `timeout` or `too_long`.
 
-**Limits.** A line has up to 1,024 bytes, and contents up to 500. A name, label or key is up to 64 ASCII letters, digits, dots, dashes and underscores, and case matters. A pallet has up to a million cases, and a window is from a minute to a week. Pallets and claims are kept for good, so that a resend is always recognized. A quarter of a million claims took about 70 MB of memory.
+**Limits.** A line has up to 1,024 bytes, so a token has up to 1,018. Contents has up to 500. A name, label or key is up to 64 ASCII letters, digits, dots, dashes and underscores, and case matters. A pallet has up to a million cases, and a window is from a minute to a week. Pallets and claims are kept for good, so that a resend is always recognized. A quarter of a million claims took about 70 MB of memory. All clients together can have about 700 connections for each 1,024 files that the server may open (`ulimit -Hn`).
 
 ## What's proved
 
@@ -113,10 +113,10 @@ The proofs take the store library's word for how its tables and indexes work. Ti
 
 ## What's only tested
 
-- Parsing, that each command passes its arguments on, and the text of replies and news.
-- That a good token is accepted, and that `LIST` and `CLAIMS` leave nothing out.
+- Parsing, that each command reaches its function with the right arguments, and the text of replies and news.
+- That a good token is accepted, and that `LIST` and `CLAIMS` leave out only what has reached its time.
 - Counting toward the quota, and the limit on each client's connections.
 - That the timers do run, so that claims lapse and pallets expire soon after their times.
 - The store's part: that simultaneous requests take effect one at a time, and that what's confirmed survives a crash, a power loss or a bad disk.
 
-src/main.tests runs the whole server on a simulated network, disk and clock. src/model.tests compares the replies, and the news that the bank and two pantries hear in batches of one to three, with a plain model. src/state.tests checks that the rules refuse bad changes, and test/run.stet has 200 pantries claim at once from the real build.
+src/main.tests runs the whole server on a simulated network, disk and clock. src/model.tests compares the replies, and the news that the bank and two pantries hear in batches of one to three, with a plain model. src/state.tests checks that the rules refuse bad changes, and test/run.stet has 200 pantries claim at once from the real build, and one try to take all of its connections.
