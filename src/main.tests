@@ -652,7 +652,8 @@ fn restart_and_reconnect() {
 // full disk or a failed sync, at each write and sync in turn.
 test "whatever fails, a confirmed claim is kept, and a resent one gets its cases once" {
   with_pallet(() => {
-    first = simulate(() => ask("ann", "CLAIM k p1 4"))
+    // A shutdown's goodbye may follow the reply, and isn't part of it.
+    first = simulate(() => ask("ann", "CLAIM k p1 4")).trim_suffix("\nBYE shutdown")
     restart_and_reconnect()
 
     left = available("p1")
@@ -740,5 +741,6 @@ test "a shutdown waits for a claim that has begun" {
       },
     )
     expect reply.starts_with("OK k p1 4 ")
+    expect "{reply}\n{hear("ann")}".trim_end().ends_with("\nBYE shutdown")
   })
 }
