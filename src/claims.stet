@@ -6,7 +6,7 @@ const max_claims_per_day = 10_000
 
 pub type ClaimId = (Name, ClaimKey)
 
-pub type ClaimStatus = held | collected | released | lapsed
+pub type ClaimStatus = held | collected | released | lapsed | cancelled
 
 // A claim's cases are held until its deadline, which is when the pantry's trip should be over.
 pub data Claim {
@@ -22,7 +22,7 @@ pub data Claim {
 fn Claim.cases_taken(self) -> CaseCount {
   match @status {
     :held | :collected => @cases
-    :released | :lapsed => 0
+    :released | :lapsed | :cancelled => 0
   }
 }
 
@@ -35,12 +35,15 @@ fn Claim.check_held(self, now: Moment) {
     :collected => fail Refusal.collected
     :released => fail Refusal.released
     :lapsed => fail Refusal.lapsed
+    :cancelled => fail Refusal.cancelled
   }
 }
 
 pub data ClaimIndexes {
   pantry_and_day: store.Index<(Name, Moment)>,
   held: store.Index<ClaimId>,
+  held_on: store.Index<Label>,
+  grant_order: store.Index<(Label, Int)>,
   lapses: store.Due,
   revision: store.Index<Int>,
   pantry_and_revision: store.Index<(Name, Int)>,
@@ -53,6 +56,8 @@ pub ClaimIndexes is store.Indexes<ClaimId, Claim> {
     @pantry_and_day.add((id.0, row.granted.round_down(24h)))
     if row.status is :held {
       @held.add(id)
+      @held_on.add_amount(row.pallet, row.cases)
+      @grant_order.add((row.pallet, row.revision))
       @lapses.add(row.deadline)
     }
   }
@@ -174,9 +179,16 @@ pub fn State.lapse(edit self, id: ClaimId, now: Moment) {
   @put_back(id, Claim { ..row, status: :lapsed })
 }
 
+// Lapses any of this pallet's claims that are due, but that the timer hasn't reached yet.
+fn State.lapse_overdue(edit self, label: Label, now: Moment) {
+  for (id, row) in @claims.all_by(it => it.lapses.index).through(now).to_list() {
+    if row.pallet == label { @lapse(id, now) }
+  }
+}
+
 // Saves a claim that has just ended without a pickup, and puts its cases back on offer.
 fn State.put_back(edit self, id: ClaimId, ended: Claim) {
-  var pallet = @pallets.get(ended.pallet) else panic("a pallet is never removed")
+  var pallet = @pallet(ended.pallet)
   pallet.available += ended.cases
   @save_pallet(ended.pallet, pallet)
   @save_claim(id, ended)
@@ -201,8 +213,7 @@ pub fn State.pick_up(edit self, id: ClaimId, now: Moment) -> Claim {
   var row = @held_claim(id, now)
 
   // A claim can outlive its pallet if the clock is set back before `lapse` has reached it.
-  pallet = @pallets.get(row.pallet) else panic("a pallet is never removed")
-  pallet.check_unexpired(now)
+  @pallet(row.pallet).check_unexpired(now)
 
   row.status = :collected
   @save_claim(id, row)

@@ -19,10 +19,16 @@ pub fn run_for_pantry(pantry: Name, command: PantryCommand) -> Text {
 fn apply_for_bank(edit state: State, command: BankCommand, now: Moment) -> Text {
   claim if fails { identical(state, old state) }
 
-  // The bank changes no window, and no claim but the one that it hands over.
+  // The bank changes no window. It only changes the claim that it hands over, or the held claims on
+  // the pallet that it takes cases from.
   claim identical(state.windows, old state.windows)
   claim every id: ClaimId {
-    command == :pick_up(id.0, id.1) or state.claims.row(id) == old state.claims.row(id)
+    state.claims.row(id) == old state.claims.row(id) or match command {
+      :post(_, _, _, _) => false
+      :pick_up(pantry, key) => id == (pantry, key)
+      :write_off(_, label, _) =>
+        old state.claims.row(id) is some(row) and row.status is :held and row.pallet == label
+    }
   }
 
   match command {
@@ -31,6 +37,10 @@ fn apply_for_bank(edit state: State, command: BankCommand, now: Moment) -> Text 
       lines.ok
     }
     :pick_up(pantry, key) => lines.ok_claim(key, state.pick_up((pantry, key), now))
+    :write_off(key, label, cases) => {
+      state.write_off(key, label, cases, now)
+      lines.ok
+    }
   }
 }
 

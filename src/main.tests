@@ -640,6 +640,88 @@ test "a pantry that logs in and lists while others claim ends up with the right 
   })
 }
 
+// ## Write-offs
+
+const pears = "2099-01-01T00:00:00.000Z pears"
+
+// Everyone is connected, and the pantries' trips take an hour. Each also has a connection, such as
+// "ann/2", that only listens.
+fn with_everyone(scenario: fn()) {
+  with_server(main, () => {
+    for connection in ["cy", "bank/2", "ann/2", "bo/2", "cy/2"] { log_in(connection) }
+    for pantry in ["ann", "bo", "cy"] { expect outcome(pantry, "WINDOW 60") == "OK" }
+    scenario()
+  })
+}
+
+// Returns what the bank, ann, bo and cy have heard since the last call.
+fn everyones_news() -> List<List<Text>> {
+  tasks.map(["bank/2", "ann/2", "bo/2", "cy/2"], headlines)
+}
+
+// Leaves p1 with 3 of its 20 cases available, and claims for 6, 5 and 4.
+fn write_off_available_cases() {
+  expect outcome("bank", "POST p1 20 {pears}") == "OK"
+  expect outcome("ann", "CLAIM a1 p1 6") == "OK"
+  expect outcome("bo", "CLAIM b1 p1 5") == "OK"
+  expect outcome("cy", "CLAIM c1 p1 4") == "OK"
+  _ = everyones_news()
+
+  expect ask("bank", "WRITEOFF w1 p1 2") == "OK"
+  expect everyones_news().all(heard => heard == ["PALLET p1 open 3 20 {pears}"])
+}
+
+test "a write-off takes available cases, once, and only the bank can make one" {
+  with_everyone(() => {
+    write_off_available_cases()
+    expect ask("bank", "WRITEOFF w1 p1 2") == "OK"
+    expect outcome("bank", "WRITEOFF w1 p1 3") == "key_reused"
+    expect outcome("bank", "WRITEOFF w1 p9 2") == "key_reused"
+    expect outcome("bank", "WRITEOFF w9 p9 2") == "no_such_pallet"
+    expect outcome("ann", "WRITEOFF w9 p1 1") == "forbidden"
+    expect everyones_news().all(heard => heard.is_empty())
+    expect available("p1") == 3
+  })
+}
+
+// Goes on until Ann has collected 6, Bo holds 5, and 2 are available.
+fn write_off_held_cases() {
+  write_off_available_cases()
+  expect outcome("bank", "PICKUP ann a1") == "OK"
+  _ = everyones_news()
+
+  expect ask("bank", "WRITEOFF w2 p1 13")
+    == "ERR not_enough the pallet has 12 cases available or held"
+  expect everyones_news().all(heard => heard.is_empty())
+
+  expect ask("bank", "WRITEOFF w2 p1 5") == "OK"
+  (cancelled, count) = ("CLAIM cy c1 cancelled p1 4", "PALLET p1 open 2 20 {pears}")
+  expect everyones_news() == [[cancelled, count], [count], [count], [cancelled, count]]
+}
+
+test "a write-off that lacks cases cancels the last claim granted, which can't be used again" {
+  with_everyone(() => {
+    write_off_held_cases()
+    expect listed("bank/3", "CLAIMS", word: 2) == ["b1"]
+    wait(each(0s, 2h))
+    expect outcome("cy", "CLAIM c1 p1 4") == "cancelled"
+    expect outcome("cy", "RELEASE c1") == "cancelled"
+    expect outcome("bank", "PICKUP cy c1") == "cancelled"
+  })
+}
+
+test "when a write-off races a pickup and its own resend, each case goes one way, once" {
+  with_pallet(() => {
+    expect outcome("ann", "CLAIM k p1 4") == "OK"
+    desks = [("bank", "WRITEOFF w p1 7"), ("bank/2", "WRITEOFF w p1 7"), ("bank/3", "PICKUP ann k")]
+    for desk in ["bank/2", "bank/3"] { log_in(desk) }
+    replies = simulate(only: [], () => tasks.map(desks, ((desk, line)) => outcome(desk, line)))
+
+    ending = (replies.join(" "), available("p1") else panic("p1 is listed"))
+    expect ending is ("OK OK cancelled", 3) | ("not_enough not_enough OK", 6)
+  })
+}
+
 // ## Failures
 
 fn restart_and_reconnect() {
@@ -706,6 +788,22 @@ test "whatever fails, a claim is handed over once, and its cases don't go back o
     move_clock(1h)
     wait(5s)
     expect available("p1") == 6
+  })
+}
+
+test "whatever fails, a write-off is whole or absent, and a resent one is taken once" {
+  with_pallet(() => {
+    expect outcome("ann", "CLAIM k p1 4") == "OK"
+    first = simulate(() => outcome("bank", "WRITEOFF w p1 7"))
+    restart_and_reconnect()
+
+    found = (outcome("ann", "CLAIM k p1 4"), available("p1") else panic("p1 is listed"))
+    if first == "OK" { expect found is ("cancelled", 3) }
+    if first == "try_later" { expect found is ("OK", 6) }
+    expect found is ("cancelled", 3) | ("OK", 6)
+
+    expect outcome("bank", "WRITEOFF w p1 7") == "OK"
+    expect available("p1") == 3
   })
 }
 

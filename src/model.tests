@@ -18,10 +18,12 @@ type Step =
   | request(Pantry, Key, Lot, cases: Few)
   | release(Pantry, Key)
   | pick_up(Pantry, Key)
+  | write_off(Key, Lot, cases: Few)
   | wait(minutes: Few)
 
 data Post { lot: Lot, cases: Int, expires: Int }
 data Grant { pantry: Pantry, key: Key, lot: Lot, cases: Int, until: Int, ending: Text? = none }
+data Loss { key: Key, lot: Lot, cases: Int }
 
 // Times are in minutes.
 data Model {
@@ -29,6 +31,7 @@ data Model {
   posts: List<Post> = [],
   windows: Map<Pantry, Int> = Map(),
   grants: List<Grant> = [],
+  losses: List<Loss> = [],
 }
 
 fn Grant.status(self, now: Int) -> Text {
@@ -37,7 +40,8 @@ fn Grant.status(self, now: Int) -> Text {
 
 fn Model.available(self, post: Post) -> Int {
   taken = @grants.filter(it => it.lot == post.lot and it.status(@now) is "held" | "collected")
-  post.cases - taken.sum(it => it.cases)
+  lost = @losses.filter(it => it.lot == post.lot)
+  post.cases - taken.sum(it => it.cases) - lost.sum(it => it.cases)
 }
 
 // Returns "OK" or a refusal's code.
@@ -52,6 +56,7 @@ fn Model.apply(edit self, step: Step) -> Text {
     :request(pantry, key, lot, cases) => return @request(pantry, key, lot, cases)
     :release(pantry, key) => return @end(pantry, key, "released")
     :pick_up(pantry, key) => return @end(pantry, key, "collected")
+    :write_off(key, lot, cases) => return @write_off(Loss { key, lot, cases })
     :wait(minutes) => @now += minutes
   }
 
@@ -81,6 +86,26 @@ fn Model.end(edit self, pantry: Pantry, key: Key, ending: Str) -> Text {
   "OK"
 }
 
+fn Grant.is_held_on(self, lot: Lot, now: Int) -> Bool { @lot == lot and @status(now) == "held" }
+
+fn Model.write_off(edit self, loss: Loss) -> Text {
+  if @losses.has(loss) { return "OK" }
+  if @losses.any(it => it.key == loss.key) { return "key_reused" }
+  post = @posts.first_where(it => it.lot == loss.lot) else return "no_such_pallet"
+  if post.expires <= @now { return "expired" }
+  held = @grants.filter(it => it.is_held_on(loss.lot, @now))
+  if @available(post) + held.sum(it => it.cases) < loss.cases { return "not_enough" }
+
+  for at in reverse 0..@grants.size {
+    if @available(post) < loss.cases and @grants[at].is_held_on(loss.lot, @now) {
+      @grants[at].ending = "cancelled"
+    }
+  }
+
+  @losses.push(loss)
+  "OK"
+}
+
 // The latest line that this client should have heard about each pallet and claim, up to its time.
 fn Model.board(self, viewer: Viewer) -> List<Text> {
   pallets = @posts.map(post => {
@@ -104,6 +129,7 @@ fn apply(edit state: State, edit now: Moment, step: Step) {
       _ = state.grant((pantry.name, key.name), lot.name, cases, now)
     :release(pantry, key) => state.release((pantry.name, key.name), now)
     :pick_up(pantry, key) => _ = state.pick_up((pantry.name, key.name), now)
+    :write_off(key, lot, cases) => state.write_off(key.name, lot.name, cases, now)
     :wait(minutes) => {
       now += minutes * 1m
       for id in state.claims.all_by(it => it.lapses.index).through(now).keys() {

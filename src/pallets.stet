@@ -8,6 +8,7 @@ pub data Pallet {
   expires: Moment,
   posted: Cases,
   available: CaseCount,
+  written_off: CaseCount = 0,
   status: PalletStatus = :open,
   revision: Int = 0,
 } where available <= posted
@@ -96,6 +97,11 @@ pub fn State.expire(edit self, label: Label, now: Moment) {
   if now < pallet.expires { return }
   pallet.status = :expired
   @save_pallet(label, pallet)
+}
+
+// Returns a pallet that's known to have been posted.
+fn State.pallet(self, label: Label) -> Pallet {
+  @pallets.get(label) else panic("a pallet is never removed")
 }
 
 fn State.save_pallet(edit self, label: Label, pallet: Pallet) {

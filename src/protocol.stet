@@ -1,7 +1,7 @@
 // Parses a line into a request. README.md lists the commands.
 import time
 import ./refusal { Refusal }
-import ./terms { Cases, ClaimKey, Contents, Label, Name, Window }
+import ./terms { Cases, ClaimKey, Contents, Label, Name, Window, WriteOffKey }
 
 // Requests are grouped by who may make them.
 pub type Request =
@@ -14,6 +14,7 @@ pub type Request =
 pub type BankCommand =
   | post(label: Label, cases: Cases, expires: Moment, contents: Contents)
   | pick_up(pantry: Name, key: ClaimKey)
+  | write_off(key: WriteOffKey, label: Label, cases: Cases)
 
 pub type PantryCommand =
   | set_window(Window)
@@ -38,6 +39,8 @@ pub fn parse(line: [u8]) -> Request {
       :post(parse_label(label), parse_cases(cases), parse_time(expires), parse_contents(words[4..]))
     )
     ["PICKUP", pantry, key] => :by_bank(:pick_up(parse_name(pantry), parse_key(key)))
+    ["WRITEOFF", key, label, cases] =>
+      :by_bank(:write_off(parse_key(key), parse_label(label), parse_cases(cases)))
     ["WINDOW", minutes] => :by_pantry(:set_window(parse_window(minutes)))
     ["CLAIM", key, label, cases] =>
       :by_pantry(:claim_cases(parse_key(key), parse_label(label), parse_cases(cases)))
@@ -48,6 +51,7 @@ pub fn parse(line: [u8]) -> Request {
     ["CLAIMS", ..] => fail usage("CLAIMS")
     ["POST", ..] => fail usage("POST label cases expires contents")
     ["PICKUP", ..] => fail usage("PICKUP pantry key")
+    ["WRITEOFF", ..] => fail usage("WRITEOFF key label cases")
     ["WINDOW", ..] => fail usage("WINDOW minutes")
     ["CLAIM", ..] => fail usage("CLAIM key label cases")
     ["RELEASE", ..] => fail usage("RELEASE key")

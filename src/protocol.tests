@@ -41,6 +41,7 @@ expect parse("POST a/b 1 {noon} pears") fails :bad_request(_)
 expect parse("POST {"x".repeat(65)} 1 {noon} pears") fails :bad_request(_)
 expect parse("POST p 1 2027-02-30T12:00:00Z pears") fails :bad_request(_)
 expect parse("POST p 1 2027-01-06T12:00:00 pears") fails :bad_request(_)
+expect parse("WRITEOFF w p {each("0", "1000001", "", "1 more")}") fails :bad_request(_)
 expect parse([0xff]) fails :bad_request(_)
 
 test "no line makes the parser panic" (line: List<u8>) {

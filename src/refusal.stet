@@ -13,12 +13,15 @@ pub type Refusal =
   | expired
   | shelf_life(left: Duration, window: Duration)
   | not_enough(available: Int)
+  | not_enough_to_write_off(uncollected: Int)
   | key_reused
+  | write_off_key_reused
   | quota
   | no_such_claim
   | collected
   | released
   | lapsed
+  | cancelled
   | try_later
   | unsure
 
@@ -39,12 +42,16 @@ pub fn Refusal.explanation(self) -> Text {
       "shelf_life the food expires in {in_minutes(left)}, and your trip takes {in_minutes(window)}"
     :not_enough(available) =>
       "not_enough the pallet has {available.with_noun("case", "cases")} available"
+    :not_enough_to_write_off(uncollected) =>
+      "not_enough the pallet has {uncollected.with_noun("case", "cases")} available or held"
     :key_reused => "key_reused you've already used that key for a different claim"
+    :write_off_key_reused => "key_reused you've already used that key for a different write-off"
     :quota => "quota you've made too many claims today"
     :no_such_claim => "no_such_claim the pantry has no claim with that key"
     :collected => "collected that claim has already been picked up"
     :released => "released that claim has been released"
     :lapsed => "lapsed that claim wasn't picked up in time"
+    :cancelled => "cancelled the food bank has cancelled that claim"
     :try_later => "try_later the server can't do that now, and nothing was changed"
     :unsure => "unsure that may or may not have been saved, so send it again"
   }

@@ -1,5 +1,5 @@
 // The stored data, and the rules that every change to it has to follow.
-part pallets, claims, privacy
+part pallets, claims, write_offs, privacy
 
 import server/saved_state
 import server/store
@@ -7,12 +7,13 @@ import ./access { Caller }
 import ./commands
 import ./protocol { PantryCommand }
 import ./refusal { Refusal }
-import ./terms { CaseCount, Cases, ClaimKey, Contents, Label, Name, Window }
+import ./terms { CaseCount, Cases, ClaimKey, Contents, Label, Name, Window, WriteOffKey }
 
 pub type State {
   pub readonly pallets: store.Table<Label, Pallet, store.InMemory, PalletIndexes> = store.Table(),
   pub readonly windows: store.Table<Name, Window> = store.Table(),
   pub readonly claims: store.Table<ClaimId, Claim, store.InMemory, ClaimIndexes> = store.Table(),
+  pub readonly write_offs: store.Table<WriteOffKey, WriteOff> = store.Table(),
 
   // Each pallet or claim that's saved takes the next revision, which is how clients hear of it.
   pub readonly revision: Int = 0,
@@ -59,10 +60,16 @@ pub State is saved_state.Stored {
     proved require kept_posts
 
     kept_counts = tx.keeps_rule(
-      "claimed and available cases add up to what was posted",
+      "available, held, collected and written-off cases add up to what was posted",
       counts_add_up(before, after),
     )
     proved require kept_counts
+
+    kept_write_offs = tx.keeps_rule(
+      "each write-off is taken once, and never changed or forgotten",
+      write_offs_are_taken_once(before, after),
+    )
+    proved require kept_write_offs
 
     kept_shelf_life = tx.keeps_rule(
       "no claim is granted on food that expires before the trip ends",
@@ -87,6 +94,12 @@ pub State is saved_state.Stored {
       lapses_are_due(before, after, tx.now),
     )
     proved require kept_lapses
+
+    kept_cancellations = tx.keeps_rule(
+      "a claim is only cancelled before its deadline, and by a write-off",
+      cancellations_have_cause(before, after, tx.now),
+    )
+    proved require kept_cancellations
 
     kept_expiry = tx.keeps_rule(
       "a pallet only expires once its time has come, and never opens again",
@@ -130,8 +143,20 @@ fn counts_add_up(before: State, after: State) -> Bool {
     amount: row => row.cases_taken(),
     totals: after.pallets,
     totals_before: before.pallets,
-    total: pallet => pallet.posted - pallet.available,
+    total: pallet => pallet.posted - pallet.available - pallet.written_off,
   )
+}
+
+fn write_offs_are_taken_once(before: State, after: State) -> Bool {
+  after.write_offs.all_old_rows(before.write_offs, _ => false)
+    and after.write_offs.totals_match(
+      before.write_offs,
+      key: row => row.pallet,
+      amount: row => row.cases,
+      totals: after.pallets,
+      totals_before: before.pallets,
+      total: pallet => pallet.written_off,
+    )
 }
 
 fn food_outlasts_trips(before: State, after: State, now: Moment) -> Bool {
@@ -156,7 +181,7 @@ fn pickups_are_in_time(before: State, after: State, now: Moment) -> Bool {
 fn expired_food_stays_in(before: State, after: State, now: Moment) -> Bool {
   after.claims.all_changes(before.claims, (_, _, new_row) => {
     row = new_row else return true
-    if row.status is :released | :lapsed { return true }
+    if row.status is :released | :lapsed | :cancelled { return true }
     after.pallets.get(row.pallet) is some(pallet)
       and pallet.status is :open
       and now < pallet.expires
@@ -168,6 +193,16 @@ fn lapses_are_due(before: State, after: State, now: Moment) -> Bool {
   after.claims.all_changes(before.claims, (_, _, new_row) => {
     row = new_row else return true
     row.status is not :lapsed or row.deadline <= now
+  })
+}
+
+fn cancellations_have_cause(before: State, after: State, now: Moment) -> Bool {
+  after.claims.all_changes(before.claims, (_, _, new_row) => {
+    row = new_row else return true
+    if row.status is not :cancelled { return true }
+    earlier = before.pallets.get(row.pallet) else return false
+    later = after.pallets.get(row.pallet) else return false
+    now < row.deadline and later.written_off > earlier.written_off
   })
 }
 

@@ -44,6 +44,37 @@ test "a pantry's quota is its own, and starts again each day" {
   expect state.grant(("ann", "more"), "big", 1, noon + 12h).cases == 1
 }
 
+fn State.status_of(self, id: ClaimId) -> ClaimStatus? { @claims.get(id)?.status }
+
+test "a write-off cancels the last claim granted, even if the clock stood still or went back" {
+  var state = sample()
+  ann_0: ClaimId = ("ann", "0")
+  _ = state.grant(ann_0, "p1", 5, noon - each(0s, 1m))
+  state.write_off("w", "p1", 6, noon)
+  expect state.status_of(ann_0) == :cancelled and state.status_of(ann_1) == :held
+  expect state.pallet("p1").available == 0
+}
+
+test "a write-off counts an overdue claim's cases as available, before it cancels a later claim" {
+  var state = sample()
+  _ = state.grant(ann_2, "p1", 6, noon + 10m)
+  (now, first, second) = each(
+    (noon + 30m - 1us, ClaimStatus.held, ClaimStatus.cancelled),
+    (noon + 30m, ClaimStatus.lapsed, ClaimStatus.held),
+  )
+  expect state.write_off("w", "p1", 11, now) fails :not_enough_to_write_off(10)
+  state.write_off("w", "p1", 4, now)
+  expect state.status_of(ann_1) == first and state.status_of(ann_2) == second
+}
+
+test "a pallet can't be written off once its time has come, even if it isn't marked yet" {
+  var state = sample()
+  expect state.write_off("w", "p1", 11, noon + 2h) fails :expired
+  state.write_off("w", "p1", 10, noon + 2h - 1us)
+  state.write_off("w", "p1", 10, noon + 2h)
+  expect state.pallet("p1").written_off == 10
+}
+
 // ## The rules
 // These tests break each rule in `State.rules` on purpose, which the commands never do.
 
@@ -71,6 +102,31 @@ test "what was posted can't be changed" {
 
 test "a count can't change without a claim" {
   expect not is_allowed(noon, state => state.edit_p1(pallet => { pallet.available += 1 }))
+}
+
+test "a write-off can't be taken twice, or forgotten" {
+  var before = sample()
+  before.write_off("w", "p1", 2, noon)
+  expect is_allowed_from(before, noon, state => state.write_off("x", "p1", 2, noon))
+  expect not is_allowed_from(before, noon, state => state.edit_p1(pallet => {
+    pallet.available -= 2
+    pallet.written_off += 2
+  }))
+
+  expect not is_allowed_from(before, noon, state => {
+    state.write_offs.remove("w")
+    state.edit_p1(pallet => {
+      pallet.available += 2
+      pallet.written_off -= 2
+    })
+  })
+}
+
+test "a claim can't be cancelled for nothing, or once its deadline has come" {
+  row = sample().claims.get(ann_1) else panic("the sample has ann_1")
+  expect not is_allowed(noon, state => state.put_back(ann_1, Claim { ..row, status: :cancelled }))
+  expect is_allowed(noon + 29m, state => state.write_off("w", "p1", 7, noon))
+  expect not is_allowed(noon + 30m, state => state.write_off("w", "p1", 7, noon))
 }
 
 test "a claim can't be granted by a clock that's behind" {

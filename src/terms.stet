@@ -6,9 +6,10 @@ pub const max_contents_size = 500
 pub const max_cases = 1_000_000
 pub const max_window_minutes = 7 * 24 * 60
 
-pub type Name = Text where is_name(it)      // A pantry's name.
-pub type Label = Text where is_name(it)     // The food bank's own name for a pallet.
-pub type ClaimKey = Text where is_name(it)  // A pantry's own name for one of its claims.
+pub type Name = Text where is_name(it)         // A pantry's name.
+pub type Label = Text where is_name(it)        // The food bank's own name for a pallet.
+pub type ClaimKey = Text where is_name(it)     // A pantry's own name for one of its claims.
+pub type WriteOffKey = Text where is_name(it)  // The food bank's own name for a write-off.
 
 pub type Contents = Text where is_contents(it)
 pub type Cases = Int where 1 <= it <= max_cases
