@@ -45,33 +45,36 @@ A request is one line of UTF-8. Each gets one reply, in order, which is `OK …`
 | Request | From | What it does | Reply |
 |-|-|-|-|
 | `LOGIN token` | anyone | Has to come first. The token is the rest of the line | `OK bank` or `OK pantry name minutes`, with `none` if it has no window yet |
-| `LIST` | anyone | Lists the pallets that haven't expired | `PALLET` lines, and then `OK` |
+| `LIST` | anyone | Lists the pallets that haven't expired or been recalled | `PALLET` lines, and then `OK` |
 | `CLAIMS` | anyone | Lists a pantry's held claims, or for the bank, everyone's | `CLAIM` lines, and then `OK` |
 | `PING` | anyone | Nothing | `OK` |
 | `POST label cases expires contents` | the bank | Offers a pallet, under a label that the bank has never used. `expires` is in RFC 3339 | `OK` |
 | `PICKUP pantry key` | the bank | Records that a claim is being handed over | `OK key label cases deadline` |
 | `WRITEOFF key label cases` | the bank | Takes cases off a pallet for good, under a key that the bank has never used | `OK` |
+| `RECALL label reason` | the bank | Withdraws a pallet for good, even an expired one | `OK` |
 | `WINDOW minutes` | a pantry | Declares its travel window, which is remembered | `OK` |
 | `CLAIM key label cases` | a pantry | Claims that many cases or none, under a key that the pantry has never used | `OK key label cases deadline` |
 | `RELEASE key` | a pantry | Puts a claim's cases back on offer | `OK` |
 
 **News.** From its login on, a client is sent these lines as things change, between its replies. To start with the whole picture, send `LIST` and `CLAIMS`.
 
-    PALLET label open|expired available posted expires contents
+    PALLET label open|expired|recalled available posted expires contents
     CLAIM pantry key held|collected|released|lapsed|cancelled label cases deadline
 
 Everyone hears about pallets, but only its pantry and the bank hear about a claim. Each line replaces the last about the same thing, so if something changes several times before a client is ready, it gets only the latest.
 
 **Claims that nobody picks up.** A claim is held for the pantry's travel window. At that deadline it lapses, and its cases go back on offer.
 
-**Write-offs.** The cases come from the pallet's available ones. If those are too few, its held claims are cancelled whole, the last granted first, until there are enough, and any left over go back on offer. A claim whose deadline has come lapses instead, and its cases count as available. Written-off cases count as claimed by the bank, so the posted count stays as it was. The refusals, in order, are `no_such_pallet`, `expired` and `not_enough`.
+**Write-offs.** The cases come from the pallet's available ones. If those are too few, its held claims are cancelled whole, the last granted first, until there are enough, and any left over go back on offer. A claim whose deadline has come lapses instead, and its cases count as available. Written-off cases count as claimed by the bank, so the posted count stays as it was. The refusals, in order, are `no_such_pallet`, `recalled`, `expired` and `not_enough`.
 
-**Sending again.** After a lost reply, send the same line again. A claim that's still held gets its first reply. One that has ended gets `ERR collected`, `released`, `lapsed` or `cancelled`, as does a repeated `RELEASE` or `PICKUP`. A repeated `POST` or `WRITEOFF` gets `OK`, and changes nothing. A refused claim or write-off doesn't use up its key.
+**Recalls.** A recalled pallet's held claims are all cancelled, or lapse if their deadlines have come. Their cases return to its available count, but nobody can claim them.
+
+**Sending again.** After a lost reply, send the same line again. A claim that's still held gets its first reply. One that has ended gets `ERR collected`, `released`, `lapsed` or `cancelled`, as does a repeated `RELEASE` or `PICKUP`. A repeated `POST`, `WRITEOFF` or `RECALL` gets `OK`, and changes nothing. A refused claim or write-off doesn't use up its key.
 
 | Code | Meaning |
 |-|-|
 | `shelf_life` | The food has less time left than the pantry's window, and the reason gives both. An exact tie is granted |
-| `expired` | The food has expired |
+| `recalled`, `expired` | The food has been recalled, or has expired |
 | `not_enough` | Fewer cases are available, or for a write-off, available and held together. The reason says how many |
 | `no_window`, `no_such_pallet`, `no_such_claim` | That's missing |
 | `key_reused`, `label_reused` | The name belongs to a different claim, write-off or pallet |
@@ -86,7 +89,7 @@ Everyone hears about pallets, but only its pantry and the bank hear about a clai
 
 The server may also end a connection with `BYE shutdown`, `full`, `timeout` or `too_long`.
 
-**Limits.** A line has up to 1,024 bytes, so a token has up to 1,018. Contents has up to 500. A name, label or key is up to 64 ASCII letters, digits, dots, dashes and underscores, and case matters. A pallet has up to a million cases, and a window is from a minute to a week. Pallets, claims and write-offs are kept for good, so that a resend is always recognized. A quarter of a million claims took about 70 MB of memory. All clients together can have about 700 connections for each 1,024 files that the server may open (`ulimit -Hn`).
+**Limits.** A line has up to 1,024 bytes, so a token has up to 1,018. Contents or a reason has up to 500. A name, label or key is up to 64 ASCII letters, digits, dots, dashes and underscores, and case matters. A pallet has up to a million cases, and a window is from a minute to a week. Pallets, claims and write-offs are kept for good, so that a resend is always recognized. A quarter of a million claims took about 70 MB of memory. All clients together can have about 700 connections for each 1,024 files that the server may open (`ulimit -Hn`).
 
 ## What's proved
 

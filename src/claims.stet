@@ -90,7 +90,9 @@ pub fn State.grant(edit self, id: ClaimId, label: Label, cases: Cases, now: Mome
   // within its quota. If the food won't last, that's the reason given.
   claim if not is_repeat {
     if old @pallets.row(label) is some(offer) and old @windows.row(id.0) is some(trip) {
-      if offer.status is :expired or offer.expires <= now {
+      if offer.status is :recalled {
+        fails Refusal.recalled
+      } else if offer.status is :expired or offer.expires <= now {
         fails Refusal.expired
       } else if offer.expires - now < trip {
         fails Refusal.shelf_life(_, _)
@@ -135,12 +137,13 @@ pub fn State.grant(edit self, id: ClaimId, label: Label, cases: Cases, now: Mome
   granted
 }
 
-fn Pallet.check_unexpired(self, now: Moment) {
+fn Pallet.check_open(self, now: Moment) {
+  if @status is :recalled { fail Refusal.recalled }
   if @status is :expired or @expires <= now { fail Refusal.expired }
 }
 
 fn Pallet.check_shelf_life(self, window: Window, now: Moment) {
-  @check_unexpired(now)
+  @check_open(now)
   left = @expires - now
   if left < window { fail Refusal.shelf_life(left, window) }
 }
@@ -213,7 +216,7 @@ pub fn State.pick_up(edit self, id: ClaimId, now: Moment) -> Claim {
   var row = @held_claim(id, now)
 
   // A claim can outlive its pallet if the clock is set back before `lapse` has reached it.
-  @pallet(row.pallet).check_unexpired(now)
+  @pallet(row.pallet).check_open(now)
 
   row.status = :collected
   @save_claim(id, row)

@@ -20,13 +20,13 @@ fn apply_for_bank(edit state: State, command: BankCommand, now: Moment) -> Text 
   claim if fails { identical(state, old state) }
 
   // The bank changes no window. It only changes the claim that it hands over, or the held claims on
-  // the pallet that it takes cases from.
+  // the pallet that it writes off or recalls.
   claim identical(state.windows, old state.windows)
   claim every id: ClaimId {
     state.claims.row(id) == old state.claims.row(id) or match command {
       :post(_, _, _, _) => false
       :pick_up(pantry, key) => id == (pantry, key)
-      :write_off(_, label, _) =>
+      :write_off(_, label, _) | :recall(label, _) =>
         old state.claims.row(id) is some(row) and row.status is :held and row.pallet == label
     }
   }
@@ -39,6 +39,10 @@ fn apply_for_bank(edit state: State, command: BankCommand, now: Moment) -> Text 
     :pick_up(pantry, key) => lines.ok_claim(key, state.pick_up((pantry, key), now))
     :write_off(key, label, cases) => {
       state.write_off(key, label, cases, now)
+      lines.ok
+    }
+    :recall(label, reason) => {
+      state.recall(label, reason, now)
       lines.ok
     }
   }

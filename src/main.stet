@@ -24,10 +24,11 @@ claim never uses saved_state.Database.change except [
   deadlines.run,
 ]
 
-// Only a connection that has logged in as the bank posts, hands over or writes off food.
+// Only a connection that has logged in as the bank posts, hands over, writes off or recalls food.
 claim before State.post inside talk.handle_connection { access.identify returned :bank }
 claim before State.pick_up inside talk.handle_connection { access.identify returned :bank }
 claim before State.write_off inside talk.handle_connection { access.identify returned :bank }
+claim before State.recall inside talk.handle_connection { access.identify returned :bank }
 
 // A pantry acts only under the name that it logged in with.
 claim before State.set_window(pantry: name) inside talk.handle_connection { is_pantry(name) }

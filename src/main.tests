@@ -722,6 +722,66 @@ test "when a write-off races a pickup and its own resend, each case goes one way
   })
 }
 
+// ## Recalls
+
+// Goes on from the write-offs until p1 is recalled, after Ann has collected 7 of its cases.
+fn recall_pears() {
+  write_off_held_cases()
+  expect outcome("ann", "CLAIM a2 p1 1") == "OK"
+  expect outcome("bank", "PICKUP ann a2") == "OK"
+  expect outcome("ann", "RECALL p1 mold") == "forbidden"
+  _ = everyones_news()
+
+  expect ask("bank", "RECALL p1 listeria at the packer") == "OK"
+  (cancelled, count) = ("CLAIM bo b1 cancelled p1 5", "PALLET p1 recalled 6 20 {pears}")
+  expect everyones_news() == [[cancelled, count], [count], [cancelled, count], [count]]
+}
+
+test "a recall cancels every held claim, and takes the pallet off the list" {
+  with_everyone(() => {
+    recall_pears()
+    expect exchange("bank/2", "LIST\nCLAIMS\n") == "OK\nOK"
+    expect outcome("bank", "PICKUP bo b1") == "cancelled"
+  })
+}
+
+test "nothing more is taken from a recalled pallet, and no repeat changes it" {
+  with_everyone(() => {
+    recall_pears()
+    expect outcome("bo", "CLAIM b2 p1 1") == "recalled"
+    expect outcome("ann", "CLAIM a1 p1 6") == "collected"
+    expect outcome("bank", "WRITEOFF w3 p1 1") == "recalled"
+    for repeat in ["WRITEOFF w1 p1 2", "POST p1 20 {pears}", "RECALL p1 other words"] {
+      expect ask("bank", repeat) == "OK"
+    }
+
+    expect outcome("bank", "RECALL p9 mold") == "no_such_pallet"
+    expect outcome("bank", "RECALL p1") == "bad_request"
+    expect everyones_news().all(heard => heard.is_empty())
+  })
+}
+
+test "a recalled pallet doesn't go on to expire" {
+  with_pallet(() => {
+    expect outcome("bank", "RECALL p1 mold") == "OK"
+    expect headlines("bo").last() == "PALLET p1 recalled 10 10"
+    wait(3h)
+    expect hear("bo") == ""
+    expect outcome("bo", "CLAIM k p1 1") == "recalled"
+  })
+}
+
+test "when a claim races a recall, it's refused or cancelled" {
+  with_pallet(() => {
+    (first, recall) = simulate(only: [], () => {
+      tasks.all(() => outcome("ann", "CLAIM k p1 4"), () => outcome("bank", "RECALL p1 mold"))
+    })
+
+    ending = (recall, first, outcome("bank", "PICKUP ann k"))
+    expect ending is ("OK", "OK", "cancelled") | ("OK", "recalled", "no_such_claim")
+  })
+}
+
 // ## Failures
 
 fn restart_and_reconnect() {

@@ -9,6 +9,7 @@ type Pantry = ann | bo
 type Viewer = bank | ann | bo
 type Lot = pears | rice
 type Key = one | two | three
+type Hazard = mold | glass
 type Few = Int where 1 <= it <= 6
 type SmallBatch = Int where 1 <= it <= 3
 
@@ -19,6 +20,7 @@ type Step =
   | release(Pantry, Key)
   | pick_up(Pantry, Key)
   | write_off(Key, Lot, cases: Few)
+  | recall(Lot, Hazard)
   | wait(minutes: Few)
 
 data Post { lot: Lot, cases: Int, expires: Int }
@@ -32,6 +34,7 @@ data Model {
   windows: Map<Pantry, Int> = Map(),
   grants: List<Grant> = [],
   losses: List<Loss> = [],
+  recalls: Map<Lot, Hazard> = Map(),
 }
 
 fn Grant.status(self, now: Int) -> Text {
@@ -57,6 +60,7 @@ fn Model.apply(edit self, step: Step) -> Text {
     :release(pantry, key) => return @end(pantry, key, "released")
     :pick_up(pantry, key) => return @end(pantry, key, "collected")
     :write_off(key, lot, cases) => return @write_off(Loss { key, lot, cases })
+    :recall(lot, hazard) => return @recall(lot, hazard)
     :wait(minutes) => @now += minutes
   }
 
@@ -71,6 +75,7 @@ fn Model.request(edit self, pantry: Pantry, key: Key, lot: Lot, cases: Int) -> T
 
   post = @posts.first_where(it => it.lot == lot) else return "no_such_pallet"
   home_at = @now + (@windows.get(pantry) else return "no_window")
+  if @recalls.has(lot) { return "recalled" }
   if post.expires <= @now { return "expired" }
   if post.expires < home_at { return "shelf_life" }
   if @available(post) < cases { return "not_enough" }
@@ -92,6 +97,7 @@ fn Model.write_off(edit self, loss: Loss) -> Text {
   if @losses.has(loss) { return "OK" }
   if @losses.any(it => it.key == loss.key) { return "key_reused" }
   post = @posts.first_where(it => it.lot == loss.lot) else return "no_such_pallet"
+  if @recalls.has(loss.lot) { return "recalled" }
   if post.expires <= @now { return "expired" }
   held = @grants.filter(it => it.is_held_on(loss.lot, @now))
   if @available(post) + held.sum(it => it.cases) < loss.cases { return "not_enough" }
@@ -106,10 +112,21 @@ fn Model.write_off(edit self, loss: Loss) -> Text {
   "OK"
 }
 
+fn Model.recall(edit self, lot: Lot, hazard: Hazard) -> Text {
+  if not @posts.any(it => it.lot == lot) { return "no_such_pallet" }
+  if not @recalls.has(lot) { @recalls[lot] = hazard }
+  for edit grant in @grants {
+    if grant.is_held_on(lot, @now) { grant.ending = "cancelled" }
+  }
+
+  "OK"
+}
+
 // The latest line that this client should have heard about each pallet and claim, up to its time.
 fn Model.board(self, viewer: Viewer) -> List<Text> {
   pallets = @posts.map(post => {
-    status = if @now < post.expires { "open" } else { "expired" }
+    by_time = if @now < post.expires { "open" } else { "expired" }
+    status = if @recalls.has(post.lot) { "recalled" } else { by_time }
     "PALLET {post.lot.name} {status} {@available(post)} {post.cases}"
   })
 
@@ -130,6 +147,7 @@ fn apply(edit state: State, edit now: Moment, step: Step) {
     :release(pantry, key) => state.release((pantry.name, key.name), now)
     :pick_up(pantry, key) => _ = state.pick_up((pantry.name, key.name), now)
     :write_off(key, lot, cases) => state.write_off(key.name, lot.name, cases, now)
+    :recall(lot, hazard) => state.recall(lot.name, hazard.name, now)
     :wait(minutes) => {
       now += minutes * 1m
       for id in state.claims.all_by(it => it.lapses.index).through(now).keys() {

@@ -1,7 +1,7 @@
 // The pallets that the food bank has posted.
 part of state
 
-pub type PalletStatus = open | expired
+pub type PalletStatus = open | expired | recalled
 
 pub data Pallet {
   contents: Contents,
@@ -41,7 +41,7 @@ pub fn State.post(
   // Neither a repeat nor a refusal changes anything.
   claim if is_repeat or fails { identical(self, old self) }
 
-  // A repeat is confirmed exactly when it's the same pallet, even one that has since expired.
+  // A repeat is confirmed exactly when it's the same pallet, even if it's no longer open.
   claim if old @pallets.row(label) is some(first) {
     if first.posted == cases and first.expires == expires and first.contents == contents {
       succeeds
@@ -94,6 +94,7 @@ pub fn State.expire(edit self, label: Label, now: Moment) {
   claim identical(@claims, old @claims) and identical(@windows, old @windows)
 
   var pallet = @pallets.get(label) else panic("a pallet that's due is there")
+  if pallet.status is :recalled { panic("a recalled pallet is never due") }
   if now < pallet.expires { return }
   pallet.status = :expired
   @save_pallet(label, pallet)

@@ -1,7 +1,7 @@
 // Parses a line into a request. README.md lists the commands.
 import time
 import ./refusal { Refusal }
-import ./terms { Cases, ClaimKey, Contents, Label, Name, Window, WriteOffKey }
+import ./terms { Cases, ClaimKey, Contents, Label, Name, Reason, Window, WriteOffKey }
 
 // Requests are grouped by who may make them.
 pub type Request =
@@ -15,6 +15,7 @@ pub type BankCommand =
   | post(label: Label, cases: Cases, expires: Moment, contents: Contents)
   | pick_up(pantry: Name, key: ClaimKey)
   | write_off(key: WriteOffKey, label: Label, cases: Cases)
+  | recall(label: Label, reason: Reason)
 
 pub type PantryCommand =
   | set_window(Window)
@@ -41,6 +42,7 @@ pub fn parse(line: [u8]) -> Request {
     ["PICKUP", pantry, key] => :by_bank(:pick_up(parse_name(pantry), parse_key(key)))
     ["WRITEOFF", key, label, cases] =>
       :by_bank(:write_off(parse_key(key), parse_label(label), parse_cases(cases)))
+    ["RECALL", label, _, ..] => :by_bank(:recall(parse_label(label), parse_reason(words[2..])))
     ["WINDOW", minutes] => :by_pantry(:set_window(parse_window(minutes)))
     ["CLAIM", key, label, cases] =>
       :by_pantry(:claim_cases(parse_key(key), parse_label(label), parse_cases(cases)))
@@ -52,6 +54,7 @@ pub fn parse(line: [u8]) -> Request {
     ["POST", ..] => fail usage("POST label cases expires contents")
     ["PICKUP", ..] => fail usage("PICKUP pantry key")
     ["WRITEOFF", ..] => fail usage("WRITEOFF key label cases")
+    ["RECALL", ..] => fail usage("RECALL label reason")
     ["WINDOW", ..] => fail usage("WINDOW minutes")
     ["CLAIM", ..] => fail usage("CLAIM key label cases")
     ["RELEASE", ..] => fail usage("RELEASE key")
@@ -88,7 +91,10 @@ fn parse_time(word: Str) -> Moment {
   time.parse(word) else fail Refusal.bad_request("a time is written like 2027-01-06T17:00:00Z")
 }
 
-fn parse_contents(words: [Str]) -> Contents {
+fn parse_contents(words: [Str]) -> Contents { parse_text(words, "contents") }
+fn parse_reason(words: [Str]) -> Reason { parse_text(words, "a reason") }
+
+fn parse_text(words: [Str], what: Str) -> Contents {
   Contents.of(words.join(" "))
-    else fail Refusal.bad_request("contents is up to {terms.max_contents_size} bytes of plain text")
+    else fail Refusal.bad_request("{what} is up to {terms.max_contents_size} bytes of plain text")
 }

@@ -24,9 +24,10 @@ test "a count has to be a whole number in range" {
   expect parse("POST p {cases} {noon} pears") fails :bad_request(_)
 }
 
-test "contents can't pass for another line, or control a terminal" {
+test "contents or a reason can't pass for another line, or control a terminal" {
   contents = each("a\u{1b}[2J", "a\u{0}", "a\u{85}OK", "a\u{2028}OK", "x".repeat(501))
   expect parse("POST p 1 {noon} {contents}") fails :bad_request(_)
+  expect parse("RECALL p {contents}") fails :bad_request(_)
 }
 
 test "a window is from a minute to a week" {
@@ -42,6 +43,7 @@ expect parse("POST {"x".repeat(65)} 1 {noon} pears") fails :bad_request(_)
 expect parse("POST p 1 2027-02-30T12:00:00Z pears") fails :bad_request(_)
 expect parse("POST p 1 2027-01-06T12:00:00 pears") fails :bad_request(_)
 expect parse("WRITEOFF w p {each("0", "1000001", "", "1 more")}") fails :bad_request(_)
+expect parse("RECALL p  broken \t glass ") == :by_bank(:recall("p", "broken glass"))
 expect parse([0xff]) fails :bad_request(_)
 
 test "no line makes the parser panic" (line: List<u8>) {

@@ -10,6 +10,7 @@ pub type Refusal =
   | label_reused
   | no_such_pallet
   | no_window
+  | recalled
   | expired
   | shelf_life(left: Duration, window: Duration)
   | not_enough(available: Int)
@@ -37,6 +38,7 @@ pub fn Refusal.explanation(self) -> Text {
     :label_reused => "label_reused a different pallet already has that label"
     :no_such_pallet => "no_such_pallet no pallet has that label"
     :no_window => "no_window declare your travel window first, with WINDOW minutes"
+    :recalled => "recalled the food has been recalled"
     :expired => "expired the food has expired"
     :shelf_life(left, window) =>
       "shelf_life the food expires in {in_minutes(left)}, and your trip takes {in_minutes(window)}"

@@ -1,5 +1,5 @@
 // The stored data, and the rules that every change to it has to follow.
-part pallets, claims, write_offs, privacy
+part pallets, claims, write_offs, recalls, privacy
 
 import server/saved_state
 import server/store
@@ -7,7 +7,7 @@ import ./access { Caller }
 import ./commands
 import ./protocol { PantryCommand }
 import ./refusal { Refusal }
-import ./terms { CaseCount, Cases, ClaimKey, Contents, Label, Name, Window, WriteOffKey }
+import ./terms { CaseCount, Cases, ClaimKey, Contents, Label, Name, Reason, Window, WriteOffKey }
 
 pub type State {
   pub readonly pallets: store.Table<Label, Pallet, store.InMemory, PalletIndexes> = store.Table(),
@@ -84,8 +84,8 @@ pub State is saved_state.Stored {
     proved require kept_pickups
 
     kept_food_safe = tx.keeps_rule(
-      "expired food is never promised or handed over",
-      expired_food_stays_in(before, after, tx.now),
+      "expired or recalled food is never promised or handed over",
+      unsafe_food_stays_in(before, after, tx.now),
     )
     proved require kept_food_safe
 
@@ -96,7 +96,7 @@ pub State is saved_state.Stored {
     proved require kept_lapses
 
     kept_cancellations = tx.keeps_rule(
-      "a claim is only cancelled before its deadline, and by a write-off",
+      "a claim is only cancelled before its deadline, and by a write-off or a recall",
       cancellations_have_cause(before, after, tx.now),
     )
     proved require kept_cancellations
@@ -106,6 +106,9 @@ pub State is saved_state.Stored {
       expiry_is_due_and_final(before, after, tx.now),
     )
     proved require kept_expiry
+
+    kept_recalls = tx.keeps_rule("a recall is for good", recalls_are_final(before, after))
+    proved require kept_recalls
 
     kept_claims = tx.keeps_rule(
       "a claim is never forgotten, and only changes by ending once",
@@ -177,8 +180,8 @@ fn pickups_are_in_time(before: State, after: State, now: Moment) -> Bool {
   })
 }
 
-// A pallet that has been marked expired stays so, whatever the clock says.
-fn expired_food_stays_in(before: State, after: State, now: Moment) -> Bool {
+// A pallet that has been marked expired or recalled isn't open, whatever the clock says.
+fn unsafe_food_stays_in(before: State, after: State, now: Moment) -> Bool {
   after.claims.all_changes(before.claims, (_, _, new_row) => {
     row = new_row else return true
     if row.status is :released | :lapsed | :cancelled { return true }
@@ -202,7 +205,7 @@ fn cancellations_have_cause(before: State, after: State, now: Moment) -> Bool {
     if row.status is not :cancelled { return true }
     earlier = before.pallets.get(row.pallet) else return false
     later = after.pallets.get(row.pallet) else return false
-    now < row.deadline and later.written_off > earlier.written_off
+    now < row.deadline and (later.written_off > earlier.written_off or later.status is :recalled)
   })
 }
 
@@ -210,8 +213,14 @@ fn cancellations_have_cause(before: State, after: State, now: Moment) -> Bool {
 fn expiry_is_due_and_final(before: State, after: State, now: Moment) -> Bool {
   after.pallets.all_changes(before.pallets, (_, old_pallet, new_pallet) => {
     pallet = new_pallet else return true
-    if old_pallet?.status == :expired { return pallet.status is :expired }
-    pallet.status is :open or pallet.expires <= now
+    if old_pallet?.status == :expired { return pallet.status is not :open }
+    pallet.status is not :expired or pallet.expires <= now
+  })
+}
+
+fn recalls_are_final(before: State, after: State) -> Bool {
+  after.pallets.all_changes(before.pallets, (_, old_pallet, new_pallet) => {
+    old_pallet?.status != :recalled or new_pallet?.status == :recalled
   })
 }
 

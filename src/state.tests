@@ -75,6 +75,22 @@ test "a pallet can't be written off once its time has come, even if it isn't mar
   expect state.pallet("p1").written_off == 10
 }
 
+test "a recall cancels a claim until its deadline, and lapses it from then on" {
+  var state = sample()
+  (now, ending) = each((noon + 30m - 1us, ClaimStatus.cancelled), (noon + 30m, ClaimStatus.lapsed))
+  state.recall("p1", "mold", now)
+  expect state.status_of(ann_1) == ending and state.pallet("p1").available == 10
+}
+
+test "recalled ranks after a missing window, and before expired" {
+  var state = sample()
+  state.expire("p1", noon + 2h)
+  state.recall("p1", "mold", noon + 2h)
+  expect state.grant(("bo", "1"), "p1", 1, noon + 2h) fails :no_window
+  expect state.grant(ann_2, "p1", 1, noon + 2h) fails :recalled
+  expect state.write_off("w", "p1", 11, noon + 2h) fails :recalled
+}
+
 // ## The rules
 // These tests break each rule in `State.rules` on purpose, which the commands never do.
 
@@ -171,6 +187,22 @@ test "an expired pallet can't open again, though cases can still go back to it" 
   now = each(noon, noon + 2h)
   expect not is_allowed_from(before, now, state => state.edit_p1(it => { it.status = :open }))
   expect is_allowed_from(before, noon, state => state.release(ann_1, noon))
+}
+
+test "a recalled pallet stays recalled, and can't be claimed" {
+  var before = sample()
+  row = before.claims.get(ann_1) else panic("the sample has ann_1")
+  before.recall("p1", "mold", noon)
+
+  status = each(PalletStatus.open, PalletStatus.expired)
+  expect not is_allowed_from(before, noon + 2h, state => state.edit_p1(it => {
+    it.status = status
+  }))
+
+  expect not is_allowed_from(before, noon, state => {
+    state.save_claim(ann_2, row)
+    state.edit_p1(pallet => { pallet.available -= 4 })
+  })
 }
 
 test "a claim can't be forgotten" {

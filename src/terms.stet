@@ -12,6 +12,7 @@ pub type ClaimKey = Text where is_name(it)     // A pantry's own name for one of
 pub type WriteOffKey = Text where is_name(it)  // The food bank's own name for a write-off.
 
 pub type Contents = Text where is_contents(it)
+pub type Reason = Contents  // Why a pallet was recalled.
 pub type Cases = Int where 1 <= it <= max_cases
 pub type CaseCount = Int where 0 <= it <= max_cases
 

@@ -14,7 +14,7 @@ pub fn State.write_off(edit self, key: WriteOffKey, label: Label, cases: Cases, 
   }
 
   offer = @pallets.get(label) else fail Refusal.no_such_pallet
-  offer.check_unexpired(now)
+  offer.check_open(now)
   uncollected = offer.available + @held_cases(label)
   if cases > uncollected { fail Refusal.not_enough_to_write_off(uncollected) }
 
