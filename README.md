@@ -60,14 +60,15 @@ A request is one line of UTF-8. Each gets one reply, in order, which is `OK …`
 
     PALLET label open|expired|recalled available posted expires contents
     CLAIM pantry key held|collected|released|lapsed|cancelled label cases deadline
+    NOTICE pantry label pending|done cases reason
 
-Everyone hears about pallets, but only its pantry and the bank hear about a claim. Each line replaces the last about the same thing, so if something changes several times before a client is ready, it gets only the latest.
+Everyone hears about pallets, but only its pantry and the bank hear about a claim or a notice. Each line replaces the last about the same thing, so if something changes several times before a client is ready, it gets only the latest.
 
 **Claims that nobody picks up.** A claim is held for the pantry's travel window. At that deadline it lapses, and its cases go back on offer.
 
 **Write-offs.** The cases come from the pallet's available ones. If those are too few, its held claims are cancelled whole, the last granted first, until there are enough, and any left over go back on offer. A claim whose deadline has come lapses instead, and its cases count as available. Written-off cases count as claimed by the bank, so the posted count stays as it was. The refusals, in order, are `no_such_pallet`, `recalled`, `expired` and `not_enough`.
 
-**Recalls.** A recalled pallet's held claims are all cancelled, or lapse if their deadlines have come. Their cases return to its available count, but nobody can claim them.
+**Recalls.** A recalled pallet's held claims are all cancelled, or lapse if their deadlines have come. Their cases return to its available count, but nobody can claim them. Each pantry that has collected from it gets one notice, with the total that it collected.
 
 **Sending again.** After a lost reply, send the same line again. A claim that's still held gets its first reply. One that has ended gets `ERR collected`, `released`, `lapsed` or `cancelled`, as does a repeated `RELEASE` or `PICKUP`. A repeated `POST`, `WRITEOFF` or `RECALL` gets `OK`, and changes nothing. A refused claim or write-off doesn't use up its key.
 

@@ -44,6 +44,7 @@ pub data ClaimIndexes {
   held: store.Index<ClaimId>,
   held_on: store.Index<Label>,
   grant_order: store.Index<(Label, Int)>,
+  collected_from: store.Index<Label>,
   lapses: store.Due,
   revision: store.Index<Int>,
   pantry_and_revision: store.Index<(Name, Int)>,
@@ -54,6 +55,7 @@ pub ClaimIndexes is store.Indexes<ClaimId, Claim> {
     @revision.add_unique(row.revision)
     @pantry_and_revision.add((id.0, row.revision))
     @pantry_and_day.add((id.0, row.granted.round_down(24h)))
+    if row.status is :collected { @collected_from.add(row.pallet) }
     if row.status is :held {
       @held.add(id)
       @held_on.add_amount(row.pallet, row.cases)

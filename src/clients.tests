@@ -38,7 +38,7 @@ pub fn ask(connection: Str, request: Str) -> Text {
 fn replies_in(received: Reply) -> List<Text> {
   text = received.bytes().utf8_lossy()
   lines = text.lines().map(line => copy line)
-  lines.filter(line => not line.starts_with("PALLET ") and not line.starts_with("CLAIM "))
+  lines.filter(line => line.cut(' ').0 is not "PALLET" | "CLAIM" | "NOTICE")
 }
 
 // Sends text, and returns every line that has arrived or soon does.

@@ -1,7 +1,7 @@
 // The lines that the server sends.
 import time
 import ./refusal { Refusal }
-import ./state { Claim, ClaimId, Pallet }
+import ./state { Claim, ClaimId, Notice, NoticeId, Pallet }
 import ./terms { ClaimKey, Label }
 
 pub const ok: Text = "OK\n"
@@ -20,6 +20,10 @@ pub fn claims(rows: [(ClaimId, Claim)]) -> Text {
   rows.map(((id, row)) => claim_status(id, row)).join("")
 }
 
+pub fn notices(rows: [(NoticeId, Notice)]) -> Text {
+  rows.map(((id, row)) => notice_status(id, row)).join("")
+}
+
 fn pallet_status(label: Label, row: Pallet) -> Text {
   counts = "{row.available} {row.posted}"
   "PALLET {label} {row.status.name} {counts} {time.format(row.expires)} {row.contents}\n"
@@ -28,4 +32,9 @@ fn pallet_status(label: Label, row: Pallet) -> Text {
 fn claim_status(id: ClaimId, row: Claim) -> Text {
   (pantry, key) = id
   "CLAIM {pantry} {key} {row.status.name} {row.pallet} {row.cases} {time.format(row.deadline)}\n"
+}
+
+fn notice_status(id: NoticeId, row: Notice) -> Text {
+  (pantry, label) = id
+  "NOTICE {pantry} {label} {row.status.name} {row.cases} {row.reason}\n"
 }

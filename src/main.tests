@@ -724,6 +724,9 @@ test "when a write-off races a pickup and its own resend, each case goes one way
 
 // ## Recalls
 
+const recalled_pears: Text = "PALLET p1 recalled 6 20 {pears}"
+const pending_notice: Text = "NOTICE ann p1 pending 7 listeria at the packer"
+
 // Goes on from the write-offs until p1 is recalled, after Ann has collected 7 of its cases.
 fn recall_pears() {
   write_off_held_cases()
@@ -733,11 +736,16 @@ fn recall_pears() {
   _ = everyones_news()
 
   expect ask("bank", "RECALL p1 listeria at the packer") == "OK"
-  (cancelled, count) = ("CLAIM bo b1 cancelled p1 5", "PALLET p1 recalled 6 20 {pears}")
-  expect everyones_news() == [[cancelled, count], [count], [cancelled, count], [count]]
+  cancelled: Text = "CLAIM bo b1 cancelled p1 5"
+  expect everyones_news() == [
+    [cancelled, recalled_pears, pending_notice],
+    [recalled_pears, pending_notice],
+    [cancelled, recalled_pears],
+    [recalled_pears],
+  ]
 }
 
-test "a recall cancels every held claim, and takes the pallet off the list" {
+test "a recall cancels every held claim, unlists the pallet, and tells those who collected any" {
   with_everyone(() => {
     recall_pears()
     expect exchange("bank/2", "LIST\nCLAIMS\n") == "OK\nOK"
@@ -779,6 +787,42 @@ test "when a claim races a recall, it's refused or cancelled" {
 
     ending = (recall, first, outcome("bank", "PICKUP ann k"))
     expect ending is ("OK", "OK", "cancelled") | ("OK", "recalled", "no_such_claim")
+  })
+}
+
+// One of the bank's desks hands over Cy's 200 claims in turn, while another recalls the pallet.
+test "when pickups race a recall, the notice is for just the cases that were handed over" {
+  with_everyone(() => {
+    keys = List.filled_by(200, i => "k{i}")
+    expect outcome("bank", "POST p3 200 {pears}") == "OK"
+    _ = ask("cy", keys.map(key => "CLAIM {key} p3 1").join("\n"))
+    log_in("bank/3")
+    _ = everyones_news()
+
+    set_disk_fault(:slow(10ms))
+    (pickups_start, recall_starts) = each((1s, 0ms), (0s, 0ms), (0s, 505ms), (0s, 8s))
+    (replies, recall) = tasks.all(
+      () => {
+        wait(pickups_start)
+        ask("bank", keys.map(key => "PICKUP cy {key}").join("\n")).lines().map(line => copy line)
+      },
+      () => {
+        wait(recall_starts)
+        outcome("bank/3", "RECALL p3 mold")
+      },
+    )
+
+    collected = replies.count(reply => reply.starts_with("OK "))
+    expect recall == "OK" and replies.size == 200
+    expect replies[collected..].all(reply => reply.starts_with("ERR cancelled "))
+    if pickups_start > 0s { expect collected == 0 }
+    if recall_starts == 505ms { expect 0 < collected < 200 }
+
+    heard = headlines("cy/2")
+    expect heard.has("PALLET p3 recalled {200 - collected} 200 {pears}")
+    notices = heard.filter(line => line.starts_with("NOTICE "))
+    expect notices.join("\n")
+      == if collected == 0 { "" } else { "NOTICE cy p3 pending {collected} mold" }
   })
 }
 

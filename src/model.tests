@@ -122,7 +122,27 @@ fn Model.recall(edit self, lot: Lot, hazard: Hazard) -> Text {
   "OK"
 }
 
-// The latest line that this client should have heard about each pallet and claim, up to its time.
+fn Model.collected(self, pantry: Pantry, lot: Lot) -> Int {
+  own = @grants.filter(it => it.pantry == pantry and it.lot == lot)
+  own.filter(it => it.status(@now) == "collected").sum(it => it.cases)
+}
+
+fn Model.notices(self, viewer: Viewer) -> List<Text> {
+  var notices = List<Text>()
+  for pantry in Pantry.all.filter(it => viewer is :bank or viewer.name == it.name) {
+    for lot in Lot.all {
+      hazard = @recalls.get(lot) else continue
+      cases = @collected(pantry, lot)
+      if cases == 0 { continue }
+      notices.push("NOTICE {pantry.name} {lot.name} pending {cases} {hazard.name}")
+    }
+  }
+
+  notices
+}
+
+// The latest line that this client should have heard about each pallet, claim and notice, up to its
+// time.
 fn Model.board(self, viewer: Viewer) -> List<Text> {
   pallets = @posts.map(post => {
     by_time = if @now < post.expires { "open" } else { "expired" }
@@ -135,7 +155,7 @@ fn Model.board(self, viewer: Viewer) -> List<Text> {
     "CLAIM {it.pantry.name} {it.key.name} {it.status(@now)} {it.lot.name} {it.cases}"
   })
 
-  (pallets + claims).sorted()
+  (pallets + claims + @notices(viewer)).sorted()
 }
 
 fn apply(edit state: State, edit now: Moment, step: Step) {
@@ -161,7 +181,7 @@ fn apply(edit state: State, edit now: Moment, step: Step) {
   }
 }
 
-// `heard` has the latest line about each pallet and claim, as a client would keep it.
+// `heard` has the latest line about each pallet, claim and notice, as a client would keep it.
 data Client { viewer: Viewer, feed: Feed, heard: Map<Text, Text> = Map() }
 
 fn Viewer.caller(self) -> Caller {
@@ -196,6 +216,7 @@ fn Client.catch_up(edit self, state: State, model: Model, batch_size: SmallBatch
 type Reading = falls_behind | reads_a_batch | catches_up
 
 // With the longer openings, more claims are granted, and the first batch of news is already full.
+// With the longest, there's food to give notices for.
 const opening: List<Step> = [
   :post(:pears, 6, 6),
   :window(:ann, 2),
@@ -205,6 +226,11 @@ const opening: List<Step> = [
   :request(:bo, :one, :rice, 1),
   :request(:ann, :two, :rice, 1),
   :request(:bo, :two, :pears, 1),
+  :request(:ann, :three, :pears, 1),
+  :pick_up(:ann, :one),
+  :pick_up(:bo, :two),
+  :pick_up(:ann, :two),
+  :recall(:rice, :mold),
 ]
 
 // The three Readings are the bank's, Ann's and Bo's.
@@ -215,7 +241,7 @@ test "the replies and each client's news agree with a plain model" (
   var state = State.new(), now = Moment.epoch(), model = Model {}
   var clients = Viewer.all.map(viewer => connect(viewer, state))
 
-  head_start = opening[..each(0, 3, 8)].map(step => (step, [Reading.falls_behind; 3]))
+  head_start = opening[..each(0, 3, 8, 12, 13)].map(step => (step, [Reading.falls_behind; 3]))
   for (step, readings) in head_start + steps {
     var outcome: Text = "OK"
     apply(edit state, edit now, step) catch refusal { outcome = refusal.explanation().cut(' ').0 }

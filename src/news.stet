@@ -1,19 +1,23 @@
-// Tells a client about pallets and claims as they change.
+// Tells a client about pallets, claims and notices as they change.
 //
 // Each saved row has a revision, and a client's Feed is just how far through those it has got. So
 // nothing queues up for a slow client, and it holds up nobody else. If a row changes several times
 // before the client is ready, it's sent only the latest.
 import ./access { Caller }
 import ./lines
-import ./state { Claim, ClaimId, Pallet, State, may_see }
+import ./state { Claim, ClaimId, Notice, NoticeId, Pallet, State, may_see }
 import ./terms { Label }
 
 pub type BatchSize = Size where it >= 1
 
 // The client has been sent every row that it may see, up to these revisions.
-pub type Feed { caller: Caller, pallets_through: Int, claims_through: Int }
+pub type Feed { caller: Caller, pallets_through: Int, claims_through: Int, notices_through: Int }
 
-data Batch { claims: List<(ClaimId, Claim)>, pallets: List<(Label, Pallet)> }
+data Batch {
+  claims: List<(ClaimId, Claim)>,
+  pallets: List<(Label, Pallet)>,
+  notices: List<(NoticeId, Notice)>,
+}
 
 // Whether the client has yet to be sent this pallet or claim as it is in `state`.
 spec fn Feed.owes_pallet(self, state: State, label: Label) -> Bool {
@@ -33,7 +37,8 @@ spec fn Feed.is_not_ahead_of(self, state: State) -> Bool {
 pub fn Feed.new(caller: Caller, state: State) -> Feed {
   claim result.caller == caller and result.is_not_ahead_of(state)
 
-  Feed { caller, pallets_through: state.revision, claims_through: state.revision }
+  start = state.revision
+  Feed { caller, pallets_through: start, claims_through: start, notices_through: start }
 }
 
 pub fn Feed.is_behind(self, state: State) -> Bool {
@@ -43,13 +48,13 @@ pub fn Feed.is_behind(self, state: State) -> Bool {
       and every id: ClaimId { not @owes_claim(state, id) }
   }
 
-  min(@pallets_through, @claims_through) < state.revision
+  min(min(@pallets_through, @claims_through), @notices_through) < state.revision
 }
 
-// Returns the next lines, about at most `batch_size` claims and as many pallets. There may be none.
+// Returns the next lines, about at most `batch_size` rows of each kind. There may be none.
 pub fn Feed.advance(edit self, state: State, batch_size: BatchSize) -> Text {
   batch = @next_batch(state, batch_size)
-  lines.claims(batch.claims) + lines.pallets(batch.pallets)
+  lines.claims(batch.claims) + lines.pallets(batch.pallets) + lines.notices(batch.notices)
 }
 
 fn Feed.next_batch(edit self, state: State, size: BatchSize) -> Batch {
@@ -77,9 +82,11 @@ fn Feed.next_batch(edit self, state: State, size: BatchSize) -> Batch {
 
   claims = state.claims_changed(@caller, @claims_through, size)
   pallets = state.pallets_changed(@pallets_through, size)
+  notices = state.notices_changed(@caller, @notices_through, size)
 
   // Only a full batch can have left anything out.
   @claims_through = claims.get(size - 1)?.1.revision else state.revision
   @pallets_through = pallets.get(size - 1)?.1.revision else state.revision
-  Batch { claims, pallets }
+  @notices_through = notices.get(size - 1)?.1.revision else state.revision
+  Batch { claims, pallets, notices }
 }

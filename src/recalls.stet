@@ -1,8 +1,25 @@
-// Withdraws unsafe food.
+// Withdraws unsafe food, and gives a notice to each pantry that has already collected some.
 part of state
 
-// Takes a pallet off offer for good, and ends its held claims. A repeat changes nothing.
-pub fn State.recall(edit self, label: Label, _reason: Reason, now: Moment) {
+pub type NoticeId = (Name, Label)
+
+pub type NoticeStatus = pending | done
+
+// `cases` is all that the pantry collected from the pallet.
+pub data Notice { cases: Cases, reason: Reason, status: NoticeStatus = :pending, revision: Int = 0 }
+
+pub data NoticeIndexes { revision: store.Index<Int>, pantry_and_revision: store.Index<(Name, Int)> }
+
+pub NoticeIndexes is store.Indexes<NoticeId, Notice> {
+  fn add_keys(edit self, id: NoticeId, notice: Notice) {
+    @revision.add_unique(notice.revision)
+    @pantry_and_revision.add((id.0, notice.revision))
+  }
+}
+
+// Takes a pallet off offer for good, ends its held claims and makes its notices. A repeat changes
+// nothing.
+pub fn State.recall(edit self, label: Label, reason: Reason, now: Moment) {
   var pallet = @pallets.get(label) else fail Refusal.no_such_pallet
   if pallet.status is :recalled { return }
   pallet.status = :recalled
@@ -10,5 +27,43 @@ pub fn State.recall(edit self, label: Label, _reason: Reason, now: Moment) {
 
   for (id, row) in @claims.all_with_key(it => it.held_on, label).to_list() {
     @put_back(id, Claim { ..row, status: if now < row.deadline { :cancelled } else { :lapsed } })
+  }
+
+  for pantry, cases in @collected_totals(label) {
+    if @notices.has((pantry, label)) { panic("a pallet has no notices until it's recalled") }
+    @save_notice((pantry, label), Notice { cases, reason })
+  }
+}
+
+// Returns how many of the pallet's cases each pantry has collected, if it has collected any.
+fn State.collected_totals(self, label: Label) -> Map<Name, Int> {
+  var totals = Map<Name, Int>()
+  for (id, row) in @claims.all_with_key(it => it.collected_from, label).to_list() {
+    totals.get_or_insert(id.0, 0) += row.cases
+  }
+
+  totals
+}
+
+fn State.save_notice(edit self, id: NoticeId, notice: Notice) {
+  @revision += 1
+  @notices.put(id, Notice { ..notice, revision: @revision })
+}
+
+// ## Reading
+
+// Like `pallets_changed`, for the notices that the caller may see.
+pub fn State.notices_changed(
+  self,
+  caller: Caller,
+  since: Int,
+  limit: Size,
+) -> List<(NoticeId, Notice)> {
+  match caller {
+    :bank => @notices.all_by(it => it.revision).after(since).limit(limit).to_list()
+    :pantry(name) => {
+      later = @notices.all_by(it => it.pantry_and_revision).after((name, since))
+      later.under(name).limit(limit).to_list()
+    }
   }
 }

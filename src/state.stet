@@ -14,8 +14,10 @@ pub type State {
   pub readonly windows: store.Table<Name, Window> = store.Table(),
   pub readonly claims: store.Table<ClaimId, Claim, store.InMemory, ClaimIndexes> = store.Table(),
   pub readonly write_offs: store.Table<WriteOffKey, WriteOff> = store.Table(),
+  pub readonly notices: store.Table<NoticeId, Notice, store.InMemory, NoticeIndexes> =
+    store.Table(),
 
-  // Each pallet or claim that's saved takes the next revision, which is how clients hear of it.
+  // Each pallet, claim or notice that's saved takes the next revision, so that clients hear of it.
   pub readonly revision: Int = 0,
 }
 
@@ -116,8 +118,14 @@ pub State is saved_state.Stored {
     )
     proved require kept_claims
 
+    kept_notices = tx.keeps_rule(
+      "a notice is made by its pallet's recall, is never forgotten, and only changes by being done",
+      notices_follow_recalls(before, after),
+    )
+    proved require kept_notices
+
     kept_news = tx.keeps_rule(
-      "each change to a pallet or a claim has a new revision",
+      "each change to a pallet, a claim or a notice has a new revision",
       changes_are_news(before, after),
     )
     proved require kept_news
@@ -233,6 +241,20 @@ fn claims_only_end(before: State, after: State) -> Bool {
   })
 }
 
+fn notices_follow_recalls(before: State, after: State) -> Bool {
+  after.notices.all_changes(before.notices, (id, old_notice, new_notice) => {
+    later = new_notice else return false
+    if old_notice is some(earlier) {
+      return earlier.status is :pending
+        and later == Notice { ..earlier, status: :done, revision: later.revision }
+    }
+
+    later.status is :pending
+      and before.pallets.get(id.1)?.status != :recalled
+      and after.pallets.get(id.1)?.status == :recalled
+  })
+}
+
 fn changes_are_news(before: State, after: State) -> Bool {
   before.revision <= after.revision
     and after.pallets.all_changes(before.pallets, (_, _, new_pallet) => {
@@ -240,5 +262,8 @@ fn changes_are_news(before: State, after: State) -> Bool {
     })
     and after.claims.all_changes(before.claims, (_, _, new_row) => {
       new_row is some(row) and before.revision < row.revision <= after.revision
+    })
+    and after.notices.all_changes(before.notices, (_, _, new_notice) => {
+      new_notice is some(notice) and before.revision < notice.revision <= after.revision
     })
 }

@@ -222,6 +222,20 @@ test "a claim that has been picked up can't be put back on offer" {
   expect tx.broken_rule is not none
 }
 
+test "a notice needs a recall, and can't be changed or forgotten" {
+  var before = sample()
+  _ = before.pick_up(ann_1, noon)
+  notice = Notice { cases: 4, reason: "mold" }
+  expect not is_allowed_from(before, noon, state => state.save_notice(("ann", "p1"), notice))
+  expect is_allowed_from(before, noon, state => state.recall("p1", "mold", noon))
+
+  before.recall("p1", "mold", noon)
+  expect not is_allowed_from(before, noon, state => state.notices.remove(("ann", "p1")))
+  expect not is_allowed_from(before, noon, state => {
+    state.save_notice(("ann", "p1"), Notice { ..notice, cases: 3 })
+  })
+}
+
 test "a change can't be kept from the clients" {
   expect is_allowed(noon + 2h, state => state.expire("p1", noon + 2h))
   expect not is_allowed(noon + 2h, state => {

@@ -22,7 +22,7 @@ pub const options: listener.Options = listener.Options {
   request_read_timeout: 30s,
   shutdown_timeout: 4s,
   files_per_connection: 0,
-  memory_per_connection: 192 << 10,  // A batch of the longest lines, as rows and as text.
+  memory_per_connection: 320 << 10,  // A batch of the longest lines, as rows and as text.
 }
 
 pub fn handle_connection(edit connection: listener.Connection, tokens: config.Tokens) {
