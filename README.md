@@ -47,6 +47,7 @@ A request is one line of UTF-8. Each gets one reply, in order, which is `OK …`
 | `LOGIN token` | anyone | Has to come first. The token is the rest of the line | `OK bank` or `OK pantry name minutes`, with `none` if it has no window yet |
 | `LIST` | anyone | Lists the pallets that haven't expired or been recalled | `PALLET` lines, and then `OK` |
 | `CLAIMS` | anyone | Lists a pantry's held claims, or for the bank, everyone's | `CLAIM` lines, and then `OK` |
+| `NOTICES` | anyone | Lists a pantry's pending notices, or for the bank, everyone's, by pantry and then label | A `PALLET` line and a `NOTICE` line for each, and then `OK` |
 | `PING` | anyone | Nothing | `OK` |
 | `POST label cases expires contents` | the bank | Offers a pallet, under a label that the bank has never used. `expires` is in RFC 3339 | `OK` |
 | `PICKUP pantry key` | the bank | Records that a claim is being handed over | `OK key label cases deadline` |
@@ -68,7 +69,7 @@ Everyone hears about pallets, but only its pantry and the bank hear about a clai
 
 **Write-offs.** The cases come from the pallet's available ones. If those are too few, its held claims are cancelled whole, the last granted first, until there are enough, and any left over go back on offer. A claim whose deadline has come lapses instead, and its cases count as available. Written-off cases count as claimed by the bank, so the posted count stays as it was. The refusals, in order, are `no_such_pallet`, `recalled`, `expired` and `not_enough`.
 
-**Recalls.** A recalled pallet's held claims are all cancelled, or lapse if their deadlines have come. Their cases return to its available count, but nobody can claim them. Each pantry that has collected from it gets one notice, with the total that it collected.
+**Recalls.** A recalled pallet's held claims are all cancelled, or lapse if their deadlines have come. Their cases return to its available count, but nobody can claim them. Each pantry that has collected from it gets one notice, with the total that it collected. Straight after every login's reply, a pantry is sent its pending notices as `NOTICES` lists them, without the `OK`.
 
 **Sending again.** After a lost reply, send the same line again. A claim that's still held gets its first reply. One that has ended gets `ERR collected`, `released`, `lapsed` or `cancelled`, as does a repeated `RELEASE` or `PICKUP`. A repeated `POST`, `WRITEOFF` or `RECALL` gets `OK`, and changes nothing. A refused claim or write-off doesn't use up its key.
 

@@ -24,6 +24,11 @@ pub fn notices(rows: [(NoticeId, Notice)]) -> Text {
   rows.map(((id, row)) => notice_status(id, row)).join("")
 }
 
+// The pallet's line comes first, since it names the food.
+pub fn notice_with_pallet(id: NoticeId, notice: Notice, pallet: Pallet) -> Text {
+  pallet_status(id.1, pallet) + notice_status(id, notice)
+}
+
 fn pallet_status(label: Label, row: Pallet) -> Text {
   counts = "{row.available} {row.posted}"
   "PALLET {label} {row.status.name} {counts} {time.format(row.expires)} {row.contents}\n"

@@ -826,6 +826,84 @@ test "when pickups race a recall, the notice is for just the cases that were han
   })
 }
 
+// ## Notices
+
+// Opens a new connection, and returns all that its login brings.
+fn greeting(connection: Str) -> List<Text> {
+  login = "LOGIN token-for-{connection.cut('/').0}-0123456789\n"
+  exchange(connection, login).lines().map(line => copy line)
+}
+
+test "a pantry is sent its pending notices at every login, even after a crash" {
+  with_everyone(() => {
+    recall_pears()
+    kill()
+    start([])
+    for ann in ["ann/3", "ann/4"] {
+      expect greeting(ann) == ["OK pantry ann 60", recalled_pears, pending_notice]
+    }
+
+    expect greeting("bank/3") == ["OK bank"]
+    expect greeting("bo/3") == ["OK pantry bo 60"]
+    for viewer in ["bank/3", "ann/3"] {
+      expect exchange(viewer, "NOTICES\n") == "{recalled_pears}\n{pending_notice}\nOK"
+    }
+
+    expect exchange("bo/3", "NOTICES\n") == "OK"
+  })
+}
+
+test "expired food can be recalled, and a pantry that was away is told when it logs in" {
+  with_server(main, () => {
+    expires = time.format(Moment.from_ms(checkpoint().at) + 90s)
+    expect outcome("bank", "POST p2 5 {expires} milk") == "OK"
+    for request in ["WINDOW 1", "CLAIM b3 p2 2"] { expect outcome("bo", request) == "OK" }
+    expect outcome("bank", "PICKUP bo b3") == "OK"
+    close("bo")
+
+    wait(90s)
+    expect outcome("bank", "WRITEOFF w4 p2 1") == "expired"
+    expect outcome("bank", "RECALL p2 glass") == "OK"
+    expect greeting("bo")
+      == ["OK pantry bo 1", "PALLET p2 recalled 3 5 {expires} milk", "NOTICE bo p2 pending 2 glass"]
+  })
+}
+
+test "notices are listed by pantry and then label, each after its pallet, however many there are" {
+  with_pallet(() => {
+    labels = List.filled_by(60, i => "r{i.zero_pad(2)}")
+    backward = labels.reversed()
+    _ = ask("bank", backward.map(label => "POST {label} 5 {pears}").join("\n"))
+    for pantry in ["bo", "ann"] {
+      _ = ask(pantry, backward.map(label => "CLAIM {label} {label} 2").join("\n"))
+      _ = ask("bank", backward.map(label => "PICKUP {pantry} {label}").join("\n"))
+    }
+
+    _ = ask("bank", backward.map(label => "RECALL {label} mold").join("\n"))
+
+    (viewer, pantries) = each(("ann/2", "ann"), ("bo/2", "bo"), ("bank/2", "ann bo"), ("cy", ""))
+    expected = pantries.words().list().flat_map(pantry => labels.flat_map(label => {
+      ["PALLET {label} recalled 1 5 {pears}", "NOTICE {pantry} {label} pending 2 mold"]
+    }))
+
+    at_login = greeting(viewer)
+    if viewer != "bank/2" { expect at_login[1..] == expected }
+    expect exchange(viewer, "NOTICES\n") == (expected + ["OK"]).join("\n")
+  })
+}
+
+test "a pantry that logs in during a recall hears of its notice" {
+  with_pallet(() => {
+    expect outcome("ann", "CLAIM k p1 4") == "OK"
+    expect outcome("bank", "PICKUP ann k") == "OK"
+    (_, at_login) = simulate(only: [], () => {
+      tasks.all(() => outcome("bank", "RECALL p1 mold"), () => greeting("ann/2"))
+    })
+
+    expect (at_login + headlines("ann/2")).has("NOTICE ann p1 pending 4 mold")
+  })
+}
+
 // ## Failures
 
 fn restart_and_reconnect() {
@@ -908,6 +986,24 @@ test "whatever fails, a write-off is whole or absent, and a resent one is taken 
 
     expect outcome("bank", "WRITEOFF w p1 7") == "OK"
     expect available("p1") == 3
+  })
+}
+
+test "whatever fails, a recall is whole or absent, and a confirmed one is kept with its notice" {
+  with_pallet(() => {
+    for pantry in ["ann", "bo"] { expect outcome(pantry, "CLAIM k p1 4") == "OK" }
+    expect outcome("bank", "PICKUP ann k") == "OK"
+    first = simulate(() => outcome("bank", "RECALL p1 mold"))
+    restart_and_reconnect()
+
+    notice = "NOTICE ann p1 pending 4 mold"
+    found = (available("p1") is none, outcome("bo", "CLAIM k p1 4"), greeting("ann/2").has(notice))
+    if first == "OK" { expect found is (true, "cancelled", true) }
+    if first == "try_later" { expect found is (false, "OK", false) }
+    expect found is (true, "cancelled", true) | (false, "OK", false)
+
+    expect outcome("bank", "RECALL p1 mold") == "OK"
+    expect greeting("ann/3").last() == notice
   })
 }
 

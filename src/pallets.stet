@@ -101,7 +101,7 @@ pub fn State.expire(edit self, label: Label, now: Moment) {
 }
 
 // Returns a pallet that's known to have been posted.
-fn State.pallet(self, label: Label) -> Pallet {
+pub fn State.pallet(self, label: Label) -> Pallet {
   @pallets.get(label) else panic("a pallet is never removed")
 }
 

@@ -8,6 +8,7 @@ pub type Request =
   | ping
   | list_pallets
   | list_claims
+  | list_notices
   | by_bank(BankCommand)
   | by_pantry(PantryCommand)
 
@@ -36,6 +37,7 @@ pub fn parse(line: [u8]) -> Request {
     ["PING"] => :ping
     ["LIST"] => :list_pallets
     ["CLAIMS"] => :list_claims
+    ["NOTICES"] => :list_notices
     ["POST", label, cases, expires, _, ..] => :by_bank(
       :post(parse_label(label), parse_cases(cases), parse_time(expires), parse_contents(words[4..]))
     )
@@ -51,6 +53,7 @@ pub fn parse(line: [u8]) -> Request {
     ["PING", ..] => fail usage("PING")
     ["LIST", ..] => fail usage("LIST")
     ["CLAIMS", ..] => fail usage("CLAIMS")
+    ["NOTICES", ..] => fail usage("NOTICES")
     ["POST", ..] => fail usage("POST label cases expires contents")
     ["PICKUP", ..] => fail usage("PICKUP pantry key")
     ["WRITEOFF", ..] => fail usage("WRITEOFF key label cases")

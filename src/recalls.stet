@@ -8,12 +8,17 @@ pub type NoticeStatus = pending | done
 // `cases` is all that the pantry collected from the pallet.
 pub data Notice { cases: Cases, reason: Reason, status: NoticeStatus = :pending, revision: Int = 0 }
 
-pub data NoticeIndexes { revision: store.Index<Int>, pantry_and_revision: store.Index<(Name, Int)> }
+pub data NoticeIndexes {
+  pending: store.Index<NoticeId>,
+  revision: store.Index<Int>,
+  pantry_and_revision: store.Index<(Name, Int)>,
+}
 
 pub NoticeIndexes is store.Indexes<NoticeId, Notice> {
   fn add_keys(edit self, id: NoticeId, notice: Notice) {
     @revision.add_unique(notice.revision)
     @pantry_and_revision.add((id.0, notice.revision))
+    if notice.status is :pending { @pending.add(id) }
   }
 }
 
@@ -51,6 +56,20 @@ fn State.save_notice(edit self, id: NoticeId, notice: Notice) {
 }
 
 // ## Reading
+
+// Returns the next `limit` pending notices that the caller may see, by pantry and then by label.
+pub fn State.pending_notices(
+  self,
+  caller: Caller,
+  after: NoticeId?,
+  limit: Size,
+) -> List<(NoticeId, Notice)> {
+  pending = @notices.all_by(it => it.pending).after(after)
+  match caller {
+    :bank => pending.limit(limit).to_list()
+    :pantry(name) => pending.under(name).limit(limit).to_list()
+  }
+}
 
 // Like `pallets_changed`, for the notices that the caller may see.
 pub fn State.notices_changed(

@@ -51,6 +51,7 @@ fn serve_requests(edit connection: listener.Connection, caller: Caller) {
   // The feed starts before the welcome is sent, so the client misses nothing that comes after that.
   var feed = Feed(caller, database.state())
   connection.send(welcome(caller))
+  if caller is :pantry(_) { listings.send_pending_notices(edit connection, caller) }
   loop {
     line = next_line(edit connection, edit feed)
     if line.trim().is_empty() { continue }
@@ -96,6 +97,10 @@ fn respond(edit connection: listener.Connection, caller: Caller, request: Reques
     }
     :list_claims => {
       listings.send_held_claims(edit connection, caller)
+      lines.ok
+    }
+    :list_notices => {
+      listings.send_pending_notices(edit connection, caller)
       lines.ok
     }
     :by_bank(command) => {
