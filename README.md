@@ -56,6 +56,7 @@ A request is one line of UTF-8. Each gets one reply, in order, which is `OK …`
 | `WINDOW minutes` | a pantry | Declares its travel window, which is remembered | `OK` |
 | `CLAIM key label cases` | a pantry | Claims that many cases or none, under a key that the pantry has never used | `OK key label cases deadline` |
 | `RELEASE key` | a pantry | Puts a claim's cases back on offer | `OK` |
+| `ACK label` | a pantry | Says that it has pulled recalled food, which marks its notice done | `OK` |
 
 **News.** From its login on, a client is sent these lines as things change, between its replies. To start with the whole picture, send `LIST` and `CLAIMS`.
 
@@ -71,14 +72,14 @@ Everyone hears about pallets, but only its pantry and the bank hear about a clai
 
 **Recalls.** A recalled pallet's held claims are all cancelled, or lapse if their deadlines have come. Their cases return to its available count, but nobody can claim them. Each pantry that has collected from it gets one notice, with the total that it collected. Straight after every login's reply, a pantry is sent its pending notices as `NOTICES` lists them, without the `OK`.
 
-**Sending again.** After a lost reply, send the same line again. A claim that's still held gets its first reply. One that has ended gets `ERR collected`, `released`, `lapsed` or `cancelled`, as does a repeated `RELEASE` or `PICKUP`. A repeated `POST`, `WRITEOFF` or `RECALL` gets `OK`, and changes nothing. A refused claim or write-off doesn't use up its key.
+**Sending again.** After a lost reply, send the same line again. A claim that's still held gets its first reply. One that has ended gets `ERR collected`, `released`, `lapsed` or `cancelled`, as does a repeated `RELEASE` or `PICKUP`. A repeated `POST`, `WRITEOFF`, `RECALL` or `ACK` gets `OK`, and changes nothing. A refused claim or write-off doesn't use up its key.
 
 | Code | Meaning |
 |-|-|
 | `shelf_life` | The food has less time left than the pantry's window, and the reason gives both. An exact tie is granted |
 | `recalled`, `expired` | The food has been recalled, or has expired |
 | `not_enough` | Fewer cases are available, or for a write-off, available and held together. The reason says how many |
-| `no_window`, `no_such_pallet`, `no_such_claim` | That's missing |
+| `no_window`, `no_such_pallet`, `no_such_claim`, `no_such_notice` | That's missing |
 | `key_reused`, `label_reused` | The name belongs to a different claim, write-off or pallet |
 | `collected`, `released`, `lapsed`, `cancelled` | The claim has ended, in that way |
 | `quota` | The pantry has been granted 10,000 claims in this UTC day |
@@ -91,7 +92,7 @@ Everyone hears about pallets, but only its pantry and the bank hear about a clai
 
 The server may also end a connection with `BYE shutdown`, `full`, `timeout` or `too_long`.
 
-**Limits.** A line has up to 1,024 bytes, so a token has up to 1,018. Contents or a reason has up to 500. A name, label or key is up to 64 ASCII letters, digits, dots, dashes and underscores, and case matters. A pallet has up to a million cases, and a window is from a minute to a week. Pallets, claims and write-offs are kept for good, so that a resend is always recognized. A quarter of a million claims took about 70 MB of memory. All clients together can have about 700 connections for each 1,024 files that the server may open (`ulimit -Hn`).
+**Limits.** A line has up to 1,024 bytes, so a token has up to 1,018. Contents or a reason has up to 500. A name, label or key is up to 64 ASCII letters, digits, dots, dashes and underscores, and case matters. A pallet has up to a million cases, and a window is from a minute to a week. Pallets, claims, write-offs and notices are kept for good, so that a resend is always recognized. A quarter of a million claims took about 70 MB of memory. All clients together can have about 700 connections for each 1,024 files that the server may open (`ulimit -Hn`).
 
 ## What's proved
 

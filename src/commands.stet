@@ -94,5 +94,9 @@ pub fn apply_for_pantry(
       state.release((pantry, key), now)
       lines.ok
     }
+    :acknowledge(label) => {
+      state.acknowledge((pantry, label))
+      lines.ok
+    }
   }
 }

@@ -34,6 +34,7 @@ claim before State.recall inside talk.handle_connection { access.identify return
 claim before State.set_window(pantry: name) inside talk.handle_connection { is_pantry(name) }
 claim before State.grant(id: id) inside talk.handle_connection { is_pantry(id.0) }
 claim before State.release(id: id) inside talk.handle_connection { is_pantry(id.0) }
+claim before State.acknowledge(id: id) inside talk.handle_connection { is_pantry(id.0) }
 
 // Claims are only listed or announced for the client that logged in.
 claim before State.held_claims(caller: viewer) inside talk.handle_connection { is_client(viewer) }

@@ -853,6 +853,25 @@ test "a pantry is sent its pending notices at every login, even after a crash" {
   })
 }
 
+test "a notice is done once its own pantry acknowledges it, and isn't sent again" {
+  with_everyone(() => {
+    recall_pears()
+    expect outcome("bo", "ACK p1") == "no_such_notice"
+    expect outcome("ann", "ACK p9") == "no_such_notice"
+    expect outcome("bank", "ACK p1") == "forbidden"
+
+    expect ask("ann", "ACK p1") == "OK"
+    done: Text = "NOTICE ann p1 done 7 listeria at the packer"
+    expect everyones_news() == [[done], [done], [], []]
+
+    expect ask("ann", "ACK p1") == "OK"
+    expect ask("bank", "RECALL p1 again") == "OK"
+    expect everyones_news().all(heard => heard.is_empty())
+    expect exchange("bank/2", "NOTICES\n") == "OK"
+    expect greeting("ann/3") == ["OK pantry ann 60"]
+  })
+}
+
 test "expired food can be recalled, and a pantry that was away is told when it logs in" {
   with_server(main, () => {
     expires = time.format(Moment.from_ms(checkpoint().at) + 90s)
@@ -1004,6 +1023,31 @@ test "whatever fails, a recall is whole or absent, and a confirmed one is kept w
 
     expect outcome("bank", "RECALL p1 mold") == "OK"
     expect greeting("ann/3").last() == notice
+  })
+}
+
+test "whatever fails, a notice stays pending until its acknowledgment is saved" {
+  with_pallet(() => {
+    expect outcome("ann", "CLAIM k p1 4") == "OK"
+    for request in ["PICKUP ann k", "RECALL p1 mold"] { expect outcome("bank", request) == "OK" }
+    first = simulate(() => outcome("ann", "ACK p1"))
+    restart_and_reconnect()
+
+    is_pending = greeting("ann/2").has("NOTICE ann p1 pending 4 mold")
+    if first == "OK" { expect not is_pending }
+    if first == "try_later" { expect is_pending }
+    expect outcome("ann", "ACK p1") == "OK"
+    expect greeting("ann/3") == ["OK pantry ann 30"]
+  })
+}
+
+test "a resent write-off or recall is confirmed even while the disk is full" {
+  with_pallet(() => {
+    requests = ["WRITEOFF w p1 1", "RECALL p1 mold"]
+    for request in requests { expect outcome("bank", request) == "OK" }
+    set_disk_fault(:full)
+    expect outcome("bank", "POST p2 1 {pears}") == "try_later"
+    for request in requests { expect outcome("bank", request) == "OK" }
   })
 }
 

@@ -21,6 +21,7 @@ type Step =
   | pick_up(Pantry, Key)
   | write_off(Key, Lot, cases: Few)
   | recall(Lot, Hazard)
+  | acknowledge(Pantry, Lot)
   | wait(minutes: Few)
 
 data Post { lot: Lot, cases: Int, expires: Int }
@@ -35,6 +36,7 @@ data Model {
   grants: List<Grant> = [],
   losses: List<Loss> = [],
   recalls: Map<Lot, Hazard> = Map(),
+  pulled: Set<(Pantry, Lot)> = Set(),
 }
 
 fn Grant.status(self, now: Int) -> Text {
@@ -61,6 +63,10 @@ fn Model.apply(edit self, step: Step) -> Text {
     :pick_up(pantry, key) => return @end(pantry, key, "collected")
     :write_off(key, lot, cases) => return @write_off(Loss { key, lot, cases })
     :recall(lot, hazard) => return @recall(lot, hazard)
+    :acknowledge(pantry, lot) => {
+      if not @recalls.has(lot) or @collected(pantry, lot) == 0 { return "no_such_notice" }
+      @pulled.add((pantry, lot))
+    }
     :wait(minutes) => @now += minutes
   }
 
@@ -134,7 +140,8 @@ fn Model.notices(self, viewer: Viewer) -> List<Text> {
       hazard = @recalls.get(lot) else continue
       cases = @collected(pantry, lot)
       if cases == 0 { continue }
-      notices.push("NOTICE {pantry.name} {lot.name} pending {cases} {hazard.name}")
+      status = if @pulled.has((pantry, lot)) { "done" } else { "pending" }
+      notices.push("NOTICE {pantry.name} {lot.name} {status} {cases} {hazard.name}")
     }
   }
 
@@ -168,6 +175,7 @@ fn apply(edit state: State, edit now: Moment, step: Step) {
     :pick_up(pantry, key) => _ = state.pick_up((pantry.name, key.name), now)
     :write_off(key, lot, cases) => state.write_off(key.name, lot.name, cases, now)
     :recall(lot, hazard) => state.recall(lot.name, hazard.name, now)
+    :acknowledge(pantry, lot) => state.acknowledge((pantry.name, lot.name))
     :wait(minutes) => {
       now += minutes * 1m
       for id in state.claims.all_by(it => it.lapses.index).through(now).keys() {

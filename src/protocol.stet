@@ -22,6 +22,7 @@ pub type PantryCommand =
   | set_window(Window)
   | claim_cases(key: ClaimKey, label: Label, cases: Cases)
   | release(ClaimKey)
+  | acknowledge(Label)
 
 // Parses a connection's first line, and returns its token, which may have spaces in it.
 pub fn parse_login(line: [u8]) -> Text {
@@ -49,6 +50,7 @@ pub fn parse(line: [u8]) -> Request {
     ["CLAIM", key, label, cases] =>
       :by_pantry(:claim_cases(parse_key(key), parse_label(label), parse_cases(cases)))
     ["RELEASE", key] => :by_pantry(:release(parse_key(key)))
+    ["ACK", label] => :by_pantry(:acknowledge(parse_label(label)))
     ["LOGIN", ..] => fail Refusal.bad_request("you've already logged in")
     ["PING", ..] => fail usage("PING")
     ["LIST", ..] => fail usage("LIST")
@@ -61,6 +63,7 @@ pub fn parse(line: [u8]) -> Request {
     ["WINDOW", ..] => fail usage("WINDOW minutes")
     ["CLAIM", ..] => fail usage("CLAIM key label cases")
     ["RELEASE", ..] => fail usage("RELEASE key")
+    ["ACK", ..] => fail usage("ACK label")
     else => fail Refusal.unknown_command
   }
 }

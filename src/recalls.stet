@@ -50,6 +50,12 @@ fn State.collected_totals(self, label: Label) -> Map<Name, Int> {
   totals
 }
 
+// Records that the pantry has pulled the food. A repeat changes nothing.
+pub fn State.acknowledge(edit self, id: NoticeId) {
+  notice = @notices.get(id) else fail Refusal.no_such_notice
+  if notice.status is :pending { @save_notice(id, Notice { ..notice, status: :done }) }
+}
+
 fn State.save_notice(edit self, id: NoticeId, notice: Notice) {
   @revision += 1
   @notices.put(id, Notice { ..notice, revision: @revision })

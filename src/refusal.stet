@@ -23,6 +23,7 @@ pub type Refusal =
   | released
   | lapsed
   | cancelled
+  | no_such_notice
   | try_later
   | unsure
 
@@ -54,6 +55,7 @@ pub fn Refusal.explanation(self) -> Text {
     :released => "released that claim has been released"
     :lapsed => "lapsed that claim wasn't picked up in time"
     :cancelled => "cancelled the food bank has cancelled that claim"
+    :no_such_notice => "no_such_notice you have no notice about that pallet"
     :try_later => "try_later the server can't do that now, and nothing was changed"
     :unsure => "unsure that may or may not have been saved, so send it again"
   }
