@@ -4,7 +4,7 @@ import server/scenarios { Reply, checkpoint, close, write_bytes, write_bytes_unt
 
 pub const far_off = "2999-01-01T00:00:00.000Z"
 
-const tokens =
+pub const tokens =
   ["bank", "ann", "bo", "cy"].map(name => "{name}:token-for-{name}-0123456789").join(",")
 
 // Starts the server, and connects the bank and the pantries ann and bo.

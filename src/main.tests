@@ -3,7 +3,7 @@ import tasks
 import time
 import server/scenarios {
   becomes_true, checkpoint, close, kill, move_clock, power_loss, run_command, send_sigterm,
-  set_disk_fault, start, wait, write_bytes,
+  set_disk_fault, start, wait, write_bytes, write_file,
 }
 import ./clients {
   ask, available, exchange, far_off, hear, log_in, outcome, post, reconnect, with_server,
@@ -920,6 +920,31 @@ test "a pantry that logs in during a recall hears of its notice" {
     })
 
     expect (at_login + headlines("ann/2")).has("NOTICE ann p1 pending 4 mold")
+  })
+}
+
+// ## Older data
+
+// The last build before write-offs and recalls saved this on 2027-01-06. Ann has collected 6 and 1
+// of p1's 20 cases. Then Cy claimed 4 and Bo 5, each for a week, and Bo claimed and released 2.
+const data_before_recalls = embed "../test/data-before-recalls/"
+
+test "claims that were saved before there were write-offs or recalls count for both" {
+  settings = ["TOKENS={clients.tokens}", "--listen", "127.0.0.1:8090"]
+  scenarios.run(main, autostart: false, settings: settings, () => {
+    for (name, bytes) in data_before_recalls { write_file("data/{name}", bytes) }
+    saved = time.parse("2027-01-06T12:00:00Z") else panic("that's a time")
+    move_clock(saved - Moment.from_ms(checkpoint().at))
+    start([])
+    log_in("bank")
+
+    expect ask("bank", "WRITEOFF w p1 14").contains(" 13 cases ")
+    expect outcome("bank", "WRITEOFF w p1 5") == "OK"
+    expect listed("bank/2", "CLAIMS", word: 2) == ["c1"]
+    expect outcome("bank", "RECALL p1 mold") == "OK"
+    expect outcome("bank", "PICKUP cy c1") == "cancelled"
+    expect greeting("ann")[1..]
+      == ["PALLET p1 recalled 8 20 {far_off} pears", "NOTICE ann p1 pending 7 mold"]
   })
 }
 
