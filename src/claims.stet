@@ -42,8 +42,7 @@ fn Claim.check_held(self, now: Moment) {
 pub data ClaimIndexes {
   pantry_and_day: store.Index<(Name, Moment)>,
   held: store.Index<ClaimId>,
-  held_on: store.Index<Label>,
-  grant_order: store.Index<(Label, Int)>,
+  held_on: store.Index<(Label, Int)>,
   collected_from: store.Index<Label>,
   lapses: store.Due,
   revision: store.Index<Int>,
@@ -58,8 +57,7 @@ pub ClaimIndexes is store.Indexes<ClaimId, Claim> {
     if row.status is :collected { @collected_from.add(row.pallet) }
     if row.status is :held {
       @held.add(id)
-      @held_on.add_amount(row.pallet, row.cases)
-      @grant_order.add((row.pallet, row.revision))
+      @held_on.add((row.pallet, row.revision))
       @lapses.add(row.deadline)
     }
   }
@@ -182,6 +180,12 @@ pub fn State.lapse(edit self, id: ClaimId, now: Moment) {
   if row.status is not :held { panic("only a held claim is ever due") }
   if now < row.deadline { return }
   @put_back(id, Claim { ..row, status: :lapsed })
+}
+
+// Returns up to `limit` of the pallet's held claims, the last granted first. A held claim still has
+// the revision that it was granted with, and unlike its time, that never ties or goes back.
+fn State.last_granted(self, label: Label, limit: Size) -> List<(ClaimId, Claim)> {
+  @claims.all_by(it => it.held_on).under(label).reversed().limit(limit).to_list()
 }
 
 // Lapses any of this pallet's claims that are due, but that the timer hasn't reached yet.

@@ -30,7 +30,7 @@ pub fn State.recall(edit self, label: Label, reason: Reason, now: Moment) {
   pallet.status = :recalled
   @save_pallet(label, pallet)
 
-  for (id, row) in @claims.all_with_key(it => it.held_on, label).to_list() {
+  for (id, row) in @claims.all_by(it => it.held_on).under(label).to_list() {
     @put_back(id, Claim { ..row, status: if now < row.deadline { :cancelled } else { :lapsed } })
   }
 

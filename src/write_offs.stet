@@ -15,11 +15,14 @@ pub fn State.write_off(edit self, key: WriteOffKey, label: Label, cases: Cases, 
 
   offer = @pallets.get(label) else fail Refusal.no_such_pallet
   offer.check_open(now)
-  uncollected = offer.available + @held_cases(label)
+
+  // Each claim has at least one case. So if this leaves any out, those that it has are enough.
+  latest = @last_granted(label, limit: cases)
+  uncollected = offer.available + latest.sum(((_, row)) => row.cases)
   if cases > uncollected { fail Refusal.not_enough_to_write_off(uncollected) }
 
   @lapse_overdue(label, now)
-  @cancel_until_available(label, cases)
+  @cancel_until_available(label, cases, latest.map(((id, _)) => id))
 
   var pallet = @pallet(label)
   pallet.available -= cases
@@ -28,18 +31,11 @@ pub fn State.write_off(edit self, key: WriteOffKey, label: Label, cases: Cases, 
   @write_offs.insert(key, request)
 }
 
-fn State.held_cases(self, label: Label) -> Size { @claims.sum_by(it => it.held_on, label) }
-
-// Cancels the pallet's held claims, the last granted first, until it has this many cases available.
-fn State.cancel_until_available(edit self, label: Label, cases: Cases) {
-  while @pallet(label).available < cases {
-    (id, row) = @last_granted(label) else panic("the held claims have enough cases")
-    @put_back(id, Claim { ..row, status: :cancelled })
+// Cancels these claims in turn, until the pallet has enough cases available.
+fn State.cancel_until_available(edit self, label: Label, cases: Cases, ids: [ClaimId]) {
+  for id in ids {
+    if @pallet(label).available >= cases { return }
+    row = @claims.get(id) else panic("a claim is never removed")
+    if row.status is :held { @put_back(id, Claim { ..row, status: :cancelled }) }
   }
-}
-
-// A held claim still has the revision that it was granted with. Unlike its time, that never ties or
-// goes back.
-fn State.last_granted(self, label: Label) -> (ClaimId, Claim)? {
-  @claims.all_by(it => it.grant_order).under(label).reversed().limit(1).to_list().first()
 }
