@@ -49,6 +49,9 @@ spec fn is_client(caller: access.Caller) -> Bool {
 
 spec fn is_pantry(name: terms.Name) -> Bool { is_client(:pantry(name)) }
 
+// One recall or write-off can cancel a million claims, and it has to be saved whole.
+const store_options = saved_state.Options { max_change_bytes: system.no_limit }
+
 data Options is cli.Cli {
   listen: net.Address,  // where clients connect
 }
@@ -72,7 +75,7 @@ fn main() {
   system.private_file_modes()  // so that this machine's other users can't read what it saves
   options = cli.read<Options>("pantry-server")
   tokens = access.read_tokens()
-  with saved_state.Store = database.open(), seats.Seats = seats.Roster() {
+  with saved_state.Store = database.open(store_options), seats.Seats = seats.Roster() {
     database.upkeep().run(() => serve(options.listen, tokens))
   }
 }

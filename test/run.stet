@@ -3,63 +3,9 @@
 import exec
 import net
 import settings
-import streams
+import ./real_server { Client, far_off, log_in, pantry_count, start_server, try_to_log_in }
 
-const pantry_count = 200
 const pallet_count = 5_000
-const max_open_files = 512  // The server's limit, which is low enough for one client to reach.
-const far_off = "2999-01-01T00:00:00.000Z"
-
-type Client { socket: net.Conn, reader: streams.LineReader }
-
-fn token(name: Str) -> Text { "token-for-{name}-0123456789" }
-
-// Returns none if the server turns the client away.
-fn try_to_log_in(port: net.Port, name: Str) -> Client? {
-  var client = Client {
-    socket: net.connect("127.0.0.1", port),
-    reader: streams.LineReader.new(2_000),
-  }
-
-  client.send("LOGIN {token(name)}")
-  if client.line().starts_with("OK") { client } else { none }
-}
-
-fn log_in(port: net.Port, name: Str) -> Client {
-  try_to_log_in(port, name) else panic("{name} couldn't log in")
-}
-
-fn Client.send(self, line: Str) { @socket.add("{line}\n".bytes) }
-
-fn Client.line(edit self) -> Text {
-  if not @socket.next_line(edit @reader) { panic("the server closed a connection") }
-  @reader.line().utf8_lossy()
-}
-
-// Skips news.
-fn Client.reply(edit self) -> Text {
-  loop {
-    line = @line()
-    if line.starts_with("OK") or line.starts_with("ERR") { return line }
-  }
-}
-
-fn start_server(port: net.Port) -> exec.Child {
-  program = Env.get("PROGRAM") else panic("PROGRAM isn't set")
-  names = List.filled_by(pantry_count, i => "pantry-{i}") + ["bank"]
-  tokens = names.map(name => "{name}:{token(name)}").join(",")
-  script = "ulimit -n {max_open_files} && exec \"$0\" --listen 127.0.0.1:{port}"
-  command = exec.any_program("/bin/sh", ["-c", script, copy Str(program)])
-  options = exec.Start {
-    output: :pipe,
-    error: :inherit,
-    env: [exec.Variable { name: "TOKENS", value: tokens }],
-  }
-
-  :started(server) = exec.start(command, options) else panic("the server didn't start")
-  if Exec.stream(server, :output)?.next() is none { panic("the server didn't start") }
-  server
-}
 
 // Every pantry claims 3 of the pallet's 301 cases at once. Returns their replies.
 fn rush(port: net.Port) -> List<Text> {
@@ -95,6 +41,28 @@ fn check_largest_listing(port: net.Port) {
   if pantry.line() != "OK" { panic("LIST didn't end") }
 }
 
+// One pantry collects from each of those pallets, and they're all recalled with the longest reason.
+fn check_largest_login(port: net.Port) {
+  labels = List.filled_by(pallet_count, i => i.zero_pad(64))
+  (contents, reason) = ("x".repeat(500), "y".repeat(500))
+  var pantry = log_in(port, "pantry-4")
+  pantry.run_all(labels.map(label => "CLAIM {label} {label} 1000000"))
+  var bank = log_in(port, "bank")
+  bank.run_all(labels.map(label => "PICKUP pantry-4 {label}"))
+  bank.run_all(labels.map(label => "RECALL {label} {reason}"))
+
+  var returning = log_in(port, "pantry-4")
+  for label in labels {
+    if returning.line() != "PALLET {label} recalled 0 1000000 {far_off} {contents}"
+        or returning.line() != "NOTICE pantry-4 {label} pending 1000000 {reason}" {
+      panic("the notices are wrong")
+    }
+  }
+
+  returning.send("ACK {labels[0]}")
+  if returning.line() != "OK" { panic("the notices didn't end") }
+}
+
 // One pantry keeps reconnecting, and never closes a connection.
 fn check_runaway_pantry(port: net.Port) {
   var clients = List<Client>()
@@ -123,6 +91,7 @@ fn main() {
   if rush(port) != replies { panic("a resent claim got a different reply") }
 
   check_largest_listing(port)
+  check_largest_login(port)
   check_runaway_pantry(port)
   if exec.stop(server, :term, 10s) is not :exited(0) { panic("the server didn't stop cleanly") }
 }
