@@ -242,6 +242,7 @@ fn State.save_claim(edit self, id: ClaimId, row: Claim) {
 
 // ## Reading
 
+// A NoticeId begins with its pantry too.
 pub spec fn may_see(caller: Caller, id: ClaimId) -> Bool {
   caller is :bank or caller == :pantry(id.0)
 }

@@ -3,7 +3,7 @@
 import server/rules
 import ./lines
 import ./protocol { BankCommand, PantryCommand }
-import ./state { ClaimId, State, database }
+import ./state { ClaimId, NoticeId, State, database }
 import ./terms { Label, Name }
 
 pub fn run_for_bank(command: BankCommand) -> Text {
@@ -31,6 +31,11 @@ fn apply_for_bank(edit state: State, command: BankCommand, now: Moment) -> Text 
     }
   }
 
+  // Only its pantry can mark a notice done.
+  claim every id: NoticeId {
+    old state.notices.row(id) is none or state.notices.row(id) == old state.notices.row(id)
+  }
+
   match command {
     :post(label, cases, expires, contents) => {
       state.post(label, cases, expires, contents, now)
@@ -56,7 +61,7 @@ pub fn apply_for_pantry(
 ) -> Text {
   claim if fails { identical(state, old state) }
 
-  // Other pantries' claims and windows stay as they were.
+  // Other pantries' claims, windows and notices stay as they were.
   claim every id: ClaimId {
     id.0 == pantry or state.claims.row(id) == old state.claims.row(id)
   }
@@ -65,9 +70,15 @@ pub fn apply_for_pantry(
     name == pantry or state.windows.row(name) == old state.windows.row(name)
   }
 
-  // A pantry never posts a pallet, or records a pickup.
+  claim every id: NoticeId {
+    (id.0 == pantry and command == :acknowledge(id.1))
+      or state.notices.row(id) == old state.notices.row(id)
+  }
+
+  // A pantry never posts, recalls or writes off a pallet, or records a pickup.
+  claim identical(state.write_offs, old state.write_offs)
   claim every label: Label {
-    (state.pallets.row(label) is none) == (old state.pallets.row(label) is none)
+    state.pallets.row(label)?.status == old state.pallets.row(label)?.status
   }
 
   claim every id: ClaimId {

@@ -36,10 +36,18 @@ claim before State.grant(id: id) inside talk.handle_connection { is_pantry(id.0)
 claim before State.release(id: id) inside talk.handle_connection { is_pantry(id.0) }
 claim before State.acknowledge(id: id) inside talk.handle_connection { is_pantry(id.0) }
 
-// Claims are only listed or announced for the client that logged in.
+// Claims and notices are only listed or announced for the client that logged in.
 claim before State.held_claims(caller: viewer) inside talk.handle_connection { is_client(viewer) }
 
 claim before State.claims_changed(caller: viewer) inside talk.handle_connection {
+  is_client(viewer)
+}
+
+claim before State.pending_notices(caller: viewer) inside talk.handle_connection {
+  is_client(viewer)
+}
+
+claim before State.notices_changed(caller: viewer) inside talk.handle_connection {
   is_client(viewer)
 }
 

@@ -19,7 +19,7 @@ data Batch {
   notices: List<(NoticeId, Notice)>,
 }
 
-// Whether the client has yet to be sent this pallet or claim as it is in `state`.
+// Whether the client has yet to be sent this pallet, claim or notice as it is in `state`.
 spec fn Feed.owes_pallet(self, state: State, label: Label) -> Bool {
   state.pallets.row(label) is some(pallet) and pallet.revision > @pallets_through
 }
@@ -28,9 +28,15 @@ spec fn Feed.owes_claim(self, state: State, id: ClaimId) -> Bool {
   may_see(@caller, id) and state.claims.row(id) is some(row) and row.revision > @claims_through
 }
 
+spec fn Feed.owes_notice(self, state: State, id: NoticeId) -> Bool {
+  may_see(@caller, id) and state.notices.row(id) is some(row) and row.revision > @notices_through
+}
+
 // Each change takes a later revision than `state` has, so this means that it will be owed.
 spec fn Feed.is_not_ahead_of(self, state: State) -> Bool {
-  @pallets_through <= state.revision and @claims_through <= state.revision
+  @pallets_through <= state.revision
+    and @claims_through <= state.revision
+    and @notices_through <= state.revision
 }
 
 // Starts with whatever happens after `state`.
@@ -46,6 +52,7 @@ pub fn Feed.is_behind(self, state: State) -> Bool {
   claim if state.has_sound_revisions() and not result {
     every label: Label { not @owes_pallet(state, label) }
       and every id: ClaimId { not @owes_claim(state, id) }
+      and every id: NoticeId { not @owes_notice(state, id) }
   }
 
   min(min(@pallets_through, @claims_through), @notices_through) < state.revision
@@ -75,9 +82,18 @@ fn Feed.next_batch(edit self, state: State, size: BatchSize) -> Batch {
     }
   }
 
+  claim if state.has_sound_revisions() {
+    every id: NoticeId {
+      if (old self).owes_notice(state, id) and state.notices.row(id) is some(notice) {
+        result.notices.has((id, notice)) or @owes_notice(state, id)
+      }
+    }
+  }
+
   // It moves on until it has caught up, and never gets ahead.
   claim @pallets_through > old @pallets_through or @pallets_through == state.revision
   claim @claims_through > old @claims_through or @claims_through == state.revision
+  claim @notices_through > old @notices_through or @notices_through == state.revision
   claim if state.has_sound_revisions() { @is_not_ahead_of(state) }
 
   claims = state.claims_changed(@caller, @claims_through, size)

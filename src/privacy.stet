@@ -10,8 +10,8 @@ fn outcome_of(edit state: State, pantry: Name, command: PantryCommand, now: Mome
   })
 }
 
-// Adding, changing or removing another pantry's claim or window makes no difference to the reply or
-// the refusal. The pallets stay as they are, since their counts are public.
+// Adding, changing or removing another pantry's claim, window or notice makes no difference to the
+// reply or the refusal. The pallets stay as they are, since their counts are public.
 pub fn other_pantries_change_no_reply(
   edit state: State,
   pantry: Name,
@@ -20,6 +20,7 @@ pub fn other_pantries_change_no_reply(
   other: ClaimId,
   other_claim: Claim?,
   other_window: Window?,
+  other_notice: Notice?,
   other_revision: Int,
 ) -> Bool fails nothing {
   claim result
@@ -37,6 +38,12 @@ pub fn other_pantries_change_no_reply(
     changed.windows.put(other.0, window)
   } else {
     changed.windows.remove(other.0)
+  }
+
+  if other_notice is some(notice) {
+    changed.notices.put(other, notice)
+  } else {
+    changed.notices.remove(other)
   }
 
   changed.revision = other_revision  // This counts everyone's changes, so it's a secret too.

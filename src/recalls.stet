@@ -52,6 +52,14 @@ fn State.collected_totals(self, label: Label) -> Map<Name, Int> {
 
 // Records that the pantry has pulled the food. A repeat changes nothing.
 pub fn State.acknowledge(edit self, id: NoticeId) {
+  claim if old @notices.row(id) is none {
+    fails Refusal.no_such_notice
+  } else {
+    succeeds and @notices.row(id)?.status == :done
+  }
+
+  claim if old @notices.row(id)?.status != :pending { identical(self, old self) }
+
   notice = @notices.get(id) else fail Refusal.no_such_notice
   if notice.status is :pending { @save_notice(id, Notice { ..notice, status: :done }) }
 }
@@ -70,6 +78,10 @@ pub fn State.pending_notices(
   after: NoticeId?,
   limit: Size,
 ) -> List<(NoticeId, Notice)> {
+  claim every (id, notice) in result {
+    may_see(caller, id) and @notices.row(id) == notice and notice.status is :pending
+  }
+
   pending = @notices.all_by(it => it.pending).after(after)
   match caller {
     :bank => pending.limit(limit).to_list()
@@ -84,11 +96,41 @@ pub fn State.notices_changed(
   since: Int,
   limit: Size,
 ) -> List<(NoticeId, Notice)> {
+  claim result.size <= limit
+  claim every (id, notice) in result {
+    may_see(caller, id) and @notices.row(id) == notice and notice.revision > since
+  }
+
+  claim every id: NoticeId {
+    if may_see(caller, id) and @notices.row(id) is some(changed) and changed.revision > since {
+      result.has((id, changed))
+        or (result.size == limit
+          and every (_, earlier) in result { earlier.revision <= changed.revision })
+    }
+  }
+
   match caller {
     :bank => @notices.all_by(it => it.revision).after(since).limit(limit).to_list()
     :pantry(name) => {
       later = @notices.all_by(it => it.pantry_and_revision).after((name, since))
-      later.under(name).limit(limit).to_list()
+      prove @reaches_notices(later.plan, name, since)
+      own = later.under(name)
+      prove @reaches_notices(own.plan, name, since)
+      own.limit(limit).to_list()
+    }
+  }
+}
+
+// Whether a walk includes each of this pantry's notices that has changed since a revision.
+spec fn State.reaches_notices(
+  self,
+  walk: store.WalkPlan<NoticeId, Notice>,
+  pantry: Name,
+  since: Int,
+) -> Bool {
+  every id: NoticeId {
+    if id.0 == pantry and @notices.row(id) is some(notice) and notice.revision > since {
+      walk.rows.get(id) == some(notice)
     }
   }
 }

@@ -30,7 +30,7 @@ pub fn State.new() -> State { State {} }
 // No row is ahead of the state, and no two in a table share a revision. So a batch of news can end
 // at any row.
 pub spec fn State.has_sound_revisions(self) -> Bool {
-  @has_sound_pallet_revisions() and @has_sound_claim_revisions()
+  @has_sound_pallet_revisions() and @has_sound_claim_revisions() and @has_sound_notice_revisions()
 }
 
 spec fn State.has_sound_pallet_revisions(self) -> Bool {
@@ -48,6 +48,15 @@ spec fn State.has_sound_claim_revisions(self) -> Bool {
     if @claims.row(id) is some(row) {
       row.revision <= @revision
         and every other: ClaimId { other == id or @claims.row(other)?.revision != row.revision }
+    }
+  }
+}
+
+spec fn State.has_sound_notice_revisions(self) -> Bool {
+  every id: NoticeId {
+    if @notices.row(id) is some(row) {
+      row.revision <= @revision
+        and every other: NoticeId { other == id or @notices.row(other)?.revision != row.revision }
     }
   }
 }
