@@ -185,13 +185,86 @@ pub fn State.lapse(edit self, id: ClaimId, now: Moment) {
 // Returns up to `limit` of the pallet's held claims, the last granted first. A held claim still has
 // the revision that it was granted with, and unlike its time, that never ties or goes back.
 fn State.last_granted(self, label: Label, limit: Size) -> List<(ClaimId, Claim)> {
-  @claims.all_by(it => it.held_on).under(label).reversed().limit(limit).to_list()
+  claim every (id, row) in result { @holds(id, label) and @claims.row(id) == row }
+  claim every i in 0..result.size {
+    every j in i..result.size { result[j].1.revision <= result[i].1.revision }
+  }
+
+  claim every id: ClaimId {
+    if @holds(id, label) and @claims.row(id) is some(row) {
+      result.has((id, row))
+        or (result.size == limit and every (_, later) in result { row.revision <= later.revision })
+    }
+  }
+
+  held = @claims.all_by(it => it.held_on).under(label)
+  prove @reaches_held(held.plan, label)
+  backward = held.reversed()
+  prove @reaches_held(backward.plan, label)
+  backward.limit(limit).to_list()
+}
+
+// Whether a walk includes each of this pallet's held claims.
+spec fn State.reaches_held(self, walk: store.WalkPlan<ClaimId, Claim>, label: Label) -> Bool {
+  every id: ClaimId {
+    if @holds(id, label) and @claims.row(id) is some(row) { walk.rows.get(id) == some(row) }
+  }
 }
 
 // Lapses any of this pallet's claims that are due, but that the timer hasn't reached yet.
 fn State.lapse_overdue(edit self, label: Label, now: Moment) {
-  for (id, row) in @claims.all_by(it => it.lapses.index).through(now).to_list() {
+  claim @only_withdrew(label, old self, now) and @has_nothing_overdue(label, now)
+  claim every id: ClaimId { not @has_cancelled(id, old self) }
+  claim @only_moved_cases(old self)
+  claim @keeps_revisions_sound(old self)
+
+  due = @claims.all_by(it => it.lapses.index).through(now).to_list()
+  prove every id: ClaimId {
+    if @holds(id, label) and @claims.row(id) is some(row) and row.deadline <= now {
+      due.has((id, row))
+    }
+  }
+
+  prove every (id, row) in due { @claims.row(id) == row }
+  for done, (id, row) in due {
+    invariant @only_withdrew(label, old self, now)
+    invariant every other: ClaimId { not @has_cancelled(other, old self) }
+    invariant every i in 0..done { now < due[i].1.deadline or not @holds(due[i].0, label) }
+    invariant @only_moved_cases(old self)
+    invariant @keeps_revisions_sound(old self)
+
     if row.pallet == label { @lapse(id, now) }
+  }
+}
+
+spec fn State.has_nothing_overdue(self, label: Label, now: Moment) -> Bool {
+  every id: ClaimId {
+    if @holds(id, label) and @claims.row(id) is some(row) { now < row.deadline }
+  }
+}
+
+// Cancels a claim if it's still held, or lapses it if its deadline has come.
+fn State.withdraw(edit self, id: ClaimId, now: Moment) {
+  row = @claims.get(id) else panic("a claim is never removed")
+  if row.status is not :held { return }
+  @put_back(id, Claim { ..row, status: if now < row.deadline { :cancelled } else { :lapsed } })
+}
+
+// Whether a claim was held on this pallet.
+spec fn State.holds(self, id: ClaimId, label: Label) -> Bool {
+  @claims.row(id) is some(row) and row.status is :held and row.pallet == label
+}
+
+// Whether the only claims that differ from `before` were held on this pallet, and have been
+// cancelled before their deadlines or have lapsed after them.
+spec fn State.only_withdrew(self, label: Label, before: State, now: Moment) -> Bool {
+  every id: ClaimId {
+    @claims.row(id) == before.claims.row(id)
+      or (before.holds(id, label)
+        and before.claims.row(id) is some(row)
+        and @claims.row(id) is some(ended)
+        and ended == Claim { ..row, status: ended.status, revision: ended.revision }
+        and ended.status == if now < row.deadline { :cancelled } else { :lapsed })
   }
 }
 

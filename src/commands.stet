@@ -31,6 +31,14 @@ fn apply_for_bank(edit state: State, command: BankCommand, now: Moment) -> Text 
     }
   }
 
+  // Only a recall changes a pallet's status, so none is recalled without its notices.
+  claim every label: Label {
+    if old state.pallets.row(label) is some(pallet) {
+      state.pallets.row(label)?.status == pallet.status
+        or (command is :recall(recalled, _) and recalled == label)
+    }
+  }
+
   // Only its pantry can mark a notice done.
   claim every id: NoticeId {
     old state.notices.row(id) is none or state.notices.row(id) == old state.notices.row(id)

@@ -26,6 +26,15 @@ pub PalletIndexes is store.Indexes<Label, Pallet> {
 }
 
 spec fn State.available(self, label: Label) -> Int { @pallets.row(label)?.available else 0 }
+spec fn State.written_off(self, label: Label) -> Int { @pallets.row(label)?.written_off else 0 }
+
+// Whether every pallet has the status and the written-off cases that it had `before`.
+spec fn State.only_moved_cases(self, before: State) -> Bool {
+  every label: Label {
+    @pallets.row(label)?.status == before.pallets.row(label)?.status
+      and @written_off(label) == before.written_off(label)
+  }
+}
 
 // Posting the same pallet again changes nothing, so the food bank can retry after a lost reply.
 pub fn State.post(

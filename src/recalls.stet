@@ -25,16 +25,62 @@ pub NoticeIndexes is store.Indexes<NoticeId, Notice> {
 // Takes a pallet off offer for good, ends its held claims and makes its notices. A repeat changes
 // nothing.
 pub fn State.recall(edit self, label: Label, reason: Reason, now: Moment) {
+  spec is_repeat = old @pallets.row(label)?.status == :recalled
+
+  // Any pallet can be recalled, and neither a repeat nor a refusal changes anything.
+  claim succeeds == (old @pallets.row(label) is not none)
+  claim if succeeds { @pallets.row(label)?.status == :recalled }
+  claim if is_repeat or fails { identical(self, old self) }
+
+  // None of its claims is still held, and whoever collected any of it has a notice.
+  claim if succeeds and not is_repeat {
+    every id: ClaimId { not @holds(id, label) } and @told_collectors(label, reason)
+  }
+
+  // No other claim or notice changes.
+  claim @only_withdrew(label, old self, now) and @told_only_collectors(label, reason, old self)
+
   var pallet = @pallets.get(label) else fail Refusal.no_such_pallet
   if pallet.status is :recalled { return }
   pallet.status = :recalled
   @save_pallet(label, pallet)
+  @withdraw_all(label, now)
+  @give_notices(label, reason)
+}
 
-  for (id, row) in @claims.all_by(it => it.held_on).under(label).to_list() {
-    @put_back(id, Claim { ..row, status: if now < row.deadline { :cancelled } else { :lapsed } })
+fn State.withdraw_all(edit self, label: Label, now: Moment) {
+  claim @only_withdrew(label, old self, now)
+  claim every id: ClaimId { not @holds(id, label) }
+  claim @only_moved_cases(old self)
+  claim @keeps_revisions_sound(old self)
+
+  ids = @claims.all_by(it => it.held_on).under(label).keys()
+  for done, id in ids {
+    invariant @keeps_revisions_sound(old self)
+    invariant @only_withdrew(label, old self, now)
+    invariant every i in 0..done { not @holds(ids[i], label) }
+    invariant @only_moved_cases(old self)
+
+    @withdraw(id, now)
   }
+}
 
-  for pantry, cases in @collected_totals(label) {
+fn State.give_notices(edit self, label: Label, reason: Reason) {
+  claim @told_collectors(label, reason) and @told_only_collectors(label, reason, old self)
+  claim @keeps_revisions_sound(old self)
+
+  totals = @collected_totals(label)
+  for pantry, cases in totals {
+    invariant every name, total in totals {
+      _rest.has(name)
+        or (@notices.row((name, label)) is some(notice)
+          and notice.is_new(reason)
+          and notice.cases == total)
+    }
+
+    invariant @told_only_collectors(label, reason, old self)
+    invariant @keeps_revisions_sound(old self)
+
     if @notices.has((pantry, label)) { panic("a pallet has no notices until it's recalled") }
     @save_notice((pantry, label), Notice { cases, reason })
   }
@@ -42,12 +88,64 @@ pub fn State.recall(edit self, label: Label, reason: Reason, now: Moment) {
 
 // Returns how many of the pallet's cases each pantry has collected, if it has collected any.
 fn State.collected_totals(self, label: Label) -> Map<Name, Int> {
+  claim every id: ClaimId {
+    if @collected(id, label) > 0 {
+      result.get(id.0) is some(total) and total >= @collected(id, label)
+    }
+  }
+
+  claim every pantry, _ in result { @has_collected(pantry, label) }
+
   var totals = Map<Name, Int>()
-  for (id, row) in @claims.all_with_key(it => it.collected_from, label).to_list() {
+  rows = @claims.all_with_key(it => it.collected_from, label).to_list()
+  for done, (id, row) in rows {
+    invariant every i in 0..done {
+      totals.get(rows[i].0.0) is some(total) and total >= rows[i].1.cases
+    }
+
+    invariant every pantry, total in totals { total > 0 and @has_collected(pantry, label) }
+
+    prove @collected(id, label) > 0
     totals.get_or_insert(id.0, 0) += row.cases
   }
 
   totals
+}
+
+// How many cases this claim has taken home from this pallet.
+spec fn State.collected(self, id: ClaimId, label: Label) -> Int {
+  row = @claims.row(id) else return 0
+  if row.status is :collected and row.pallet == label { row.cases } else { 0 }
+}
+
+spec fn State.has_collected(self, pantry: Name, label: Label) -> Bool {
+  any id: ClaimId { id.0 == pantry and @collected(id, label) > 0 }
+}
+
+spec fn Notice.is_new(self, reason: Reason) -> Bool { @status is :pending and @reason == reason }
+
+// Each claim that was collected from the pallet is covered by a pending notice to its pantry.
+spec fn State.told_collectors(self, label: Label, reason: Reason) -> Bool {
+  every id: ClaimId {
+    if @collected(id, label) > 0 {
+      @notices.row((id.0, label)) is some(notice)
+        and notice.is_new(reason)
+        and notice.cases >= @collected(id, label)
+    }
+  }
+}
+
+// The only notices that differ from `before` are new ones, to pantries that collected from the
+// pallet.
+spec fn State.told_only_collectors(self, label: Label, reason: Reason, before: State) -> Bool {
+  every id: NoticeId {
+    @notices.row(id) == before.notices.row(id)
+      or (before.notices.row(id) is none
+        and id.1 == label
+        and before.has_collected(id.0, label)
+        and @notices.row(id) is some(notice)
+        and notice.is_new(reason))
+  }
 }
 
 // Records that the pantry has pulled the food. A repeat changes nothing.

@@ -33,6 +33,10 @@ pub spec fn State.has_sound_revisions(self) -> Bool {
   @has_sound_pallet_revisions() and @has_sound_claim_revisions() and @has_sound_notice_revisions()
 }
 
+spec fn State.keeps_revisions_sound(self, before: State) -> Bool {
+  if before.has_sound_revisions() { @has_sound_revisions() }
+}
+
 spec fn State.has_sound_pallet_revisions(self) -> Bool {
   every label: Label {
     if @pallets.row(label) is some(row) {

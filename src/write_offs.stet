@@ -7,6 +7,46 @@ pub data WriteOff { pallet: Label, cases: Cases }
 // Takes cases off a pallet for good, cancelling held claims if too few are available. If the key
 // has been used before, nothing changes.
 pub fn State.write_off(edit self, key: WriteOffKey, label: Label, cases: Cases, now: Moment) {
+  spec is_repeat = old @write_offs.row(key) is not none
+
+  // Neither a repeat nor a refusal changes anything.
+  claim if is_repeat or fails { identical(self, old self) }
+
+  // A repeat is confirmed exactly when it's the same write-off, whatever has happened since.
+  claim if old @write_offs.row(key) is some(first) {
+    if first.pallet == label and first.cases == cases {
+      succeeds
+    } else {
+      fails Refusal.write_off_key_reused
+    }
+  }
+
+  // A new one is accepted exactly when the pallet is open and has the cases.
+  claim if not is_repeat {
+    if old @pallets.row(label) is some(food) {
+      if food.status is :recalled {
+        fails Refusal.recalled
+      } else if food.status is :expired or food.expires <= now {
+        fails Refusal.expired
+      } else {
+        succeeds == (cases <= food.available + old @held_cases(label, cases))
+      }
+    } else {
+      fails Refusal.no_such_pallet
+    }
+  }
+
+  // It's saved as it was given. The rules then see to it that just those cases are taken.
+  claim if succeeds { @write_offs.row(key) == WriteOff { pallet: label, cases } }
+  claim if succeeds and not is_repeat { @written_off(label) == old @written_off(label) + cases }
+
+  // It only ends this pallet's held claims. Those that are overdue lapse, and the rest are
+  // cancelled from the last granted, for no longer than it lacks cases.
+  claim @only_withdrew(label, old self, now)
+  claim if succeeds and not is_repeat { @has_nothing_overdue(label, now) }
+  claim @cancelled_the_latest(label, old self)
+  claim @had_to_cancel(@available(label), old self)
+
   request = WriteOff { pallet: label, cases }
   if @write_offs.get(key) is some(earlier) {
     if earlier != request { fail Refusal.write_off_key_reused }
@@ -15,14 +55,11 @@ pub fn State.write_off(edit self, key: WriteOffKey, label: Label, cases: Cases, 
 
   offer = @pallets.get(label) else fail Refusal.no_such_pallet
   offer.check_open(now)
-
-  // Each claim has at least one case. So if this leaves any out, those that it has are enough.
-  latest = @last_granted(label, limit: cases)
-  uncollected = offer.available + latest.sum(((_, row)) => row.cases)
+  uncollected = offer.available + @held_cases(label, cases)
   if cases > uncollected { fail Refusal.not_enough_to_write_off(uncollected) }
 
   @lapse_overdue(label, now)
-  @cancel_until_available(label, cases, latest.map(((id, _)) => id))
+  @cancel_until_available(label, cases, now)
 
   var pallet = @pallet(label)
   pallet.available -= cases
@@ -31,11 +68,66 @@ pub fn State.write_off(edit self, key: WriteOffKey, label: Label, cases: Cases, 
   @write_offs.insert(key, request)
 }
 
-// Cancels these claims in turn, until the pallet has enough cases available.
-fn State.cancel_until_available(edit self, label: Label, cases: Cases, ids: [ClaimId]) {
-  for id in ids {
+// Counts the cases in the pallet's held claims. Each has at least one, so this can stop after
+// `wanted` claims, and still be exact whenever there are too few.
+fn State.held_cases(self, label: Label, wanted: Cases) -> Int {
+  @last_granted(label, limit: wanted).sum(((_, row)) => row.cases)
+}
+
+// Cancels the pallet's held claims, the last granted first, until it has this many cases available.
+fn State.cancel_until_available(edit self, label: Label, cases: Cases, now: Moment) {
+  proved require @has_nothing_overdue(label, now)
+  claim @only_withdrew(label, old self, now)
+  claim @cancelled_the_latest(label, old self)
+  claim @had_to_cancel(@available(label) - cases, old self)
+  claim @only_moved_cases(old self)
+  claim @keeps_revisions_sound(old self)
+
+  latest = @last_granted(label, limit: cases)
+  for done, (id, _) in latest {
+    invariant @only_withdrew(label, old self, now)
+    invariant every i in 0..done { not @holds(latest[i].0, label) }
+    invariant every other: ClaimId {
+      if @has_cancelled(other, old self) {
+        done > 0 and latest[done - 1].1.revision <= (old self).grant_order(other)
+      }
+    }
+
+    invariant @cancelled_the_latest(label, old self)
+    invariant @had_to_cancel(@available(label) - cases, old self)
+    invariant @only_moved_cases(old self)
+    invariant @keeps_revisions_sound(old self)
+
     if @pallet(label).available >= cases { return }
-    row = @claims.get(id) else panic("a claim is never removed")
-    if row.status is :held { @put_back(id, Claim { ..row, status: :cancelled }) }
+    @withdraw(id, now)
+  }
+}
+
+spec fn State.has_cancelled(self, id: ClaimId, before: State) -> Bool {
+  before.claims.row(id)?.status == :held and @claims.row(id)?.status == :cancelled
+}
+
+spec fn State.grant_order(self, held: ClaimId) -> Int { @claims.row(held)?.revision else 0 }
+
+// No claim that's still held on the pallet was granted after one that has been cancelled.
+spec fn State.cancelled_the_latest(self, label: Label, before: State) -> Bool {
+  every id: ClaimId {
+    if @has_cancelled(id, before) {
+      every kept: ClaimId {
+        if @holds(kept, label) { before.grant_order(kept) <= before.grant_order(id) }
+      }
+    }
+  }
+}
+
+// If any claims have been cancelled, the cases left over couldn't fill the earliest of them.
+spec fn State.had_to_cancel(self, left_over: Int, before: State) -> Bool {
+  every id: ClaimId { not @has_cancelled(id, before) } or any earliest: ClaimId {
+    @has_cancelled(earliest, before)
+      and before.claims.row(earliest) is some(row)
+      and left_over < row.cases
+      and every id: ClaimId {
+        if @has_cancelled(id, before) { row.revision <= before.grant_order(id) }
+      }
   }
 }
