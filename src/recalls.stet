@@ -48,6 +48,7 @@ pub fn State.recall(edit self, label: Label, reason: Reason, now: Moment) {
   @give_notices(label, reason)
 }
 
+// Ends all of the pallet's held claims.
 fn State.withdraw_all(edit self, label: Label, now: Moment) {
   claim @only_withdrew(label, old self, now)
   claim every id: ClaimId { not @holds(id, label) }
@@ -65,6 +66,7 @@ fn State.withdraw_all(edit self, label: Label, now: Moment) {
   }
 }
 
+// Makes one notice for each pantry that has collected from the pallet.
 fn State.give_notices(edit self, label: Label, reason: Reason) {
   claim @told_collectors(label, reason) and @told_only_collectors(label, reason, old self)
   claim @keeps_revisions_sound(old self)
