@@ -1,10 +1,10 @@
 # Notes
 
 ## Open questions
-- **Should a pantry be told at login that a claim was cancelled?** The ticket makes a cancellation news, and only repeats notices at login. So a pantry that's offline then, perhaps on its way to collect, only finds out because the claim is missing from `CLAIMS`, or because its resend or `PICKUP` gets `cancelled`. The alternative is to send cancelled claims at login too, until their deadlines.
+- **Should a late driver be able to extend past the food's expiry?** The ticket names no such refusal, but that would hold food for a trip that ends after it expires, against rule 1. So the rule wins: that `EXTEND` gets `shelf_life`, the claim keeps its deadline, and the reason gives the longest trip that fits. The alternative is to move the deadline only as far as the expiry, which would confirm a trip that the food won't last.
 
 ## Rules that must always hold
-1. No pantry is granted food that would expire before its trip ends, and a pantry that's refused is told why.
+1. No pantry is granted food that would expire before its trip ends, whether by a claim or by an extension, and a pantry that's refused is told why.
 2. No case is lost or promised twice: a pallet's available, held, collected and written-off cases add up to what was posted, however many pantries claim at once.
 3. A request takes effect whole, or changes nothing.
 4. A pantry that sends a claim again never gets the cases twice, even after a reconnect, a release or a restart.
@@ -18,6 +18,9 @@
 12. Every pantry that collected any recalled food is told, at each login until it acknowledges, even after a crash.
 13. No write-off is taken twice.
 14. A write-off cancels a claim only while it still lacks cases, and never touches a collected one.
+15. Once an extension is confirmed, the claim doesn't lapse before its new deadline, even after a crash.
+16. Sending the same extension again never adds more time.
+17. A claim that has ended is never brought back.
 
 ## Other rules
 - Tokens are read at startup, so adding or removing a client takes a restart. The server won't start without a token named `bank`.
@@ -25,10 +28,12 @@
 - A client that stops reading is dropped without a `BYE`, once the network's buffers have been full for a minute.
 - A blank line is ignored once the client has logged in, and each run of spaces in a pallet's contents or a recall's reason becomes one space.
 - If several reasons to refuse a new claim apply, it gets the first of `no_such_pallet`, `no_window`, `recalled`, `expired`, `shelf_life`, `not_enough` and `quota`.
-- A trip starts at the claim, and no way back is declared. So a pantry that sets out late can still collect until its window ends.
+- If several reasons to refuse an extension apply, it gets the first of `no_such_claim`, how the claim ended, `expired` and `shelf_life`. One that adds no time is confirmed for any claim that's still held.
+- An extension is judged by its own minutes, whatever the pantry's window is by then.
+- A trip starts at the claim, and no way back is declared. So a pantry that sets out late can still collect until its claim's deadline.
 - A write-off's key is checked before anything else about it. The bank's keys are apart from the pantries'.
 - "The last granted" goes by the order in which claims were saved, whatever the clock said.
 - A write-off or a recall that takes effect also lapses its pallet's overdue claims, if the timer hasn't reached them yet.
 - A new window doesn't change the claims that a pantry already has.
 - While nothing can be saved, as when the disk is full, there's no news of lapses or expiries, and a lapsed claim's cases aren't back on offer. The commands and the listings still go by the clock.
-- Times are by the server's clock, which is trusted, so a jump forward ends whatever it passes. Setting it back doesn't revive a claim that has been saved as lapsed, or a pallet that has been marked expired. A claim that's still held on such a pallet can be released, but its `PICKUP` gets `expired`.
+- Times are by the server's clock, which is trusted, so a jump forward ends whatever it passes. Setting it back doesn't revive a claim that has been saved as lapsed, or a pallet that has been marked expired. A claim that's still held on such a pallet can be released, but its `PICKUP` gets `expired`, as does an `EXTEND` that would add time.

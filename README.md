@@ -68,6 +68,8 @@ Everyone hears about pallets, but only its pantry and the bank hear about a clai
 
 **Claims that nobody picks up.** A claim is held for the pantry's travel window. At that deadline it lapses, and its cases go back on offer.
 
+**After being offline.** A claim can be cancelled while its pantry is away, and that isn't sent at login. So if you've been offline, check `CLAIMS` before you set out, and only go for the claims that it lists.
+
 **Write-offs.** The cases come from the pallet's available ones. If those are too few, its held claims are cancelled whole, the last granted first, until there are enough, and any left over go back on offer. A claim whose deadline has come lapses instead, and its cases count as available. Written-off cases count as claimed by the bank, so the posted count stays as it was. The refusals, in order, are `no_such_pallet`, `recalled`, `expired` and `not_enough`.
 
 **Recalls.** A recalled pallet's held claims are all cancelled, or lapse if their deadlines have come. Their cases return to its available count, but nobody can claim them. Each pantry that has collected from it gets one notice, with the total that it collected. Straight after every login's reply, a pantry is sent its pending notices as `NOTICES` lists them, without the `OK`.
