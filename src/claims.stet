@@ -16,7 +16,11 @@ pub data Claim {
   deadline: Moment,
   status: ClaimStatus = :held,
   revision: Int = 0,
+  granted_revision: Int? = none,  // This is only set once the claim has been extended.
 }
+
+// The revision that a held claim was granted with. Unlike its time, that never ties or goes back.
+fn Claim.grant_order(self) -> Int { @granted_revision else @revision }
 
 // How many of its pallet's cases this claim keeps from other pantries.
 fn Claim.cases_taken(self) -> CaseCount {
@@ -57,7 +61,7 @@ pub ClaimIndexes is store.Indexes<ClaimId, Claim> {
     if row.status is :collected { @collected_from.add(row.pallet) }
     if row.status is :held {
       @held.add(id)
-      @held_on.add((row.pallet, row.revision))
+      @held_on.add((row.pallet, row.grant_order()))
       @lapses.add(row.deadline)
     }
   }
@@ -152,6 +156,24 @@ fn State.claims_today(self, pantry: Name, now: Moment) -> Int {
   @claims.count_by(it => it.pantry_and_day, (pantry, now.round_down(24h)))
 }
 
+// Moves a held claim's deadline to the end of this trip, if that's later, and returns the claim.
+// The trip is counted from the grant, so a repeat adds no time.
+pub fn State.extend(edit self, id: ClaimId, trip: Window, now: Moment) -> Claim {
+  row = @held_claim(id, now)
+  deadline = row.granted + trip
+  if deadline <= row.deadline { return row }
+
+  pallet = @pallet(row.pallet)
+  pallet.check_open(now)
+  if pallet.expires < deadline {
+    fail Refusal.shelf_life_to_extend(pallet.expires - row.granted, trip)
+  }
+
+  extended = Claim { ..row, deadline, granted_revision: row.grant_order() }
+  @save_claim(id, extended)
+  extended
+}
+
 pub fn State.release(edit self, id: ClaimId, now: Moment) {
   // A claim can be released exactly while it's waiting for pickup, and all of its cases go back.
   claim succeeds == (old @claims.row(id) is some(row) and row.is_waiting(now))
@@ -182,18 +204,18 @@ pub fn State.lapse(edit self, id: ClaimId, now: Moment) {
   @put_back(id, Claim { ..row, status: :lapsed })
 }
 
-// Returns up to `limit` of the pallet's held claims, the last granted first. A held claim still has
-// the revision that it was granted with, and unlike its time, that never ties or goes back.
+// Returns up to `limit` of the pallet's held claims, the last granted first.
 fn State.last_granted(self, label: Label, limit: Size) -> List<(ClaimId, Claim)> {
   claim every (id, row) in result { @holds(id, label) and @claims.row(id) == row }
   claim every i in 0..result.size {
-    every j in i..result.size { result[j].1.revision <= result[i].1.revision }
+    every j in i..result.size { result[j].1.grant_order() <= result[i].1.grant_order() }
   }
 
   claim every id: ClaimId {
     if @holds(id, label) and @claims.row(id) is some(row) {
       result.has((id, row))
-        or (result.size == limit and every (_, later) in result { row.revision <= later.revision })
+        or (result.size == limit
+          and every (_, later) in result { row.grant_order() <= later.grant_order() })
     }
   }
 

@@ -1,5 +1,6 @@
 // Compares the state with a plain model, over generated steps. The model stores no counts and
 // never sweeps: it works everything out from the lists of what was posted and granted.
+import time
 import ./access { Caller }
 import ./news { Feed }
 import ./state { State }
@@ -17,6 +18,7 @@ type Step =
   | post(Lot, cases: Few, shelf_life: Few)
   | window(Pantry, minutes: Few)
   | request(Pantry, Key, Lot, cases: Few)
+  | extend(Pantry, Key, minutes: Few)
   | release(Pantry, Key)
   | pick_up(Pantry, Key)
   | write_off(Key, Lot, cases: Few)
@@ -25,7 +27,17 @@ type Step =
   | wait(minutes: Few)
 
 data Post { lot: Lot, cases: Int, expires: Int }
-data Grant { pantry: Pantry, key: Key, lot: Lot, cases: Int, until: Int, ending: Text? = none }
+
+data Grant {
+  pantry: Pantry,
+  key: Key,
+  lot: Lot,
+  cases: Int,
+  since: Int,
+  until: Int,
+  ending: Text? = none,
+}
+
 data Loss { key: Key, lot: Lot, cases: Int }
 
 // Times are in minutes.
@@ -59,6 +71,7 @@ fn Model.apply(edit self, step: Step) -> Text {
     }
     :window(pantry, minutes) => @windows[pantry] = minutes
     :request(pantry, key, lot, cases) => return @request(pantry, key, lot, cases)
+    :extend(pantry, key, minutes) => return @extend(pantry, key, minutes)
     :release(pantry, key) => return @end(pantry, key, "released")
     :pick_up(pantry, key) => return @end(pantry, key, "collected")
     :write_off(key, lot, cases) => return @write_off(Loss { key, lot, cases })
@@ -85,7 +98,17 @@ fn Model.request(edit self, pantry: Pantry, key: Key, lot: Lot, cases: Int) -> T
   if post.expires <= @now { return "expired" }
   if post.expires < home_at { return "shelf_life" }
   if @available(post) < cases { return "not_enough" }
-  @grants.push(Grant { pantry, key, lot, cases, until: home_at })
+  @grants.push(Grant { pantry, key, lot, cases, since: @now, until: home_at })
+  "OK"
+}
+
+fn Model.extend(edit self, pantry: Pantry, key: Key, minutes: Int) -> Text {
+  at = @grants.find_where(it => it.pantry == pantry and it.key == key) else return "no_such_claim"
+  grant = @grants[at]
+  if grant.status(@now) != "held" { return grant.status(@now) }
+  home_at = max(grant.until, grant.since + minutes)
+  if @posts.any(it => it.lot == grant.lot and it.expires < home_at) { return "shelf_life" }
+  @grants[at].until = home_at
   "OK"
 }
 
@@ -148,18 +171,20 @@ fn Model.notices(self, viewer: Viewer) -> List<Text> {
   notices
 }
 
-// The latest line that this client should have heard about each pallet, claim and notice, up to its
-// time.
+fn time_at(minutes: Int) -> Text { time.format(Moment.epoch() + minutes * 1m) }
+
+// The latest line that this client should have heard about each pallet, claim and notice.
 fn Model.board(self, viewer: Viewer) -> List<Text> {
   pallets = @posts.map(post => {
     by_time = if @now < post.expires { "open" } else { "expired" }
     status = if @recalls.has(post.lot) { "recalled" } else { by_time }
-    "PALLET {post.lot.name} {status} {@available(post)} {post.cases}"
+    "PALLET {post.lot.name} {status} {@available(post)} {post.cases} {time_at(post.expires)} food"
   })
 
   visible = @grants.filter(it => viewer is :bank or viewer.name == it.pantry.name)
   claims = visible.map(it => {
-    "CLAIM {it.pantry.name} {it.key.name} {it.status(@now)} {it.lot.name} {it.cases}"
+    terms = "{it.lot.name} {it.cases} {time_at(it.until)}"
+    "CLAIM {it.pantry.name} {it.key.name} {it.status(@now)} {terms}"
   })
 
   (pallets + claims + @notices(viewer)).sorted()
@@ -171,6 +196,7 @@ fn apply(edit state: State, edit now: Moment, step: Step) {
     :window(pantry, minutes) => state.set_window(pantry.name, minutes * 1m)
     :request(pantry, key, lot, cases) =>
       _ = state.grant((pantry.name, key.name), lot.name, cases, now)
+    :extend(pantry, key, minutes) => _ = state.extend((pantry.name, key.name), minutes * 1m, now)
     :release(pantry, key) => state.release((pantry.name, key.name), now)
     :pick_up(pantry, key) => _ = state.pick_up((pantry.name, key.name), now)
     :write_off(key, lot, cases) => state.write_off(key.name, lot.name, cases, now)
@@ -205,9 +231,8 @@ fn Client.hear(edit self, text: Str, model: Model) {
   for line in text.lines() {
     words = line.words().list()
     subject = words.first_items(if words[0] == "PALLET" { 2 } else { 3 }).join(" ")
-    (headline, _) = line.cut_text(" 1970-")
-    expect model.board(@viewer).has(headline)
-    @heard[subject] = headline
+    expect model.board(@viewer).has(line)
+    @heard[subject] = line
   }
 }
 
@@ -235,6 +260,7 @@ const opening: List<Step> = [
   :request(:ann, :two, :rice, 1),
   :request(:bo, :two, :pears, 1),
   :request(:ann, :three, :pears, 1),
+  :extend(:ann, :one, 4),
   :pick_up(:ann, :one),
   :pick_up(:bo, :two),
   :pick_up(:ann, :two),
@@ -249,7 +275,7 @@ test "the replies and each client's news agree with a plain model" (
   var state = State.new(), now = Moment.epoch(), model = Model {}
   var clients = Viewer.all.map(viewer => connect(viewer, state))
 
-  head_start = opening[..each(0, 3, 8, 12, 13)].map(step => (step, [Reading.falls_behind; 3]))
+  head_start = opening[..each(0, 3, 8, 10, 13, 14)].map(step => (step, [Reading.falls_behind; 3]))
   for (step, readings) in head_start + steps {
     var outcome: Text = "OK"
     apply(edit state, edit now, step) catch refusal { outcome = refusal.explanation().cut(' ').0 }

@@ -13,6 +13,7 @@ pub type Refusal =
   | recalled
   | expired
   | shelf_life(left: Duration, window: Duration)
+  | shelf_life_to_extend(from_grant: Duration, trip: Duration)
   | not_enough(available: Int)
   | not_enough_to_write_off(uncollected: Int)
   | key_reused
@@ -43,6 +44,10 @@ pub fn Refusal.explanation(self) -> Text {
     :expired => "expired the food has expired"
     :shelf_life(left, window) =>
       "shelf_life the food expires in {in_minutes(left)}, and your trip takes {in_minutes(window)}"
+    :shelf_life_to_extend(from_grant, trip) => {
+      expiry = "{in_minutes(from_grant)} after the claim was granted"
+      "shelf_life the food expires {expiry}, and your trip takes {in_minutes(trip)}"
+    }
     :not_enough(available) =>
       "not_enough the pallet has {available.with_noun("case", "cases")} available"
     :not_enough_to_write_off(uncollected) =>

@@ -87,7 +87,7 @@ pub State is saved_state.Stored {
     proved require kept_write_offs
 
     kept_shelf_life = tx.keeps_rule(
-      "no claim is granted on food that expires before the trip ends",
+      "no claim is granted or extended on food that expires before the trip ends",
       food_outlasts_trips(before, after, tx.now),
     )
     proved require kept_shelf_life
@@ -126,8 +126,8 @@ pub State is saved_state.Stored {
     proved require kept_recalls
 
     kept_claims = tx.keeps_rule(
-      "a claim is never forgotten, and only changes by ending once",
-      claims_only_end(before, after),
+      "a claim is never forgotten, and only changes by being extended in time or by ending once",
+      claims_only_extend_or_end(before, after, tx.now),
     )
     proved require kept_claims
 
@@ -185,12 +185,14 @@ fn write_offs_are_taken_once(before: State, after: State) -> Bool {
 
 fn food_outlasts_trips(before: State, after: State, now: Moment) -> Bool {
   after.claims.all_changes(before.claims, (id, old_row, new_row) => {
-    if old_row is not none { return true }
     row = new_row else return true
-    window = after.windows.get(id.0) else return false
-    after.pallets.get(row.pallet) is some(pallet)
-      and pallet.expires - now >= window
-      and row.deadline <= pallet.expires
+    if old_row?.deadline == row.deadline { return true }
+    pallet = after.pallets.get(row.pallet) else return false
+    if pallet.expires < row.deadline { return false }
+
+    // A new claim is also judged by its pantry's window.
+    if old_row is not none { return true }
+    after.windows.get(id.0) is some(window) and pallet.expires - now >= window
   })
 }
 
@@ -245,12 +247,22 @@ fn recalls_are_final(before: State, after: State) -> Bool {
   })
 }
 
-fn claims_only_end(before: State, after: State) -> Bool {
+fn claims_only_extend_or_end(before: State, after: State, now: Moment) -> Bool {
   after.claims.all_changes(before.claims, (_, old_row, new_row) => {
-    earlier = old_row else return true
     later = new_row else return false
-    earlier.status is :held
-      and later == Claim { ..earlier, status: later.status, revision: later.revision }
+    earlier = old_row else return later.granted_revision is none
+    if earlier.status is not :held { return false }
+    if later.status is not :held {
+      return later == Claim { ..earlier, status: later.status, revision: later.revision }
+    }
+
+    now < earlier.deadline < later.deadline
+      and later == Claim {
+        ..earlier,
+        deadline: later.deadline,
+        revision: later.revision,
+        granted_revision: earlier.grant_order(),
+      }
   })
 }
 

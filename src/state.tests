@@ -22,6 +22,7 @@ test "a claim is over at its deadline, even if it hasn't been put back yet" {
   expect state.pick_up(ann_1, noon + 30m) fails :lapsed
   expect state.release(ann_1, noon + 30m) fails :lapsed
   expect state.grant(ann_1, "p1", 4, noon + 30m) fails :lapsed
+  expect state.extend(ann_1, each(1m, 1h), noon + 30m) fails :lapsed
   expect state.pick_up(ann_1, noon + 30m - 1us).status == :collected
 }
 
@@ -91,6 +92,50 @@ test "recalled ranks after a missing window, and before expired" {
   expect state.write_off("w", "p1", 11, noon + 2h) fails :recalled
 }
 
+// ## Extensions
+
+test "a trip can be extended until the food expires, and not a microsecond past that" {
+  var state = sample()
+  _ = state.grant(ann_2, "p1", 1, noon + 1us)
+  expect state.extend(ann_2, 2h, noon + 29m) fails :shelf_life_to_extend(_, _)
+  expect state.extend(ann_1, 2h, noon + 30m - 1us).deadline == noon + 2h
+}
+
+test "a sweep that was due before an extension changes nothing" {
+  var state = sample()
+  _ = state.extend(ann_1, 1h, noon + 29m)
+  state.lapse(ann_1, each(noon + 30m, noon + 1h - 1us))
+  expect state.status_of(ann_1) == :held
+}
+
+test "an extension goes by its own minutes, and not by the pantry's window or quota" {
+  var state = sample()
+  state.post("big", 1_000_000, noon + 48h, "rice", noon)
+  for i in 2..10_000 { _ = state.grant(("ann", "{i}"), "big", 1, noon) }
+
+  state.set_window("ann", 3h)
+  expect state.extend(ann_1, 1h, noon).deadline == noon + 1h
+  expect state.grant(("ann", "last"), "big", 1, noon).cases == 1
+  expect state.extend(ann_1, 2h, noon).deadline == noon + 2h
+  expect state.grant(("ann", "more"), "big", 1, noon) fails :quota
+}
+
+test "no time is added on a pallet that's marked expired, though the clock is set back" {
+  var state = sample()
+  state.expire("p1", noon + 2h)
+  expect state.extend(ann_1, each(1h, 3h), noon) fails :expired
+  expect state.extend(ann_1, 30m, noon).deadline == noon + 30m
+}
+
+test "however often a claim is extended, it keeps its place in a write-off's order" {
+  var state = sample()
+  ann_0: ClaimId = ("ann", "0")
+  _ = state.grant(ann_0, "p1", 5, noon - each(0s, 1m))
+  for trip in [40m, 50m, 60m] { _ = state.extend(each(ann_1, ann_0), trip, noon) }
+  state.write_off("w", "p1", 6, noon)
+  expect state.status_of(ann_0) == :cancelled and state.status_of(ann_1) == :held
+}
+
 // ## The rules
 // These tests break each rule in `State.rules` on purpose, which the commands never do.
 
@@ -148,6 +193,44 @@ test "a claim can't be cancelled for nothing, or once its deadline has come" {
 test "a claim can't be granted by a clock that's behind" {
   expect is_allowed(noon + 90m, state => { _ = state.grant(ann_2, "p1", 1, noon) })
   expect not is_allowed(noon + 91m, state => { _ = state.grant(ann_2, "p1", 1, noon) })
+}
+
+// Saves Ann's claim with a new deadline, without the checks that `extend` makes.
+fn State.move_deadline(edit self, deadline: Moment) {
+  row = @claims.get(ann_1) else panic("the sample has ann_1")
+  @save_claim(ann_1, Claim { ..row, deadline, granted_revision: row.grant_order() })
+}
+
+test "a deadline can't move back, or past the food's expiry" {
+  expect is_allowed(noon, state => state.move_deadline(noon + 2h))
+  expect not is_allowed(noon, state => state.move_deadline(each(noon + 29m, noon + 2h + 1us)))
+}
+
+test "a claim can't be extended once it has ended, or once its deadline has come" {
+  expect is_allowed(noon + 30m - 1us, state => state.move_deadline(noon + 1h))
+  expect not is_allowed(noon + 30m, state => state.move_deadline(noon + 1h))
+
+  var before = sample()
+  row = before.pick_up(ann_1, noon)
+  revived = Claim { ..row, status: :held, deadline: noon + 1h, granted_revision: row.grant_order() }
+  expect not is_allowed_from(before, noon, state => state.save_claim(ann_1, revived))
+}
+
+test "an extension can't change a claim's place, or when it was granted" {
+  row = sample().extend(ann_1, 1h, noon)
+  expect is_allowed(noon, state => state.save_claim(ann_1, row))
+
+  moved = each(Claim { ..row, granted_revision: none }, Claim { ..row, granted: noon + 1m })
+  expect not is_allowed(noon, state => state.save_claim(ann_1, moved))
+}
+
+test "a new claim can't take an earlier place" {
+  row = sample().claims.get(ann_1) else panic("the sample has ann_1")
+  (granted_revision, is_in_turn): (Int?, Bool) = each((none, true), (some(0), false))
+  expect is_in_turn == is_allowed(noon, state => {
+    state.save_claim(ann_2, Claim { ..row, granted_revision })
+    state.edit_p1(pallet => { pallet.available -= 4 })
+  })
 }
 
 test "a claim can't be picked up late" {

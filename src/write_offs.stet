@@ -89,7 +89,7 @@ fn State.cancel_until_available(edit self, label: Label, cases: Cases, now: Mome
     invariant every i in 0..done { not @holds(latest[i].0, label) }
     invariant every other: ClaimId {
       if @has_cancelled(other, old self) {
-        done > 0 and latest[done - 1].1.revision <= (old self).grant_order(other)
+        done > 0 and latest[done - 1].1.grant_order() <= (old self).grant_order(other)
       }
     }
 
@@ -107,7 +107,7 @@ spec fn State.has_cancelled(self, id: ClaimId, before: State) -> Bool {
   before.claims.row(id)?.status == :held and @claims.row(id)?.status == :cancelled
 }
 
-spec fn State.grant_order(self, held: ClaimId) -> Int { @claims.row(held)?.revision else 0 }
+spec fn State.grant_order(self, held: ClaimId) -> Int { @claims.row(held)?.grant_order() else 0 }
 
 // No claim that's still held on the pallet was granted after one that has been cancelled.
 spec fn State.cancelled_the_latest(self, label: Label, before: State) -> Bool {
@@ -127,7 +127,7 @@ spec fn State.had_to_cancel(self, left_over: Int, before: State) -> Bool {
       and before.claims.row(earliest) is some(row)
       and left_over < row.cases
       and every id: ClaimId {
-        if @has_cancelled(id, before) { row.revision <= before.grant_order(id) }
+        if @has_cancelled(id, before) { row.grant_order() <= before.grant_order(id) }
       }
   }
 }
