@@ -55,6 +55,7 @@ A request is one line of UTF-8. Each gets one reply, in order, which is `OK …`
 | `RECALL label reason` | the bank | Withdraws a pallet for good, even an expired one | `OK` |
 | `WINDOW minutes` | a pantry | Declares its travel window, which is remembered | `OK` |
 | `CLAIM key label cases` | a pantry | Claims that many cases or none, under a key that the pantry has never used | `OK key label cases deadline` |
+| `EXTEND key minutes` | a pantry | Says that a held claim's trip will take that long in all, counted from when it was granted | `OK key label cases deadline` |
 | `RELEASE key` | a pantry | Puts a claim's cases back on offer | `OK` |
 | `ACK label` | a pantry | Says that it has pulled recalled food, which marks its notice done | `OK` |
 
@@ -66,7 +67,9 @@ A request is one line of UTF-8. Each gets one reply, in order, which is `OK …`
 
 Everyone hears about pallets, but only its pantry and the bank hear about a claim or a notice. Each line replaces the last about the same thing, so if something changes several times before a client is ready, it gets only the latest.
 
-**Claims that nobody picks up.** A claim is held for the pantry's travel window. At that deadline it lapses, and its cases go back on offer.
+**Claims that nobody picks up.** A claim is held for the pantry's travel window, unless it's extended. At that deadline it lapses, and its cases go back on offer.
+
+**A late driver.** Send `EXTEND` before the deadline, as often as needed. It moves the deadline to the end of the longer trip, and the claim's line is news. If that's no later than the present deadline, nothing changes, and the reply gives the present one. If the food would expire first, it's refused with `shelf_life`, and the claim keeps its deadline. An extended claim has the same cases and the same place in a write-off's order. It doesn't count toward the quota again, and the pantry's window stays as it was.
 
 **After being offline.** A claim can be cancelled while its pantry is away, and that isn't sent at login. So if you've been offline, check `CLAIMS` before you set out, and only go for the claims that it lists.
 
@@ -74,11 +77,11 @@ Everyone hears about pallets, but only its pantry and the bank hear about a clai
 
 **Recalls.** A recalled pallet's held claims are all cancelled, or lapse if their deadlines have come. Their cases return to its available count, but nobody can claim them. Each pantry that has collected from it gets one notice, with the total that it collected. Straight after every login's reply, a pantry is sent its pending notices as `NOTICES` lists them, without the `OK`.
 
-**Sending again.** After a lost reply, send the same line again. A claim that's still held gets its first reply. One that has ended gets `ERR collected`, `released`, `lapsed` or `cancelled`, as does a repeated `RELEASE` or `PICKUP`. A repeated `POST`, `WRITEOFF`, `RECALL` or `ACK` gets `OK`, and changes nothing. A refused claim or write-off doesn't use up its key.
+**Sending again.** After a lost reply, send the same line again. A `CLAIM` or an `EXTEND` for a claim that's still held gets its first reply, but with the latest deadline. Once the claim has ended, they get `ERR collected`, `released`, `lapsed` or `cancelled`, as does a repeated `RELEASE` or `PICKUP`. A repeated `POST`, `WRITEOFF`, `RECALL` or `ACK` gets `OK`, and changes nothing. A refused claim or write-off doesn't use up its key.
 
 | Code | Meaning |
 |-|-|
-| `shelf_life` | The food has less time left than the pantry's window, and the reason gives both. An exact tie is granted |
+| `shelf_life` | The food has less time left than the pantry's window, or would expire before an extended trip ends, and the reason gives both times. An exact tie is granted |
 | `recalled`, `expired` | The food has been recalled, or has expired |
 | `not_enough` | Fewer cases are available, or for a write-off, available and held together. The reason says how many |
 | `no_window`, `no_such_pallet`, `no_such_claim`, `no_such_notice` | That's missing |
@@ -94,7 +97,7 @@ Everyone hears about pallets, but only its pantry and the bank hear about a clai
 
 The server may also end a connection with `BYE shutdown`, `full`, `timeout` or `too_long`.
 
-**Limits.** A line has up to 1,024 bytes, so a token has up to 1,018. Contents or a reason has up to 500. A name, label or key is up to 64 ASCII letters, digits, dots, dashes and underscores, and case matters. A pallet has up to a million cases, and a window is from a minute to a week. Pallets, claims, write-offs and notices are kept for good, so that a resend is always recognized. A million held claims with the longest names took about 1 GB of memory. A write-off or a recall is saved as one change, and other changes wait for it. One that cancelled all of those claims took about a minute, and 4.5 GB at its peak. All clients together can have about 700 connections for each 1,024 files that the server may open (`ulimit -Hn`).
+**Limits.** A line has up to 1,024 bytes, so a token has up to 1,018. Contents or a reason has up to 500. A name, label or key is up to 64 ASCII letters, digits, dots, dashes and underscores, and case matters. A pallet has up to a million cases, and a window or an extended trip is from a minute to a week. Pallets, claims, write-offs and notices are kept for good, so that a resend is always recognized. A million held claims with the longest names took about 1 GB of memory. A write-off or a recall is saved as one change, and other changes wait for it. One that cancelled all of those claims took about a minute, and 4.5 GB at its peak. All clients together can have about 700 connections for each 1,024 files that the server may open (`ulimit -Hn`).
 
 ## What's proved
 

@@ -109,6 +109,7 @@ pub fn apply_for_pantry(
     }
     :claim_cases(key, label, cases) =>
       lines.ok_claim(key, state.grant((pantry, key), label, cases, now))
+    :extend(key, trip) => lines.ok_claim(key, state.extend((pantry, key), trip, now))
     :release(key) => {
       state.release((pantry, key), now)
       lines.ok

@@ -33,6 +33,7 @@ claim before State.recall inside talk.handle_connection { access.identify return
 // A pantry acts only under the name that it logged in with.
 claim before State.set_window(pantry: name) inside talk.handle_connection { is_pantry(name) }
 claim before State.grant(id: id) inside talk.handle_connection { is_pantry(id.0) }
+claim before State.extend(id: id) inside talk.handle_connection { is_pantry(id.0) }
 claim before State.release(id: id) inside talk.handle_connection { is_pantry(id.0) }
 claim before State.acknowledge(id: id) inside talk.handle_connection { is_pantry(id.0) }
 

@@ -554,7 +554,8 @@ test "a pantry can't tell who claimed the cases, under what key and window, or i
     if each(false, true) { expect outcome("bank", "PICKUP {pantry} {key}") == "OK" }
 
     requests = [
-      "CLAIMS", "LIST", "RELEASE k", "PICKUP ann k", "CLAIM k p1 7", "CLAIM k p1 1", "CLAIMS",
+      "CLAIMS", "LIST", "RELEASE k", "EXTEND k 60", "PICKUP ann k", "CLAIM k p1 7", "CLAIM k p1 1",
+      "CLAIMS",
     ]
     heard = exchange("bo", "{requests.join("\n")}\n").lines()
     expect heard.map(line => copy line.cut_text(" 2027-").0) == [
@@ -562,6 +563,7 @@ test "a pantry can't tell who claimed the cases, under what key and window, or i
       "OK",
       "PALLET p1 open 6 10",
       "OK",
+      "ERR no_such_claim the pantry has no claim with that key",
       "ERR no_such_claim the pantry has no claim with that key",
       "ERR forbidden that command isn't for this kind of client",
       "ERR not_enough the pallet has 6 cases available",
@@ -920,6 +922,133 @@ test "a pantry that logs in during a recall hears of its notice" {
     })
 
     expect (at_login + headlines("ann/2")).has("NOTICE ann p1 pending 4 mold")
+  })
+}
+
+// ## Extensions
+
+const plums = "2099-01-01T00:00:00.000Z plums"
+
+// Makes a claim for a pantry with this window, and returns when it was granted.
+fn granted_at(pantry: Str, request: Str, window: Duration) -> Moment {
+  deadline = ask(pantry, request).words().get(4) else panic("a grant has a deadline")
+  (time.parse(deadline) else panic("a deadline is a time")) - window
+}
+
+fn wait_until(moment: Moment) { wait(moment - Moment.from_ms(checkpoint().at)) }
+
+// Goes on from the recall until Ann's claim a4 is held for 90 minutes. Returns when it was granted.
+fn extend_plums() -> Moment {
+  recall_pears()
+  expect outcome("bo", "WINDOW 1") == "OK"
+  expect outcome("bank", "POST p4 10 {plums}") == "OK"
+  granted = granted_at("ann", "CLAIM a4 p4 4", window: 60m)
+  _ = everyones_news()
+
+  wait_until(granted + 10s)
+  deadline = time.format(granted + 90m)
+  expect ask("ann", "EXTEND a4 90") == "OK a4 p4 4 {deadline}"
+  for watcher in ["ann/2", "bank/2"] { expect hear(watcher) == "CLAIM ann a4 held p4 4 {deadline}" }
+  for watcher in ["bo/2", "cy/2"] { expect hear(watcher) == "" }
+  expect available("p4") == 6
+  granted
+}
+
+test "an extension is counted from the grant, so only a longer trip adds time" {
+  with_everyone(() => {
+    granted = extend_plums()
+    for request in ["EXTEND a4 90", "EXTEND a4 30", "CLAIM a4 p4 4"] {
+      expect ask("ann", request) == "OK a4 p4 4 {time.format(granted + 90m)}"
+    }
+
+    expect everyones_news().all(heard => heard.is_empty())
+
+    deadline = time.format(granted + 120m)
+    expect ask("ann", "EXTEND a4 120") == "OK a4 p4 4 {deadline}"
+    expect greeting("ann/3")[0] == "OK pantry ann 60"
+    expect exchange("ann/3", "CLAIMS\n") == "CLAIM ann a4 held p4 4 {deadline}\nOK"
+  })
+}
+
+test "only its pantry can extend a claim, and only while it's held" {
+  with_everyone(() => {
+    granted = extend_plums()
+    for request in ["EXTEND a4", "EXTEND a4 0", "EXTEND a4 10081"] {
+      expect outcome("ann", request) == "bad_request"
+    }
+
+    expect outcome("ann", "EXTEND a1 {each(90, 1)}") == "collected"
+    expect outcome("cy", "EXTEND a4 200") == "no_such_claim"
+    expect outcome("cy", "EXTEND c1 90") == "cancelled"
+    expect outcome("bank", "EXTEND a4 200") == "forbidden"
+    expect everyones_news().all(heard => heard.is_empty())
+    expect ask("ann", "CLAIM a4 p4 4") == "OK a4 p4 4 {time.format(granted + 90m)}"
+
+    expect outcome("ann", "RELEASE a4") == "OK"
+    expect outcome("ann", "EXTEND a4 200") == "released"
+  })
+}
+
+// Goes on until Bo has collected 2 cases of plums, after a crash and after his window has ended.
+fn collect_plums_late() {
+  _ = extend_plums()
+  granted = granted_at("bo", "CLAIM b4 p4 2", window: 1m)
+  for request in ["CLAIM b5 p4 1", "EXTEND b4 3"] { expect outcome("bo", request) == "OK" }
+  kill()
+  start([])
+  for client in ["bank", "ann", "bo", "cy"] {
+    for connection in [client, "{client}/2"] { reconnect(connection) }
+  }
+
+  wait_until(granted + 90s)
+  expect outcome("bo", "EXTEND b5 3") == "lapsed"
+  expect ask("bank", "PICKUP bo b4") == "OK b4 p4 2 {time.format(granted + 3m)}"
+  expect available("p4") == 4
+}
+
+// Goes on until Ann still holds a4, and 1 case of plums is available.
+fn write_off_plums() {
+  collect_plums_late()
+  expect outcome("cy", "CLAIM c4 p4 4") == "OK"
+  expect outcome("ann", "EXTEND a4 150") == "OK"
+  expect ask("bank", "WRITEOFF w5 p4 3") == "OK"
+}
+
+test "an extension survives a crash, and doesn't make its claim the next to be cancelled" {
+  with_everyone(() => {
+    write_off_plums()
+    expect outcome("cy", "CLAIM c4 p4 4") == "cancelled"
+    expect listed("bank/3", "CLAIMS", word: 2) == ["a4"]
+    expect available("p4") == 1
+  })
+}
+
+test "an extended claim that nobody picks up lapses at its new deadline" {
+  with_everyone(() => {
+    write_off_plums()
+    granted = granted_at("bo", "CLAIM b6 p4 1", window: 1m)
+    expect outcome("bo", "EXTEND b6 2") == "OK"
+    wait_until(granted + 90s)
+    expect listed("bo/3", "CLAIMS", word: 2) == ["b6"]
+    _ = everyones_news()
+
+    wait_until(granted + 2m - 2s)
+    expect everyones_news().all(heard => heard.is_empty())
+    wait_until(granted + 2m)
+    (lapsed, count) = ("CLAIM bo b6 lapsed p4 1", "PALLET p4 open 1 10 {plums}")
+    expect everyones_news() == [[lapsed, count], [count], [lapsed, count], [count]]
+  })
+}
+
+test "an extension is refused, with the reason, if the food wouldn't last the longer trip" {
+  with_pallet(() => {
+    first = ask("ann", "CLAIM k p1 4")
+    wait(20m)
+    expect ask("ann", "EXTEND k 120")
+      == "ERR shelf_life the food expires 119m59s after the claim was granted, and your trip takes "
+        + "120m00s"
+    expect ask("ann", "CLAIM k p1 4") == first
+    expect outcome("ann", "EXTEND k 119") == "OK"
   })
 }
 

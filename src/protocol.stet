@@ -21,6 +21,7 @@ pub type BankCommand =
 pub type PantryCommand =
   | set_window(Window)
   | claim_cases(key: ClaimKey, label: Label, cases: Cases)
+  | extend(key: ClaimKey, trip: Window)
   | release(ClaimKey)
   | acknowledge(Label)
 
@@ -49,6 +50,7 @@ pub fn parse(line: [u8]) -> Request {
     ["WINDOW", minutes] => :by_pantry(:set_window(parse_window(minutes)))
     ["CLAIM", key, label, cases] =>
       :by_pantry(:claim_cases(parse_key(key), parse_label(label), parse_cases(cases)))
+    ["EXTEND", key, minutes] => :by_pantry(:extend(parse_key(key), parse_window(minutes)))
     ["RELEASE", key] => :by_pantry(:release(parse_key(key)))
     ["ACK", label] => :by_pantry(:acknowledge(parse_label(label)))
     ["LOGIN", ..] => fail Refusal.bad_request("you've already logged in")
@@ -62,6 +64,7 @@ pub fn parse(line: [u8]) -> Request {
     ["RECALL", ..] => fail usage("RECALL label reason")
     ["WINDOW", ..] => fail usage("WINDOW minutes")
     ["CLAIM", ..] => fail usage("CLAIM key label cases")
+    ["EXTEND", ..] => fail usage("EXTEND key minutes")
     ["RELEASE", ..] => fail usage("RELEASE key")
     ["ACK", ..] => fail usage("ACK label")
     else => fail Refusal.unknown_command

@@ -38,6 +38,13 @@ test "a window is from a minute to a week" {
   ) fails :bad_request(_)
 }
 
+test "an extension's minutes have a window's range" {
+  expect parse("EXTEND k 1") == :by_pantry(:extend("k", 1m))
+  expect parse("EXTEND k 10080") == :by_pantry(:extend("k", 168h))
+  minutes = each("0", "-5", "10081", "9223372036854775807", "30m", "", "1 more")
+  expect parse("EXTEND k {minutes}") fails :bad_request(_)
+}
+
 expect parse("POST a/b 1 {noon} pears") fails :bad_request(_)
 expect parse("POST {"x".repeat(65)} 1 {noon} pears") fails :bad_request(_)
 expect parse("POST p 1 2027-02-30T12:00:00Z pears") fails :bad_request(_)
