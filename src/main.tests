@@ -1052,6 +1052,60 @@ test "an extension is refused, with the reason, if the food wouldn't last the lo
   })
 }
 
+test "when extensions arrive at once, the longest trip wins, and they don't add up" {
+  with_pallet(() => {
+    granted = granted_at("ann", "CLAIM k p1 4", window: 30m)
+    requests = [("ann", 50), ("ann/2", 50), ("ann/3", 40)]
+    for ann in ["ann/2", "ann/3"] { log_in(ann) }
+    replies = simulate(only: [], () => {
+      tasks.map(requests, ((ann, minutes)) => ask(ann, "EXTEND k {minutes}"))
+    })
+
+    longest = "OK k p1 4 {time.format(granted + 50m)}"
+    expect replies[0] == longest and replies[1] == longest
+    expect replies[2] == longest or replies[2] == "OK k p1 4 {time.format(granted + 40m)}"
+    expect ask("ann", "CLAIM k p1 4") == longest
+  })
+}
+
+test "when an extension races the end of its claim, the claim stays ended" {
+  with_pallet(() => {
+    expect outcome("ann", "CLAIM k p1 4") == "OK"
+    log_in("ann/2")
+    (rival, request, ending) = each(
+      ("ann/2", "RELEASE k", "released"),
+      ("bank", "PICKUP ann k", "collected"),
+      ("bank", "WRITEOFF w p1 7", "cancelled"),
+      ("bank", "RECALL p1 mold", "cancelled"),
+    )
+    (extension, reply) = simulate(only: [], () => {
+      tasks.all(() => outcome("ann", "EXTEND k 60"), () => outcome(rival, request))
+    })
+
+    expect reply == "OK" and (extension == "OK" or extension == ending)
+    expect outcome("ann", "EXTEND k 90") == ending
+  })
+}
+
+// On the slow disk, the old deadline passes while the extension is being saved.
+test "when an extension races the deadline, the claim either lapses or gets all of its new time" {
+  with_pallet(() => {
+    granted = granted_at("ann", "CLAIM k p1 4", window: 30m)
+    set_disk_fault(each(scenarios.DiskFault.ok, scenarios.DiskFault.slow(2s)))
+
+    // The request takes a millisecond to arrive.
+    (offset, expected) = each((-2ms, "OK"), (-1ms, "lapsed"), (0ms, "lapsed"))
+    wait_until(granted + 30m + offset)
+    expect outcome("ann", "EXTEND k 31") == expected
+
+    set_disk_fault(:ok)
+    wait_until(granted + 31m - 2s)
+    expect available("p1") == if expected == "OK" { 6 } else { 10 }
+    wait_until(granted + 31m)
+    expect available("p1") == 10
+  })
+}
+
 // ## Older data
 
 // The last build before write-offs and recalls saved this on 2027-01-06. Ann has collected 6 and 1
@@ -1114,6 +1168,25 @@ test "whatever fails, a confirmed post is kept, and a resent one is offered once
     if first == "try_later" { expect available("p1") is none }
     expect outcome("bank", "POST p1 10 {far_off} pears") == "OK"
     expect available("p1") == 10
+  })
+}
+
+test "whatever fails, a confirmed extension is kept, and a resent one adds no more time" {
+  with_pallet(() => {
+    granted = granted_at("ann", "CLAIM k p1 4", window: 30m)
+    first = simulate(() => outcome("ann", "EXTEND k 60"))
+    restart_and_reconnect()
+
+    original = "OK k p1 4 {time.format(granted + 30m)}"
+    extended = "OK k p1 4 {time.format(granted + 60m)}"
+    found = ask("ann", "CLAIM k p1 4")
+    if first == "OK" { expect found == extended }
+    if first == "try_later" { expect found == original }
+    expect found == extended or found == original
+
+    expect ask("ann", "EXTEND k 60") == extended
+    wait_until(granted + 59m)
+    expect ask("bank", "PICKUP ann k") == extended
   })
 }
 
@@ -1212,6 +1285,17 @@ test "a claim that isn't on disk yet is neither announced nor confirmed to its r
     set_disk_fault(:slow(8s))
     for ann in ["ann", "ann/2"] { expect exchange(ann, "CLAIM k p1 4\n") == "" }
     expect hear("cy") == ""
+  })
+}
+
+test "an extension that isn't on disk yet is neither announced nor confirmed to its repeat" {
+  with_pallet(() => {
+    expect outcome("ann", "CLAIM k p1 4") == "OK"
+    for connection in ["ann/2", "bank/2"] { log_in(connection) }
+    _ = hear("ann")
+    set_disk_fault(:slow(8s))
+    for ann in ["ann", "ann/2"] { expect exchange(ann, "EXTEND k 60\n") == "" }
+    expect hear("bank/2") == ""
   })
 }
 
