@@ -1108,19 +1108,25 @@ test "when an extension races the deadline, the claim either lapses or gets all 
 
 // ## Older data
 
+// Starts the server on these files at noon on 2027-01-06, and connects the bank.
+fn with_saved_data(files: [(Str, [u8])], scenario: fn()) {
+  settings = ["TOKENS={clients.tokens}", "--listen", "127.0.0.1:8090"]
+  scenarios.run(main, autostart: false, settings: settings, () => {
+    for (name, bytes) in files { write_file("data/{name}", bytes) }
+    saved = time.parse("2027-01-06T12:00:00Z") else panic("that's a time")
+    move_clock(saved - Moment.from_ms(checkpoint().at))
+    start([])
+    log_in("bank")
+    scenario()
+  })
+}
+
 // The last build before write-offs and recalls saved this on 2027-01-06. Ann has collected 6 and 1
 // of p1's 20 cases. Then Cy claimed 4 and Bo 5, each for a week, and Bo claimed and released 2.
 const data_before_recalls = embed "../test/data-before-recalls/"
 
 test "claims that were saved before there were write-offs or recalls count for both" {
-  settings = ["TOKENS={clients.tokens}", "--listen", "127.0.0.1:8090"]
-  scenarios.run(main, autostart: false, settings: settings, () => {
-    for (name, bytes) in data_before_recalls { write_file("data/{name}", bytes) }
-    saved = time.parse("2027-01-06T12:00:00Z") else panic("that's a time")
-    move_clock(saved - Moment.from_ms(checkpoint().at))
-    start([])
-    log_in("bank")
-
+  with_saved_data(data_before_recalls, () => {
     expect ask("bank", "WRITEOFF w p1 14").contains(" 13 cases ")
     expect outcome("bank", "WRITEOFF w p1 5") == "OK"
     expect listed("bank/2", "CLAIMS", word: 2) == ["c1"]
@@ -1128,6 +1134,28 @@ test "claims that were saved before there were write-offs or recalls count for b
     expect outcome("bank", "PICKUP cy c1") == "cancelled"
     expect greeting("ann")[1..]
       == ["PALLET p1 recalled 8 20 {far_off} pears", "NOTICE ann p1 pending 7 mold"]
+  })
+}
+
+// The last build before extensions saved this on 2027-01-06. From 09:29:55, p1 has claims of 600
+// minutes for 4 cases (Cy's c1), then 3 (Ann's a2) and then 2 (Bo's b1), and 5 are available. Ann's
+// a1 was collected, and Bo's b2 cancelled.
+const data_before_extensions = embed "../test/data-before-extensions/"
+
+test "claims that were saved before there were extensions can be extended, and keep their order" {
+  with_saved_data(data_before_extensions, () => {
+    for pantry in ["ann", "bo", "cy"] { log_in(pantry) }
+    expect ask("cy", "EXTEND c1 660") == "OK c1 p1 4 2027-01-06T20:29:55.381Z"
+    expect outcome("ann", "EXTEND a1 660") == "collected"
+    expect outcome("bo", "EXTEND b2 660") == "cancelled"
+    expect outcome("ann", "CLAIM a3 p1 5") == "OK"
+    expect outcome("ann", "EXTEND a2 660") == "OK"
+    restart_and_reconnect()
+
+    for i, (cases, left) in [(5, "a2 b1 c1"), (2, "a2 c1"), (3, "c1")] {
+      expect outcome("bank", "WRITEOFF next-{i} p1 {cases}") == "OK"
+      expect listed("bank/{i}", "CLAIMS", word: 2).join(" ") == left
+    }
   })
 }
 

@@ -1,0 +1,2 @@
+
+3368846293 3315 15 2 2123
