@@ -1,11 +1,18 @@
-// Splits the largest pallet into a million claims, and cancels half with one write-off and the rest
-// with one recall. Each is far more than the store allows in one change by default. It takes some
-// minutes and gigabytes. Run it in an empty folder, with PROGRAM and PORT as for test/run.stet.
+// Splits the largest pallet into a million claims, and extends each to a week. Then it cancels half
+// with one write-off and the rest with one recall. Each is far more than the store allows in one
+// change by default. It takes some minutes and gigabytes. Run it in an empty folder, with PROGRAM
+// and PORT as for test/run.stet.
 import exec
+import net
 import settings
 import ../test/real_server { far_off, log_in, pantry_count, start_server }
 
 const cases = 1_000_000
+
+fn run_as(port: net.Port, name: Str, request: Text) {
+  var client = log_in(port, name)
+  client.run_all([request])
+}
 
 fn main() {
   port = settings.port("PORT") else panic("PORT isn't set")
@@ -20,10 +27,15 @@ fn main() {
     pantry.run_all(["WINDOW 600"] + keys.map(key => "CLAIM {key} {label} 1"))
   }
 
-  for request in ["WRITEOFF w {label} {cases / 2}", "RECALL {label} mold"] {
-    var desk = log_in(port, "bank")
-    desk.run_all([request])
+  // The first to be granted are extended last, and still outlast the write-off.
+  for i in reverse 0..pantry_count {
+    var pantry = log_in(port, "pantry-{i}")
+    pantry.run_all(keys.map(key => "EXTEND {key} 10080"))
   }
+
+  run_as(port, "bank", "WRITEOFF w {label} {cases / 2}")
+  run_as(port, "pantry-0", "EXTEND {keys[0]} 10080")
+  run_as(port, "bank", "RECALL {label} mold")
 
   _ = exec.stop(first_server, :kill, 10s)
   server = start_server(port)

@@ -3,21 +3,38 @@
 import exec
 import net
 import settings
+import time
 import ./real_server { Client, far_off, log_in, pantry_count, start_server, try_to_log_in }
 
 const pallet_count = 5_000
 
-// Every pantry claims 3 of the pallet's 301 cases at once. Returns their replies.
-fn rush(port: net.Port) -> List<Text> {
+// Every pantry declares a window and sends this request, all at once. Returns their replies to it.
+fn rush(port: net.Port, request: Str) -> List<Text> {
   var pantries = List<Client>(), replies = List<Text>()
   for i in 0..pantry_count { pantries.push(log_in(port, "pantry-{i}")) }
-  for pantry in pantries { pantry.send("WINDOW 60\nCLAIM k rush 3") }
+  for pantry in pantries { pantry.send("WINDOW 60\n{request}") }
   for edit pantry in pantries {
     if pantry.reply() != "OK" { panic("a window was refused") }
     replies.push(pantry.reply())
   }
 
   replies
+}
+
+fn deadline(reply: Str) -> Moment {
+  time.parse(reply.cut_last(' ').1 else "") else panic("{reply} has no deadline")
+}
+
+// Each pantry's claim of an hour was extended to a week, and was resent after a crash.
+fn check_extensions(grants: [Text], extensions: [Text], resent: [Text]) {
+  for i, grant in grants {
+    if grant.starts_with("OK ") {
+      if deadline(extensions[i]) - deadline(grant) != 167h { panic("an extension is wrong") }
+      if resent[i] != extensions[i] { panic("an extension was lost") }
+    } else if not extensions[i].starts_with("ERR no_such_claim ") {
+      panic("a refused claim was extended")
+    }
+  }
 }
 
 fn check_largest_listing(port: net.Port) {
@@ -81,14 +98,19 @@ fn main() {
   bank.send("POST rush 301 {far_off} pears")
   if bank.reply() != "OK" { panic("a post was refused") }
 
-  replies = rush(port)
+  replies = rush(port, "CLAIM k rush 3")
   if replies.count(reply => reply.starts_with("OK k rush 3 ")) != 100 { panic("wrong grants") }
   if replies.count(reply => reply.starts_with("ERR not_enough ")) != 100 { panic("wrong refusals") }
   while watcher.line() != "PALLET rush open 1 301 {far_off} pears" {}
 
   _ = exec.stop(first_server, :kill, 10s)
+  second_server = start_server(port)
+  if rush(port, "CLAIM k rush 3") != replies { panic("a resent claim got a different reply") }
+
+  extensions = rush(port, "EXTEND k 10080")
+  _ = exec.stop(second_server, :kill, 10s)
   server = start_server(port)
-  if rush(port) != replies { panic("a resent claim got a different reply") }
+  check_extensions(replies, extensions, resent: rush(port, "CLAIM k rush 3"))
 
   check_largest_listing(port)
   check_largest_login(port)
