@@ -1,6 +1,6 @@
 # Pantry surplus claim server
 
-A TCP server that announces a food bank's surplus pallets to pantries, and grants claims on their cases. It refuses a claim if the food would expire before the pantry's trip ends. The bank can write off cases, or recall a pallet and tell the pantries that collected from it. Everything that it confirms is on disk first.
+A TCP server that announces a food bank's surplus pallets to pantries, and grants claims on their cases. It refuses a claim if the food would expire before the pantry's trip ends. A pantry whose driver is late can extend its claim, while the food lasts. The bank can write off cases, or recall a pallet and tell the pantries that collected from it. Everything that it confirms is on disk first.
 
 ## Running it
 
@@ -106,27 +106,29 @@ The proofs take the store library's word for how its tables and indexes work. Ti
 **Every change that the server can save** keeps these rules, which are also checked before each save:
 - A pallet's available and written-off cases, plus those in its held and collected claims, equal what was posted. What was posted never changes.
 - A pallet's written-off cases are those of its saved write-offs, each counted once. A write-off is never changed or forgotten.
-- No claim is granted when the shelf life is shorter than the pantry's window, and no pickup is recorded once the claim's deadline has come.
-- Nothing is granted or picked up from a pallet whose time has come, or that has been marked expired or recalled. A recall is never undone.
+- No claim is granted when the shelf life is shorter than the pantry's window, or extended past the food's expiry. No pickup is recorded once the claim's deadline has come.
+- Nothing is granted, extended or picked up from a pallet whose time has come, or that has been marked expired or recalled. A recall is never undone.
 - A claim lapses only once its deadline has come. A pallet is marked expired only once its time has come, and never opens again.
-- A claim is never forgotten or resized, and ends at most once. It's only cancelled before its deadline, and by a write-off or a recall of its pallet.
+- A claim is never forgotten or resized, and once it has ended it never changes again. It's only cancelled before its deadline, and by a write-off or a recall of its pallet.
+- A claim's deadline only moves later, and only while the claim is held and that deadline hasn't come. When it was granted never changes, nor does a held claim's place in a write-off's order.
 - A notice is only made as its pallet is recalled. It's never forgotten, and only changes from pending to done.
 
 **Each command,** as the functions in src/commands.stet, src/pallets.stet, src/claims.stet, src/write_offs.stet and src/recalls.stet carry it out. These start after parsing, and stop before the reply is put into words.
 - A refused command changes nothing. Nor does a post under a label that's in use, a claim or a write-off under a key that has been used before, or a repeated recall or acknowledgment.
 - A new post is accepted exactly when it hasn't expired. It's saved as it was given, with all of its cases on offer, and nothing else changes. A repeat is confirmed exactly when it's the same pallet.
 - A new claim from a pantry with a window is granted exactly when the food hasn't been recalled and will last, the cases are there and the pantry is within its quota. It takes just the cases that were asked for, until the end of the window. If the food is recalled, or else won't last, that's the reason given.
+- An extension is only confirmed for a claim that's held and before its deadline. If the trip, counted from the grant, ends no later than that, it's confirmed and changes nothing, so a repeat adds no time. Otherwise it's confirmed exactly when the food hasn't expired or been recalled and will last, and the end of the trip is saved as the deadline. It changes no pallet. Which code an ended or unknown claim gets is only tested.
 - A claim can be released exactly while it's held and before its deadline, and picked up exactly when, besides that, its food hasn't expired or been recalled. A release or a lapse puts all of its cases back, and a pickup tells the bank to hand over just what was claimed.
-- Granting, releasing, picking up or lapsing one claim changes no other claim, and no window. A pallet's expiry changes neither.
+- Granting, extending, releasing, picking up or lapsing one claim changes no other claim, and no window. A pallet's expiry changes neither.
 - A resent write-off is confirmed exactly when it has the same label and count. A new one is refused if the pallet is missing, recalled or expired, in that order, and otherwise is accepted exactly when the available and held cases are enough. Adding up the held cases is only tested. It takes just the cases that were asked for.
 - A write-off only ends its own pallet's held claims, so it never touches a collected one. It lapses those that are overdue. It cancels none that was granted before one that it leaves held, and the cases left over are too few for the earliest that it cancels.
 - Any pallet that has been posted can be recalled. That ends all of its held claims, and changes no other claim. Each pantry that collected any gets a pending notice with the reason, and no other pantry does. That the notice's count is the pantry's exact total is only tested.
 - An acknowledgment succeeds exactly when the pantry has a notice for that pallet, and leaves it done.
 
 **Who may do and see what.** These trust the library that says whose token a client sent.
-- Only a connection that logged in with the bank's token posts a pallet, records a pickup, writes off cases or recalls a pallet. A pantry declares windows, claims, releases and acknowledges only under its own name.
+- Only a connection that logged in with the bank's token posts a pallet, records a pickup, writes off cases or recalls a pallet. A pantry declares windows, claims, extends, releases and acknowledges only under its own name.
 - A pantry's command leaves other pantries' claims, windows and notices as they were. The bank changes no window and no notice that has been made. It changes no claim but the one that it hands over, or those held on the pallet that it writes off or recalls.
-- The reply to `WINDOW`, `CLAIM`, `RELEASE` or `ACK`, even a refusal, is the same whatever claims, windows and notices other pantries have, given the same pallets. Their counts are public. This says nothing about how long a reply takes.
+- The reply to `WINDOW`, `CLAIM`, `EXTEND`, `RELEASE` or `ACK`, even a refusal, is the same whatever claims, windows and notices other pantries have, given the same pallets. Their counts are public. This says nothing about how long a reply takes.
 - The four functions that fetch claims and notices, for the listings and for news, give a pantry only its own, and are only called for the client that logged in. That no other line gives away a claim, a window or a notice is only tested.
 
 **News.** Each change to a pallet, a claim or a notice is owed to every connected client that may see it. The next batch for a client skips nothing: whatever it was owed is in the batch as it now stands, or is still owed. Each batch moves the client on, and it only counts as caught up when it's owed nothing. This is about which rows are chosen, in data that this server wrote. Waking the connection and sending the lines are only tested.
@@ -136,9 +138,9 @@ The proofs take the store library's word for how its tables and indexes work. Ti
 - Parsing, that each command reaches its function with the right arguments, and the text of replies and news.
 - That a good token is accepted, and that `LIST` and `CLAIMS` leave out only what has reached its time.
 - That `NOTICES` and each login give every pending notice, in order.
-- That data from before write-offs and recalls still opens, and that its claims count for both.
-- Counting toward the quota, and the limit on each client's connections.
+- That data from before write-offs and recalls still opens, and that its claims count for both. That data from before extensions opens too, and its claims can be extended and keep their order.
+- Counting toward the quota, which an extension doesn't, and the limit on each client's connections.
 - That the timers do run, so that claims lapse and pallets expire soon after their times.
 - The store's part: that simultaneous requests take effect one at a time, and that what's confirmed survives a crash, a power loss or a bad disk.
 
-src/main.tests runs the whole server on a simulated network, disk and clock. src/model.tests compares the replies, and the news that the bank and two pantries hear in batches of one to three, with a plain model. src/state.tests checks that the rules refuse bad changes, and test/run.stet has 200 pantries claim at once from the real build, one try to take all of its connections, and one log in to 5,000 notices. slow/largest_pallet.stet, which is run by hand, cancels a million claims.
+src/main.tests runs the whole server on a simulated network, disk and clock. src/model.tests compares the replies, and the news that the bank and two pantries hear in batches of one to three, with a plain model. src/state.tests checks that the rules refuse bad changes, and test/run.stet has 200 pantries claim and extend at once from the real build, one try to take all of its connections, and one log in to 5,000 notices. slow/largest_pallet.stet, which is run by hand, extends and cancels a million claims.

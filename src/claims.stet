@@ -117,6 +117,8 @@ pub fn State.grant(edit self, id: ClaimId, label: Label, cases: Cases, now: Mome
       and saved.pallet == label
       and saved.cases == cases
       and @windows.row(id.0) == some(saved.deadline - now)
+      and saved.granted == now
+      and old @revision < saved.grant_order() <= @revision
   }
 
   claim @changed_only(id, old self)
@@ -159,6 +161,50 @@ fn State.claims_today(self, pantry: Name, now: Moment) -> Int {
 // Moves a held claim's deadline to the end of this trip, if that's later, and returns the claim.
 // The trip is counted from the grant, so a repeat adds no time.
 pub fn State.extend(edit self, id: ClaimId, trip: Window, now: Moment) -> Claim {
+  spec adds_time = old @claims.row(id) is some(first) and first.granted + trip > first.deadline
+
+  // Neither a refusal nor a trip that ends no later changes anything.
+  claim if fails or not adds_time { identical(self, old self) }
+
+  // Only a claim that's waiting for pickup is confirmed. It gets more time exactly when the food
+  // will last, and if it won't, that's the reason given.
+  claim if old @claims.row(id) is some(waiting) and waiting.is_waiting(now) {
+    if not adds_time {
+      succeeds
+    } else if old @pallets.row(waiting.pallet) is some(food) and food.status is not :recalled {
+      if food.status is :expired or food.expires <= now {
+        fails Refusal.expired
+      } else if food.expires < waiting.granted + trip {
+        fails Refusal.shelf_life_to_extend(_, _)
+      } else {
+        succeeds
+      }
+    } else {
+      fails
+    }
+  } else {
+    fails
+  }
+
+  // It stays the same claim, in the same place, and is saved with the deadline that's confirmed.
+  claim if succeeds and old @claims.row(id) is some(before) {
+    @claims.row(id) is some(saved)
+      and saved == Claim { ..result, revision: saved.revision }
+      and saved.deadline == if adds_time { before.granted + trip } else { before.deadline }
+      and saved.status is :held
+      and saved.pallet == before.pallet
+      and saved.cases == before.cases
+      and saved.granted == before.granted
+      and saved.grant_order() == before.grant_order()
+  }
+
+  // A driver is never told of a deadline that has passed, or that comes before the trip ends.
+  claim if succeeds {
+    now < result.deadline and result.granted + trip <= result.deadline
+  }
+
+  claim @changed_only(id, old self) and identical(@pallets, old @pallets)
+
   row = @held_claim(id, now)
   deadline = row.granted + trip
   if deadline <= row.deadline { return row }
