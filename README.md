@@ -113,15 +113,16 @@ The proofs take the store library's word for how its tables and indexes work. Ti
 - A claim's deadline only moves later, and only while the claim is held and that deadline hasn't come. When it was granted never changes, nor does a held claim's place in a write-off's order.
 - A notice is only made as its pallet is recalled. It's never forgotten, and only changes from pending to done.
 
-**Each command,** as the functions in src/commands.stet, src/pallets.stet, src/claims.stet, src/write_offs.stet and src/recalls.stet carry it out. These start after parsing, and stop before the reply is put into words.
+**Each command,** as the functions in src/commands.stet, src/pallets.stet, src/claims.stet, src/write_offs.stet and src/recalls.stet carry it out. These proofs start after parsing, and stop before the change is saved and the reply is put into words. They say what a command does if it finishes, and that it finishes is only tested. So a command that should be accepted, even a recall, can still get `try_later` when the disk or the memory is full, or lose its connection if it runs out of memory.
 - A refused command changes nothing. Nor does a post under a label that's in use, a claim or a write-off under a key that has been used before, or a repeated recall or acknowledgment.
 - A new post is accepted exactly when it hasn't expired. It's saved as it was given, with all of its cases on offer, and nothing else changes. A repeat is confirmed exactly when it's the same pallet.
 - A new claim from a pantry with a window is granted exactly when the food hasn't been recalled and will last, the cases are there and the pantry is within its quota. It takes just the cases that were asked for, until the end of the window. If the food is recalled, or else won't last, that's the reason given.
-- An extension is only confirmed for a claim that's held and before its deadline. If the trip, counted from the grant, ends no later than that, it's confirmed and changes nothing, so a repeat adds no time. Otherwise it's confirmed exactly when the food hasn't expired or been recalled and will last, and the end of the trip is saved as the deadline. It changes no pallet. Which code an ended or unknown claim gets is only tested.
+- Only a claim that's held and before its deadline can be extended. If the trip, counted from the grant, ends by that deadline, the extension is confirmed and changes nothing, so a repeat adds no time.
+- A longer trip is confirmed exactly when the food hasn't expired or been recalled, and will last. Its end becomes the deadline, and no pallet changes.
 - A claim can be released exactly while it's held and before its deadline, and picked up exactly when, besides that, its food hasn't expired or been recalled. A release or a lapse puts all of its cases back, and a pickup tells the bank to hand over just what was claimed.
 - Granting, extending, releasing, picking up or lapsing one claim changes no other claim, and no window. A pallet's expiry changes neither.
 - A resent write-off is confirmed exactly when it has the same label and count. A new one is refused if the pallet is missing, recalled or expired, in that order, and otherwise is accepted exactly when the available and held cases are enough. Adding up the held cases is only tested. It takes just the cases that were asked for.
-- A write-off only ends its own pallet's held claims, so it never touches a collected one. It lapses those that are overdue. It cancels none that was granted before one that it leaves held, and the cases left over are too few for the earliest that it cancels.
+- A write-off only ends its own pallet's held claims, so it never touches a collected one. It lapses those that are overdue. It cancels the last granted first, and stops as soon as it has enough cases.
 - Any pallet that has been posted can be recalled. That ends all of its held claims, and changes no other claim. Each pantry that collected any gets a pending notice with the reason, and no other pantry does. That the notice's count is the pantry's exact total is only tested.
 - An acknowledgment succeeds exactly when the pantry has a notice for that pallet, and leaves it done.
 
@@ -129,13 +130,14 @@ The proofs take the store library's word for how its tables and indexes work. Ti
 - Only a connection that logged in with the bank's token posts a pallet, records a pickup, writes off cases or recalls a pallet. A pantry declares windows, claims, extends, releases and acknowledges only under its own name.
 - A pantry's command leaves other pantries' claims, windows and notices as they were. The bank changes no window and no notice that has been made. It changes no claim but the one that it hands over, or those held on the pallet that it writes off or recalls.
 - The reply to `WINDOW`, `CLAIM`, `EXTEND`, `RELEASE` or `ACK`, even a refusal, is the same whatever claims, windows and notices other pantries have, given the same pallets. Their counts are public. This says nothing about how long a reply takes.
-- The four functions that fetch claims and notices, for the listings and for news, give a pantry only its own, and are only called for the client that logged in. That no other line gives away a claim, a window or a notice is only tested.
+- The claims and notices that are looked up for a pantry's listings and news are all its own. That no other line gives away a claim, a window or a notice is only tested.
 
-**News.** Each change to a pallet, a claim or a notice is owed to every connected client that may see it. The next batch for a client skips nothing: whatever it was owed is in the batch as it now stands, or is still owed. Each batch moves the client on, and it only counts as caught up when it's owed nothing. This is about which rows are chosen, in data that this server wrote. Waking the connection and sending the lines are only tested.
+**News** is sent in batches, and what's proved is how each batch is chosen, from data that this server wrote. A batch skips no change that the client may see: each pallet, claim or notice that has changed is in it as it now stands, or is left for a later one. Each batch moves the client on, and it only counts as caught up when nothing is left. That a connection keeps its place between batches, wakes for news and sends the lines is only tested.
 
 ## What's only tested
 
 - Parsing, that each command reaches its function with the right arguments, and the text of replies and news.
+- Which code a refusal has, where that isn't given above, as for a claim that has ended or is unknown.
 - That a good token is accepted, and that `LIST` and `CLAIMS` leave out only what has reached its time.
 - That `NOTICES` and each login give every pending notice, in order.
 - That data from before write-offs and recalls still opens, and that its claims count for both. That data from before extensions opens too, and its claims can be extended and keep their order.
