@@ -24,3 +24,26 @@ These are gaps that could hurt someone, worst first.
 
 ### What's called proved
 Two slips, made in a scratch copy, left all 126 claims proved. One has a write-off give up after three cancellations, so that it panics on cases that it should accept. The other has a connection start its news afresh before each request, which skips changes. Neither is in the program, and README.md now names both gaps.
+
+## 2027-01-06, of ed0f72e
+**No bug found.** This review looked where the one above didn't. On the real build:
+- Expiry times with microseconds, offsets, a leap second and the year 9999, and contents from across Unicode, each listed and resent after a kill and a shutdown. Also minutes large enough to overflow, names and labels that begin with one another, and the quota's edge across a restart.
+- Data left by killing the build from before recalls. It opened, and going back to that build after a recall was refused, with the notices intact.
+- Hundreds of requests sent at once, with a half-close, a bad line or a shutdown among them, and a line left unfinished while news arrives.
+- One pantry flooding its 50 connections with blank lines, listings or commands. Another's claims took 0.11 s at most.
+- Lapses, expiries and restarts with the memory full.
+- A shutdown, a kill and a lost connection during a recall of 500,000 claims. Each left it whole or absent.
+- Four handovers to a new process (`STET_TAKE_OVER`) while three pantries claimed and resent. The counts agreed with the replies.
+
+Steps of the clock, from 30 seconds to a day and in both directions, were tried only in the simulator, around extensions, write-offs and lapses. What's called proved wasn't checked again.
+
+### For the owner to decide
+These add to the six above, worst first.
+
+1. **Should the bank always be able to connect?** Pantries can take every place, and then the bank can't log in to recall food. A memory limit also allows far fewer connections than README.md says, since that counts only open files. Turning callers away is the library's doing, so this isn't counted as a bug, but that sentence needs correcting.
+   - With `ulimit -Hn` at 20,000, README.md gives about 13,700 connections. With `STET_MEMORY=512M`, 819 pantries logged in once each, and then the next pantry and the bank got `BYE full`, while the server was using 18 MB. With 128M it took 204 pantries, and with 1G, 1,638.
+2. **Should a driver who asks in time ever lose the claim?** An `EXTEND` only counts once it's saved.
+   - One that was sent about 3 seconds before its deadline waited 48 s behind a recall of 500,000 claims on another pallet, and then got `lapsed`. So did a `PICKUP`. README.md says that changes wait, but not that the wait counts against the deadline.
+   - With `STET_MEMORY=64M` filled by about 97,000 claims, an `EXTEND` of a held claim got `try_later`, even after restarts.
+3. **Should posting an expired pallet again get `OK`?** In the simulator, the clock was a day fast for five seconds, which marked milk with 20 hours left as expired for good, as NOTES.md says. Once the clock was right, the same `POST` got `OK`, but the milk wasn't listed and a claim got `expired`. The bank may think that it's back on offer, when it needs a new label.
+4. **Should the server warn when a pantry with claims or notices leaves `TOKENS`?** After `ann` was renamed `annie`, with the same token, it wasn't sent its pending recall notice. Once it had declared a window again, resending a claim that it had already collected got it another case. A new name is a new pantry, and README.md doesn't warn against renaming one.
