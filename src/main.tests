@@ -1106,6 +1106,34 @@ test "when an extension races the deadline, the claim either lapses or gets all 
   })
 }
 
+// ## New reasons
+
+const cheese = "2099-01-01T00:00:00.000Z cheese"
+
+// Goes on from the extensions until Ann and Cy, who collected cheese, are warned of listeria. Ann
+// had already acknowledged a milder reason.
+fn warn_of_listeria() {
+  write_off_plums()
+  expect outcome("bank", "POST p5 10 {cheese}") == "OK"
+  expect outcome("ann", "CLAIM a5 p5 3") == "OK"
+  expect outcome("cy", "CLAIM c5 p5 2") == "OK"
+  for request in ["PICKUP ann a5", "PICKUP cy c5", "RECALL p5 torn boxes"] {
+    expect outcome("bank", request) == "OK"
+  }
+
+  expect outcome("ann", "ACK p5") == "OK"
+  _ = everyones_news()
+
+  expect ask("bank", "RECALL p5 listeria") == "OK"
+  to_ann: Text = "NOTICE ann p5 pending 3 listeria"
+  to_cy: Text = "NOTICE cy p5 pending 2 listeria"
+  expect everyones_news() == [[to_ann, to_cy], [to_ann], [], [to_cy]]
+}
+
+test "a new reason makes all of a pallet's notices pending, and there's no other news" {
+  with_everyone(warn_of_listeria)
+}
+
 // ## Older data
 
 // Starts the server on these files at noon on 2027-01-06, and connects the bank.
