@@ -10,7 +10,7 @@ type Pantry = ann | bo
 type Viewer = bank | ann | bo
 type Lot = pears | rice
 type Key = one | two | three
-type Hazard = mold | glass
+type Hazard = mold | glass | listeria
 type Few = Int where 1 <= it <= 6
 type SmallBatch = Int where 1 <= it <= 3
 
@@ -47,7 +47,7 @@ data Model {
   windows: Map<Pantry, Int> = Map(),
   grants: List<Grant> = [],
   losses: List<Loss> = [],
-  recalls: Map<Lot, Hazard> = Map(),
+  recalls: Map<Lot, List<Hazard>> = Map(),  // The present reason comes last.
   pulled: Set<(Pantry, Lot)> = Set(),
 }
 
@@ -143,7 +143,13 @@ fn Model.write_off(edit self, loss: Loss) -> Text {
 
 fn Model.recall(edit self, lot: Lot, hazard: Hazard) -> Text {
   if not @posts.any(it => it.lot == lot) { return "no_such_pallet" }
-  if not @recalls.has(lot) { @recalls[lot] = hazard }
+  reasons = @recalls.get(lot) else []
+  has_notices = Pantry.all.any(pantry => @collected(pantry, lot) > 0)
+  if not reasons.is_empty() and (not has_notices or reasons.last() == hazard) { return "OK" }
+  if reasons.has(hazard) { return "superseded" }
+
+  @recalls.get_or_insert(lot, []).push(hazard)
+  for pantry in Pantry.all { @pulled.swap_remove((pantry, lot)) }
   for edit grant in @grants {
     if grant.is_held_on(lot, @now) { grant.ending = "cancelled" }
   }
@@ -160,7 +166,7 @@ fn Model.notices(self, viewer: Viewer) -> List<Text> {
   var notices = List<Text>()
   for pantry in Pantry.all.filter(it => viewer is :bank or viewer.name == it.name) {
     for lot in Lot.all {
-      hazard = @recalls.get(lot) else continue
+      hazard = @recalls.get(lot)?.last() else continue
       cases = @collected(pantry, lot)
       if cases == 0 { continue }
       status = if @pulled.has((pantry, lot)) { "done" } else { "pending" }
@@ -249,7 +255,7 @@ fn Client.catch_up(edit self, state: State, model: Model, batch_size: SmallBatch
 type Reading = falls_behind | reads_a_batch | catches_up
 
 // With the longer openings, more claims are granted, and the first batch of news is already full.
-// With the longest, there's food to give notices for.
+// With the longest, there's food to give notices for, and a reason has been replaced.
 const opening: List<Step> = [
   :post(:pears, 6, 6),
   :window(:ann, 2),
@@ -265,6 +271,9 @@ const opening: List<Step> = [
   :pick_up(:bo, :two),
   :pick_up(:ann, :two),
   :recall(:rice, :mold),
+  :recall(:pears, :mold),
+  :acknowledge(:ann, :pears),
+  :recall(:pears, :glass),
 ]
 
 // The three Readings are the bank's, Ann's and Bo's.
@@ -275,7 +284,8 @@ test "the replies and each client's news agree with a plain model" (
   var state = State.new(), now = Moment.epoch(), model = Model {}
   var clients = Viewer.all.map(viewer => connect(viewer, state))
 
-  head_start = opening[..each(0, 3, 8, 10, 13, 14)].map(step => (step, [Reading.falls_behind; 3]))
+  head_start =
+    opening[..each(0, 3, 8, 10, 13, 14, 17)].map(step => (step, [Reading.falls_behind; 3]))
   for (step, readings) in head_start + steps {
     var outcome: Text = "OK"
     apply(edit state, edit now, step) catch refusal { outcome = refusal.explanation().cut(' ').0 }

@@ -37,6 +37,9 @@ pub fn State.recall(edit self, label: Label, reason: Reason, now: Moment) {
     every id: ClaimId { not @holds(id, label) } and @told_collectors(label, reason)
   }
 
+  // The bank is never told OK while one of the pallet's notices gives some other reason.
+  claim if succeeds and is_repeat { @all_notices_give(label, reason) }
+
   // No other claim or notice changes.
   claim @only_withdrew(label, old self, now) and @told_only_collectors(label, reason, old self)
 
@@ -125,6 +128,12 @@ spec fn State.has_collected(self, pantry: Name, label: Label) -> Bool {
 }
 
 spec fn Notice.is_new(self, reason: Reason) -> Bool { @status is :pending and @reason == reason }
+
+spec fn State.all_notices_give(self, label: Label, reason: Reason) -> Bool {
+  every id: NoticeId {
+    if id.1 == label and @notices.row(id) is some(notice) { notice.reason == reason }
+  }
+}
 
 // Each claim that was collected from the pallet is covered by a pending notice to its pantry.
 spec fn State.told_collectors(self, label: Label, reason: Reason) -> Bool {
