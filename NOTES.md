@@ -15,12 +15,13 @@
 9. No food is handed over once its time has come by the server's clock, or once it's marked expired. A pallet that has been marked expired never opens again.
 10. No one client can take up all of the server's connections.
 11. A recall is for good. Once it's confirmed, none of that food is granted or handed over.
-12. Every pantry that collected any recalled food is told, at each login until it acknowledges, even after a crash.
+12. Once a recall is confirmed, every pantry that collected the food is told its latest reason, at each login until it acknowledges, even after a crash.
 13. No write-off is taken twice.
 14. A write-off cancels a claim only while it still lacks cases, and never touches a collected one.
 15. Once an extension is confirmed, the claim doesn't lapse before its new deadline, even after a crash.
 16. Sending the same extension again never adds more time.
 17. A claim that has ended is never brought back.
+18. Resending a recall never changes a notice.
 
 ## Other rules
 - Tokens are read at startup, so adding or removing a client takes a restart. The server won't start without a token named `bank`.
@@ -34,6 +35,7 @@
 - A write-off's key is checked before anything else about it. The bank's keys are apart from the pantries'.
 - "The last granted" goes by the order in which claims were saved, whatever the clock said.
 - A write-off or a recall that takes effect also lapses its pallet's overdue claims, if the timer hasn't reached them yet.
+- Two reasons are the same only if they match exactly, apart from spacing. Each pallet has its own replaced reasons.
 - A new window doesn't change the claims that a pantry already has.
 - While nothing can be saved, as when the disk is full, there's no news of lapses or expiries, and a lapsed claim's cases aren't back on offer. The commands and the listings still go by the clock.
 - Times are by the server's clock, which is trusted, so a jump forward ends whatever it passes. Setting it back doesn't revive a claim that has been saved as lapsed, or a pallet that has been marked expired. A claim that's still held on such a pallet can be released, but its `PICKUP` gets `expired`, as does an `EXTEND` that would add time.

@@ -52,12 +52,12 @@ A request is one line of UTF-8. Each gets one reply, in order, which is `OK …`
 | `POST label cases expires contents` | the bank | Offers a pallet, under a label that the bank has never used. `expires` is in RFC 3339 | `OK` |
 | `PICKUP pantry key` | the bank | Records that a claim is being handed over | `OK key label cases deadline` |
 | `WRITEOFF key label cases` | the bank | Takes cases off a pallet for good, under a key that the bank has never used | `OK` |
-| `RECALL label reason` | the bank | Withdraws a pallet for good, even an expired one | `OK` |
+| `RECALL label reason` | the bank | Withdraws a pallet for good, even an expired one, or gives its notices a new reason | `OK` |
 | `WINDOW minutes` | a pantry | Declares its travel window, which is remembered | `OK` |
 | `CLAIM key label cases` | a pantry | Claims that many cases or none, under a key that the pantry has never used | `OK key label cases deadline` |
 | `EXTEND key minutes` | a pantry | Says that a held claim's trip will take that long in all, counted from when it was granted | `OK key label cases deadline` |
 | `RELEASE key` | a pantry | Puts a claim's cases back on offer | `OK` |
-| `ACK label` | a pantry | Says that it has pulled recalled food, which marks its notice done | `OK` |
+| `ACK label` | a pantry | Says that it has pulled recalled food, which marks its notice done as it then stands | `OK` |
 
 **News.** From its login on, a client is sent these lines as things change, between its replies. To start with the whole picture, send `LIST` and `CLAIMS`.
 
@@ -77,7 +77,9 @@ Everyone hears about pallets, but only its pantry and the bank hear about a clai
 
 **Recalls.** A recalled pallet's held claims are all cancelled, or lapse if their deadlines have come. Their cases return to its available count, but nobody can claim them. Each pantry that has collected from it gets one notice, with the total that it collected. Straight after every login's reply, a pantry is sent its pending notices as `NOTICES` lists them, without the `OK`.
 
-**Sending again.** After a lost reply, send the same line again. A `CLAIM` or an `EXTEND` for a claim that's still held gets its first reply, but with the latest deadline. Once the claim has ended, they get `ERR collected`, `released`, `lapsed` or `cancelled`, as does a repeated `RELEASE` or `PICKUP`. A repeated `POST`, `WRITEOFF`, `RECALL` or `ACK` gets `OK`, and changes nothing. A refused claim or write-off doesn't use up its key.
+**A new reason.** Recalling the pallet again, for a new reason, makes all of its notices pending with that reason and the same cases. They're news, and nothing else changes. The present reason gets `OK` and changes nothing, and one that has been replaced gets `superseded`. If the pallet has no notices, any repeat gets `OK` and changes nothing. An `ACK` can cross with a new reason, so a pantry should check the reason in the `done` line that follows.
+
+**Sending again.** After a lost reply, send the same line again. A `CLAIM` or an `EXTEND` for a claim that's still held gets its first reply, but with the latest deadline. Once the claim has ended, they get `ERR collected`, `released`, `lapsed` or `cancelled`, as does a repeated `RELEASE` or `PICKUP`. A repeated `POST`, `WRITEOFF`, `RECALL` or `ACK` gets `OK`, and changes nothing, unless the recall has had a new reason since. Then the `RECALL` gets `superseded`, and the `ACK` counts for the new reason. A refused claim or write-off doesn't use up its key.
 
 | Code | Meaning |
 |-|-|
@@ -87,6 +89,7 @@ Everyone hears about pallets, but only its pantry and the bank hear about a clai
 | `no_window`, `no_such_pallet`, `no_such_claim`, `no_such_notice` | That's missing |
 | `key_reused`, `label_reused` | The name belongs to a different claim, write-off or pallet |
 | `collected`, `released`, `lapsed`, `cancelled` | The claim has ended, in that way |
+| `superseded` | A later `RECALL` of that pallet has replaced that reason |
 | `quota` | The pantry has been granted 10,000 claims in this UTC day |
 | `forbidden` | The command is for the other kind of client |
 | `bad_request` | An argument is missing or out of range |
@@ -97,7 +100,7 @@ Everyone hears about pallets, but only its pantry and the bank hear about a clai
 
 The server may also end a connection with `BYE shutdown`, `full`, `timeout` or `too_long`.
 
-**Limits.** A line has up to 1,024 bytes, so a token has up to 1,018. Contents or a reason has up to 500. A name, label or key is up to 64 ASCII letters, digits, dots, dashes and underscores, and case matters. A pallet has up to a million cases, and a window or an extended trip is from a minute to a week. Pallets, claims, write-offs and notices are kept for good, so that a resend is always recognized. A million held claims with the longest names took about 1 GB of memory. A write-off or a recall is saved as one change, and other changes wait for it. One that cancelled all of those claims took about a minute, and 4.5 GB at its peak. All clients together can have about 700 connections for each 1,024 files that the server may open (`ulimit -Hn`).
+**Limits.** A line has up to 1,024 bytes, so a token has up to 1,018. Contents or a reason has up to 500. A name, label or key is up to 64 ASCII letters, digits, dots, dashes and underscores, and case matters. A pallet has up to a million cases, and a window or an extended trip is from a minute to a week. Pallets, claims, write-offs, notices and replaced reasons are kept for good, so that a resend is always recognized. A million held claims with the longest names took about 1 GB of memory. A write-off or a recall is saved as one change, and other changes wait for it. One that cancelled all of those claims took about a minute, and 4.5 GB at its peak. All clients together can have about 700 connections for each 1,024 files that the server may open (`ulimit -Hn`).
 
 ## What's proved
 

@@ -39,9 +39,14 @@ fn apply_for_bank(edit state: State, command: BankCommand, now: Moment) -> Text 
     }
   }
 
-  // Only its pantry can mark a notice done.
+  // Only its pantry can mark a notice done. The bank only changes one by giving it a new reason.
   claim every id: NoticeId {
-    old state.notices.row(id) is none or state.notices.row(id) == old state.notices.row(id)
+    if old state.notices.row(id) is some(earlier) and state.notices.row(id) != earlier {
+      command is :recall(label, reason)
+        and label == id.1
+        and reason != earlier.reason
+        and state.notices.row(id)?.status == :pending
+    }
   }
 
   match command {

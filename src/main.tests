@@ -761,7 +761,7 @@ test "nothing more is taken from a recalled pallet, and no repeat changes it" {
     expect outcome("bo", "CLAIM b2 p1 1") == "recalled"
     expect outcome("ann", "CLAIM a1 p1 6") == "collected"
     expect outcome("bank", "WRITEOFF w3 p1 1") == "recalled"
-    for repeat in ["WRITEOFF w1 p1 2", "POST p1 20 {pears}", "RECALL p1 other words"] {
+    for repeat in ["WRITEOFF w1 p1 2", "POST p1 20 {pears}", "RECALL p1 listeria at the packer"] {
       expect ask("bank", repeat) == "OK"
     }
 
@@ -867,7 +867,7 @@ test "a notice is done once its own pantry acknowledges it, and isn't sent again
     expect everyones_news() == [[done], [done], [], []]
 
     expect ask("ann", "ACK p1") == "OK"
-    expect ask("bank", "RECALL p1 again") == "OK"
+    expect ask("bank", "RECALL p1 listeria at the packer") == "OK"
     expect everyones_news().all(heard => heard.is_empty())
     expect exchange("bank/2", "NOTICES\n") == "OK"
     expect greeting("ann/3") == ["OK pantry ann 60"]
@@ -1134,6 +1134,61 @@ test "a new reason makes all of a pallet's notices pending, and there's no other
   with_everyone(warn_of_listeria)
 }
 
+test "a resent recall changes no notice, even after a crash, and a replaced reason is refused" {
+  with_everyone(() => {
+    warn_of_listeria()
+    expect outcome("ann", "ACK p5") == "OK"
+    kill()
+    start([])
+    for connection in ["bank", "bank/2", "ann/2", "bo/2", "cy/2"] { reconnect(connection) }
+
+    expect outcome("bank", "RECALL p5 listeria") == "OK"
+    expect outcome("bank", "RECALL p5 {each("torn boxes", "torn   boxes ")}") == "superseded"
+    expect everyones_news().all(heard => heard.is_empty())
+    expect greeting("cy/3")[1..]
+      == ["PALLET p5 recalled 5 10 {cheese}", "NOTICE cy p5 pending 2 listeria"]
+    expect greeting("ann/3")[1..] == [recalled_pears, pending_notice]
+  })
+}
+
+test "with nothing collected, a repeated recall is confirmed whatever its reason, and isn't news" {
+  with_everyone(() => {
+    for request in ["POST p6 4 {far_off} eggs", "RECALL p6 cracked"] {
+      expect ask("bank", request) == "OK"
+    }
+
+    _ = everyones_news()
+    for reason in ["salmonella", "cracked"] { expect ask("bank", "RECALL p6 {reason}") == "OK" }
+    expect everyones_news().all(heard => heard.is_empty())
+  })
+}
+
+// Starts with p1 recalled for mold, after Ann and Bo have each collected 4 cases.
+fn with_notices(scenario: fn()) {
+  with_pallet(() => {
+    for pantry in ["ann", "bo"] {
+      expect outcome(pantry, "CLAIM k p1 4") == "OK"
+      expect outcome("bank", "PICKUP {pantry} k") == "OK"
+    }
+
+    expect outcome("bank", "RECALL p1 mold") == "OK"
+    scenario()
+  })
+}
+
+test "when a new reason races a late resend and an acknowledgment, the pantries hear the new one" {
+  with_notices(() => {
+    for connection in ["bank/2", "ann/2"] { log_in(connection) }
+    requests = [("bank", "RECALL p1 glass"), ("bank/2", "RECALL p1 mold"), ("ann", "ACK p1")]
+    replies = simulate(only: [], () => tasks.map(requests, ((who, line)) => outcome(who, line)))
+
+    expect replies.join(" ") is "OK OK OK" | "OK superseded OK"
+    expect greeting("bo/2").last() == "NOTICE bo p1 pending 4 glass"
+    heard = headlines("ann/2").last() else ""
+    expect heard is "NOTICE ann p1 pending 4 glass" | "NOTICE ann p1 done 4 glass"
+  })
+}
+
 // ## Older data
 
 // Starts the server on these files at noon on 2027-01-06, and connects the bank.
@@ -1184,6 +1239,23 @@ test "claims that were saved before there were extensions can be extended, and k
       expect outcome("bank", "WRITEOFF next-{i} p1 {cases}") == "OK"
       expect listed("bank/{i}", "CLAIMS", word: 2).join(" ") == left
     }
+  })
+}
+
+// The last build before new reasons saved this on 2027-01-06. Ann collected 6 of p1's 20 cases and
+// Bo 5, and Ann acknowledged its recall for torn boxes. That build then ignored one for listeria.
+const data_before_new_reasons = embed "../test/data-before-new-reasons/"
+
+test "the reason of notices that were saved before there were new reasons is the present one" {
+  with_saved_data(data_before_new_reasons, () => {
+    expect exchange("bank", "RECALL p1 torn boxes\n") == "OK"
+    expect greeting("ann") == ["OK pantry ann 60"]
+    expect greeting("bo").last() == "NOTICE bo p1 pending 5 torn boxes"
+
+    expect outcome("bank", "RECALL p1 listeria") == "OK"
+    expect outcome("bank", "RECALL p1 torn boxes") == "superseded"
+    expect hear("ann") == "NOTICE ann p1 pending 6 listeria"
+    expect hear("bo") == "NOTICE bo p1 pending 5 listeria"
   })
 }
 
@@ -1306,6 +1378,21 @@ test "whatever fails, a recall is whole or absent, and a confirmed one is kept w
 
     expect outcome("bank", "RECALL p1 mold") == "OK"
     expect greeting("ann/3").last() == notice
+  })
+}
+
+test "whatever fails, a new reason reaches every notice or none, and a confirmed one is kept" {
+  with_notices(() => {
+    expect outcome("ann", "ACK p1") == "OK"
+    first = simulate(() => outcome("bank", "RECALL p1 glass"))
+    restart_and_reconnect()
+
+    found = (greeting("ann/2").last() else "", greeting("bo/2").last() else "")
+    is_new = found is ("NOTICE ann p1 pending 4 glass", "NOTICE bo p1 pending 4 glass")
+    expect is_new or found is ("OK pantry ann 30", "NOTICE bo p1 pending 4 mold")
+    if first == "OK" { expect is_new }
+    if first == "try_later" { expect not is_new }
+    expect outcome("bank", "RECALL p1 mold") == if is_new { "superseded" } else { "OK" }
   })
 }
 

@@ -10,6 +10,7 @@ pub data Notice { cases: Cases, reason: Reason, status: NoticeStatus = :pending,
 
 pub data NoticeIndexes {
   pending: store.Index<NoticeId>,
+  pallet: store.Index<Label>,
   revision: store.Index<Int>,
   pantry_and_revision: store.Index<(Name, Int)>,
 }
@@ -18,19 +19,30 @@ pub NoticeIndexes is store.Indexes<NoticeId, Notice> {
   fn add_keys(edit self, id: NoticeId, notice: Notice) {
     @revision.add_unique(notice.revision)
     @pantry_and_revision.add((id.0, notice.revision))
+    @pallet.add(id.1)
     if notice.status is :pending { @pending.add(id) }
   }
 }
 
-// Takes a pallet off offer for good, ends its held claims and makes its notices. A repeat changes
-// nothing.
+// Takes a pallet off offer for good, ends its held claims and makes its notices. A repeat only
+// gives those notices its reason, if that's new.
 pub fn State.recall(edit self, label: Label, reason: Reason, now: Moment) {
   spec is_repeat = old @pallets.row(label)?.status == :recalled
+  spec is_superseded = is_repeat and old @replaced_reasons.row((label, reason)) is not none
 
-  // Any pallet can be recalled, and neither a repeat nor a refusal changes anything.
-  claim succeeds == (old @pallets.row(label) is not none)
-  claim if succeeds { @pallets.row(label)?.status == :recalled }
-  claim if is_repeat or fails { identical(self, old self) }
+  // Any pallet can be recalled, except for a reason that has been replaced.
+  claim if old @pallets.row(label) is none {
+    fails Refusal.no_such_pallet
+  } else if is_superseded {
+    fails Refusal.superseded
+  } else {
+    succeeds and @pallets.row(label)?.status == :recalled
+  }
+
+  // Neither a refusal nor the present reason changes anything.
+  claim if fails or (is_repeat and old @all_notices_give(label, reason)) {
+    identical(self, old self)
+  }
 
   // None of its claims is still held, and whoever collected any of it has a notice.
   claim if succeeds and not is_repeat {
@@ -41,10 +53,21 @@ pub fn State.recall(edit self, label: Label, reason: Reason, now: Moment) {
   claim if succeeds and is_repeat { @all_notices_give(label, reason) }
 
   // No other claim or notice changes.
-  claim @only_withdrew(label, old self, now) and @told_only_collectors(label, reason, old self)
+  claim @only_withdrew(label, old self, now)
+  claim if is_repeat {
+    @only_renewed(label, reason, old self)
+      and identical(@pallets, old @pallets)
+      and identical(@claims, old @claims)
+  } else {
+    @told_only_collectors(label, reason, old self)
+  }
 
   var pallet = @pallets.get(label) else fail Refusal.no_such_pallet
-  if pallet.status is :recalled { return }
+  if pallet.status is :recalled {
+    if @replaced_reasons.has((label, reason)) { fail Refusal.superseded }
+    return @renew_notices(label, reason)
+  }
+
   pallet.status = :recalled
   @save_pallet(label, pallet)
   @withdraw_all(label, now)
@@ -88,6 +111,25 @@ fn State.give_notices(edit self, label: Label, reason: Reason) {
 
     if @notices.has((pantry, label)) { panic("a pallet has no notices until it's recalled") }
     @save_notice((pantry, label), Notice { cases, reason })
+  }
+}
+
+// Makes the pallet's notices pending with this reason, unless it's the one that they have.
+fn State.renew_notices(edit self, label: Label, reason: Reason) {
+  claim @all_notices_give(label, reason) and @only_renewed(label, reason, old self)
+  claim if old @all_notices_give(label, reason) { identical(self, old self) }
+  claim @keeps_revisions_sound(old self)
+
+  notices = @notices.all_with_key(it => it.pallet, label).to_list()
+  for done, (id, notice) in notices {
+    invariant every i in 0..done { @notices.row(notices[i].0)?.reason == reason }
+    invariant @only_renewed(label, reason, old self)
+    invariant if (old self).all_notices_give(label, reason) { identical(self, old self) }
+    invariant @keeps_revisions_sound(old self)
+
+    if notice.reason == reason { continue }
+    @replaced_reasons.put((label, notice.reason), ())
+    @save_notice(id, Notice { cases: notice.cases, reason })
   }
 }
 
@@ -156,6 +198,20 @@ spec fn State.told_only_collectors(self, label: Label, reason: Reason, before: S
         and before.has_collected(id.0, label)
         and @notices.row(id) is some(notice)
         and notice.is_new(reason))
+  }
+}
+
+// The only notices that differ from `before` are the pallet's that had another reason. They're
+// pending with this one, for the same cases.
+spec fn State.only_renewed(self, label: Label, reason: Reason, before: State) -> Bool {
+  every id: NoticeId {
+    @notices.row(id) == before.notices.row(id)
+      or (id.1 == label
+        and before.notices.row(id) is some(earlier)
+        and earlier.reason != reason
+        and @notices.row(id) is some(notice)
+        and notice.is_new(reason)
+        and notice.cases == earlier.cases)
   }
 }
 

@@ -25,6 +25,7 @@ pub type Refusal =
   | lapsed
   | cancelled
   | no_such_notice
+  | superseded
   | try_later
   | unsure
 
@@ -61,6 +62,7 @@ pub fn Refusal.explanation(self) -> Text {
     :lapsed => "lapsed that claim wasn't picked up in time"
     :cancelled => "cancelled the food bank has cancelled that claim"
     :no_such_notice => "no_such_notice you have no notice about that pallet"
+    :superseded => "superseded that reason has been replaced by a later one"
     :try_later => "try_later the server can't do that now, and nothing was changed"
     :unsure => "unsure that may or may not have been saved, so send it again"
   }

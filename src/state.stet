@@ -17,6 +17,9 @@ pub type State {
   pub readonly notices: store.Table<NoticeId, Notice, store.InMemory, NoticeIndexes> =
     store.Table(),
 
+  // The reasons that each pallet's notices used to give, so that a late resend is recognized.
+  pub readonly replaced_reasons: store.Table<(Label, Reason), ()> = store.Table(),
+
   // Each pallet, claim or notice that's saved takes the next revision, so that clients hear of it.
   pub readonly revision: Int = 0,
 }
@@ -132,10 +135,16 @@ pub State is saved_state.Stored {
     proved require kept_claims
 
     kept_notices = tx.keeps_rule(
-      "a notice is made by its pallet's recall, is never forgotten, and only changes by being done",
+      "a recall makes a notice, which is kept, and only changes by being done or by a new reason",
       notices_follow_recalls(before, after),
     )
     proved require kept_notices
+
+    kept_reasons = tx.keeps_rule(
+      "a reason that has been replaced is never forgotten, and never comes back",
+      reasons_never_return(before, after),
+    )
+    proved require kept_reasons
 
     kept_news = tx.keeps_rule(
       "each change to a pallet, a claim or a notice has a new revision",
@@ -270,6 +279,10 @@ fn notices_follow_recalls(before: State, after: State) -> Bool {
   after.notices.all_changes(before.notices, (id, old_notice, new_notice) => {
     later = new_notice else return false
     if old_notice is some(earlier) {
+      if later.reason != earlier.reason {
+        return later.status is :pending and later.cases == earlier.cases
+      }
+
       return earlier.status is :pending
         and later == Notice { ..earlier, status: :done, revision: later.revision }
     }
@@ -278,6 +291,18 @@ fn notices_follow_recalls(before: State, after: State) -> Bool {
       and before.pallets.get(id.1)?.status != :recalled
       and after.pallets.get(id.1)?.status == :recalled
   })
+}
+
+// Otherwise, a recall that's sent again could undo a later warning.
+fn reasons_never_return(before: State, after: State) -> Bool {
+  after.replaced_reasons.all_changes(before.replaced_reasons, (_, _, kept) => kept is not none)
+    and after.notices.all_changes(before.notices, (id, old_notice, new_notice) => {
+      earlier = old_notice else return true
+      later = new_notice else return false
+      later.reason == earlier.reason
+        or (after.replaced_reasons.has((id.1, earlier.reason))
+          and not before.replaced_reasons.has((id.1, later.reason)))
+    })
 }
 
 fn changes_are_news(before: State, after: State) -> Bool {

@@ -305,7 +305,7 @@ test "a claim that has been picked up can't be put back on offer" {
   expect tx.broken_rule is not none
 }
 
-test "a notice needs a recall, and can't be changed or forgotten" {
+test "a notice needs a recall, and can't be resized or forgotten" {
   var before = sample()
   _ = before.pick_up(ann_1, noon)
   notice = Notice { cases: 4, reason: "mold" }
@@ -316,6 +316,27 @@ test "a notice needs a recall, and can't be changed or forgotten" {
   expect not is_allowed_from(before, noon, state => state.notices.remove(("ann", "p1")))
   expect not is_allowed_from(before, noon, state => {
     state.save_notice(("ann", "p1"), Notice { ..notice, cases: 3 })
+  })
+}
+
+test "a new reason makes a notice pending, and a replaced one can't be forgotten or come back" {
+  var before = sample()
+  _ = before.pick_up(ann_1, noon)
+  for reason in ["mold", "glass"] { before.recall("p1", reason, noon) }
+  expect is_allowed_from(before, noon, state => state.recall("p1", "listeria", noon))
+
+  expect not is_allowed_from(before, noon, state => state.renew_notices("p1", "mold"))
+  expect not is_allowed_from(before, noon, state => {
+    state.replaced_reasons.remove(("p1", "mold"))
+  })
+
+  expect not is_allowed_from(before, noon, state => {
+    state.save_notice(("ann", "p1"), Notice { cases: 4, reason: "listeria" })
+  })
+
+  expect not is_allowed_from(before, noon, state => {
+    state.recall("p1", "listeria", noon)
+    state.acknowledge(("ann", "p1"))
   })
 }
 
