@@ -3,16 +3,10 @@
 // change by default. It takes some minutes and gigabytes. Run it in an empty folder, with PROGRAM
 // and PORT as for test/run.stet.
 import exec
-import net
 import settings
-import ../test/real_server { far_off, log_in, pantry_count, start_server }
+import ../test/real_server { far_off, log_in, pantry_count, run_as, start_server }
 
 const cases = 1_000_000
-
-fn run_as(port: net.Port, name: Str, request: Text) {
-  var client = log_in(port, name)
-  client.run_all([request])
-}
 
 fn main() {
   port = settings.port("PORT") else panic("PORT isn't set")
@@ -33,9 +27,9 @@ fn main() {
     pantry.run_all(keys.map(key => "EXTEND {key} 10080"))
   }
 
-  run_as(port, "bank", "WRITEOFF w {label} {cases / 2}")
-  run_as(port, "pantry-0", "EXTEND {keys[0]} 10080")
-  run_as(port, "bank", "RECALL {label} mold")
+  run_as(port, "bank", ["WRITEOFF w {label} {cases / 2}"])
+  run_as(port, "pantry-0", ["EXTEND {keys[0]} 10080"])
+  run_as(port, "bank", ["RECALL {label} mold"])
 
   _ = exec.stop(first_server, :kill, 10s)
   server = start_server(port)

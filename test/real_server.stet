@@ -37,7 +37,25 @@ pub fn Client.line(edit self) -> Text {
 pub fn Client.reply(edit self) -> Text {
   loop {
     line = @line()
-    if line.starts_with("OK") or line.starts_with("ERR") { return line }
+    if line.cut(' ').0 is not "PALLET" | "CLAIM" | "NOTICE" { return line }
+  }
+}
+
+// Sends a request, and panics unless its reply begins like this.
+pub fn Client.check(edit self, request: Str, expected: Str) {
+  @send(request)
+  reply = @reply()
+  if not reply.starts_with(expected) { panic("{request} got {reply}") }
+}
+
+// Sends a request, and returns every line that comes before its OK.
+pub fn Client.listing(edit self, request: Str) -> List<Text> {
+  @send(request)
+  var lines = List<Text>()
+  loop {
+    line = @line()
+    if line == "OK" { return lines }
+    lines.push(line)
   }
 }
 
@@ -52,17 +70,36 @@ pub fn Client.run_all(edit self, requests: [Text]) {
   }
 }
 
-pub fn start_server(port: net.Port) -> exec.Child {
+// Every client sends these requests, all at once. Returns all of the replies.
+pub fn ask_at_once(edit clients: List<Client>, requests: [Text]) -> List<Text> {
+  for client in clients { client.send(requests.join("\n")) }
+  var replies = List<Text>()
+  for edit client in clients {
+    for _ in requests { replies.push(client.reply()) }
+  }
+
+  replies
+}
+
+// Runs these requests on a connection of their own.
+pub fn run_as(port: net.Port, name: Str, requests: [Text]) {
+  var client = log_in(port, name)
+  client.run_all(requests)
+}
+
+// `memory` is a limit such as "64M".
+pub fn start_server(port: net.Port, memory: Text? = none) -> exec.Child {
   program = Env.get("PROGRAM") else panic("PROGRAM isn't set")
   names = List.filled_by(pantry_count, i => "pantry-{i}") + ["bank"]
   tokens = names.map(name => "{name}:{token(name)}").join(",")
   script = "ulimit -n {max_open_files} && exec \"$0\" --listen 127.0.0.1:{port}"
   command = exec.any_program("/bin/sh", ["-c", script, copy Str(program)])
-  options = exec.Start {
-    output: :pipe,
-    error: :inherit,
-    env: [exec.Variable { name: "TOKENS", value: tokens }],
+  var env: List<exec.Variable> = [exec.Variable { name: "TOKENS", value: tokens }]
+  if memory is some(limit) {
+    env.push(exec.Variable { name: "STET_MEMORY", value: limit })
   }
+
+  options = exec.Start { output: :pipe, error: :inherit, env }
 
   :started(server) = exec.start(command, options) else panic("the server didn't start")
   if Exec.stream(server, :output)?.next() is none { panic("the server didn't start") }
