@@ -1,8 +1,9 @@
-// Fills the built server's memory with claims, and checks that a recall is still saved.
+// Fills the built server's memory, and checks that a recall of up to 50 held claims and 50 notices
+// is still saved.
 import exec
 import net
 import settings
-import ./real_server { Client, ask_at_once, far_off, log_in, run_as, start_server }
+import ./real_server { Client, ask_at_once, far_off, log_in, long_names, run_as, start_server }
 
 // The clients send numbered requests, until a hundred in a row from each have got try_later.
 fn fill_memory(take clients: List<Client>, request: fn(Int) -> Text) {
@@ -16,10 +17,10 @@ fn fill_memory(take clients: List<Client>, request: fn(Int) -> Text) {
   }
 }
 
-fn fill_with_claims(port: net.Port) {
+fn fill_with_claims(port: net.Port, first_key: Int = 0) {
   var pantries = List.filled_by(20, i => log_in(port, "pantry-{i}"))
   _ = ask_at_once(edit pantries, ["WINDOW 60"])
-  fill_memory(pantries, i => "CLAIM {i.zero_pad(60)} big 1")
+  fill_memory(pantries, i => "CLAIM {(first_key + i).zero_pad(60)} big 1")
 }
 
 // Six pantries each collect a case of s, and the first holds two more.
@@ -45,12 +46,54 @@ fn check_small_recall(port: net.Port) {
   }
 }
 
+// 50 pantries each collect a case and hold another. Names, keys and text are as long as they can
+// be.
+fn share_out_largest_pallet(port: net.Port, label: Str) {
+  run_as(port, "bank", ["POST {label} 100 {far_off} {"x".repeat(500)}"])
+  (collected, held) = ("c".repeat(64), "h".repeat(64))
+  for name in long_names() {
+    run_as(port, name, ["WINDOW 60", "CLAIM {collected} {label} 1", "CLAIM {held} {label} 1"])
+  }
+
+  run_as(port, "bank", long_names().map(name => "PICKUP {name} {collected}"))
+}
+
+fn check_largest_recall(port: net.Port, label: Str, reason: Str) {
+  run_as(port, "bank", ["RECALL {label} {reason}"])
+  for name in long_names() {
+    var pantry = log_in(port, name)
+    notice = "NOTICE {name} {label} pending 1 {reason}"
+    if not pantry.listing("PING").has(notice) { panic("a pantry wasn't told") }
+    if not pantry.listing("CLAIMS").is_empty() { panic("a claim is still held") }
+    pantry.check("ACK {label}", "OK")
+  }
+}
+
+// None of these needs much room, so they work while new claims don't.
+fn check_resends_and_endings(port: net.Port) {
+  (first, second) = (0.zero_pad(60), 1.zero_pad(60))
+  run_as(port, "pantry-0", ["CLAIM {first} big 1", "EXTEND {first} 90", "RELEASE {second}"])
+  run_as(port, "bank", ["POST big 1000000 {far_off} rice", "PICKUP pantry-0 {first}"])
+}
+
 fn main() {
   port = settings.port("PORT") else panic("PORT isn't set")
   server = start_server(port, memory: "64M")
   run_as(port, "bank", ["POST big 1000000 {far_off} rice"])
   share_out_small_pallet(port)
+  largest = "p".repeat(64)
+  share_out_largest_pallet(port, largest)
+
   fill_with_claims(port)
   check_small_recall(port)
+
+  // Neither more claims nor more pallets can take the room that the next recall needs.
+  for round, reason in ["y".repeat(500), "z".repeat(500)] {
+    fill_with_claims(port, first_key: (round + 1) * 10_000)
+    fill_memory([log_in(port, "bank")], i => "POST more-{round}-{i} 1 {far_off} {reason}")
+    check_largest_recall(port, largest, reason)
+  }
+
+  check_resends_and_endings(port)
   _ = exec.stop(server, :term, 10s)
 }

@@ -9,6 +9,9 @@ pub const far_off = "2999-01-01T00:00:00.000Z"
 
 pub type Client { socket: net.Conn, reader: streams.LineReader }
 
+// These are more pantries, whose names are as long as a name can be.
+pub fn long_names() -> List<Text> { List.filled_by(50, i => i.zero_pad(64)) }
+
 fn token(name: Str) -> Text { "token-for-{name}-0123456789" }
 
 // Returns none if the server turns the client away.
@@ -90,7 +93,7 @@ pub fn run_as(port: net.Port, name: Str, requests: [Text]) {
 // `memory` is a limit such as "64M".
 pub fn start_server(port: net.Port, memory: Text? = none) -> exec.Child {
   program = Env.get("PROGRAM") else panic("PROGRAM isn't set")
-  names = List.filled_by(pantry_count, i => "pantry-{i}") + ["bank"]
+  names = List.filled_by(pantry_count, i => "pantry-{i}") + long_names() + ["bank"]
   tokens = names.map(name => "{name}:{token(name)}").join(",")
   script = "ulimit -n {max_open_files} && exec \"$0\" --listen 127.0.0.1:{port}"
   command = exec.any_program("/bin/sh", ["-c", script, copy Str(program)])
