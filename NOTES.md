@@ -22,6 +22,7 @@
 16. Sending the same extension again never adds more time.
 17. A claim that has ended is never brought back.
 18. Resending a recall never changes a notice.
+19. When claims have filled the memory, a recall of up to 50 held claims and 50 notices is still saved.
 
 ## Other rules
 - Tokens are read at startup, so adding or removing a client takes a restart. The server won't start without a token named `bank`.

@@ -93,7 +93,7 @@ Everyone hears about pallets, but only its pantry and the bank hear about a clai
 | `quota` | The pantry has been granted 10,000 claims in this UTC day |
 | `forbidden` | The command is for the other kind of client |
 | `bad_request` | An argument is missing or out of range |
-| `try_later` | Nothing was changed, as when the disk is full |
+| `try_later` | Nothing was changed, as when the disk or the memory is full |
 | `unsure` | It may have been saved, so send it again. Every other refusal changes nothing |
 | `too_many_connections` | The client is already logged in on 50 connections. The server closes the new one |
 | `login_first`, `bad_token`, `unknown_command` | The server also closes the connection |
@@ -101,6 +101,8 @@ Everyone hears about pallets, but only its pantry and the bank hear about a clai
 The server may also end a connection with `BYE shutdown`, `full`, `timeout` or `too_long`.
 
 **Limits.** A line has up to 1,024 bytes, so a token has up to 1,018. Contents or a reason has up to 500. A name, label or key is up to 64 ASCII letters, digits, dots, dashes and underscores, and case matters. A pallet has up to a million cases, and a window or an extended trip is from a minute to a week. Pallets, claims, write-offs, notices and replaced reasons are kept for good, so that a resend is always recognized. A million held claims with the longest names took about 1 GB of memory. A write-off or a recall is saved as one change, and other changes wait for it. One that cancelled all of those claims took about a minute, and 4.5 GB at its peak. All clients together can have about 700 connections for each 1,024 files that the server may open (`ulimit -Hn`).
+
+**When memory is full.** The limit is `STET_MEMORY`, as in `STET_MEMORY=2G`, or else the container's or the machine's memory. Once the data takes 70% of it, new claims and pallets get `try_later`. The next 5% is kept so that a recall of up to 50 held claims and 50 notices is still saved. With 64M that's room for about 50 such recalls with the longest reasons, but write-offs, extensions and connections use it too. So when claims start to get `try_later`, restart with a higher limit.
 
 ## What's proved
 

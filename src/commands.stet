@@ -1,18 +1,37 @@
 // The commands that write. Each is one change to the store, so it takes effect whole or not at all,
 // and its reply is returned only once it's safely on disk.
+import error
+import server/config
 import server/rules
 import ./lines
 import ./protocol { BankCommand, PantryCommand }
 import ./state { ClaimId, NoticeId, State, database }
 import ./terms { Label, Name }
 
+// The store adds no data once 75% of the memory is in use. New pallets and claims stop at 70%,
+// where `has_memory_for_growth` turns false, so that there's still room for a recall's notices.
+// Only the change can tell if one is new, since a resend or a refusal has to get its usual reply.
+fn room_is_for_recalls() -> error.Error {
+  error.new(507, "the remaining memory is kept for recalls")
+}
+
 pub fn run_for_bank(command: BankCommand) -> Text {
-  database.change(rules.no_caller(), (state, tx) => apply_for_bank(edit state, command, tx.now))
+  has_room = config.has_memory_for_growth()
+  database.change(rules.no_caller(), (state, tx) => {
+    pallets = state.pallets.size()
+    reply = apply_for_bank(edit state, command, tx.now)
+    if not has_room and state.pallets.size() > pallets { fail room_is_for_recalls() }
+    reply
+  })
 }
 
 pub fn run_for_pantry(pantry: Name, command: PantryCommand) -> Text {
+  has_room = config.has_memory_for_growth()
   database.change(rules.no_caller(), (state, tx) => {
-    apply_for_pantry(edit state, pantry, command, tx.now)
+    claims = state.claims.size()
+    reply = apply_for_pantry(edit state, pantry, command, tx.now)
+    if not has_room and state.claims.size() > claims { fail room_is_for_recalls() }
+    reply
   })
 }
 
