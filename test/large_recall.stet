@@ -1,0 +1,50 @@
+// Has the built server cancel more claims at once than its memory allows.
+import exec
+import net
+import settings
+import ./real_server { ask_at_once, far_off, log_in, run_as, start_server }
+
+const claim_count = 100_000
+
+fn hold_claims(port: net.Port) {
+  run_as(port, "bank", ["POST big {claim_count} {far_off} rice"])
+  var pantries = List.filled_by(10, i => log_in(port, "pantry-{i}"))
+  claims = List.filled_by(claim_count / 10, i => "CLAIM {i.zero_pad(60)} big 1")
+  for batch in (["WINDOW 600"] + claims).chunks(100) {
+    replies = ask_at_once(edit pantries, batch)
+    if not replies.all(reply => reply.starts_with("OK")) { panic("a claim was refused") }
+  }
+}
+
+// Returns how many claims are held on the pallet, or none if it's recalled and none is held.
+fn held_claims(port: net.Port) -> Int? {
+  var bank = log_in(port, "bank")
+  held = bank.listing("CLAIMS").size
+  if not bank.listing("LIST").is_empty() { return held }
+  if held > 0 { panic("a claim is held on a recalled pallet") }
+  none
+}
+
+// The recall may fail, but it's whole or absent, and the bank is told.
+fn check_recall(port: net.Port) {
+  var bank = log_in(port, "bank")
+  bank.send("RECALL big mold")
+  reply = bank.reply()
+  held = held_claims(port)
+  is_true = match reply.words().list() {
+    ["OK"] => held is none
+    ["ERR", "try_later", ..] => held == claim_count
+    ["ERR", "unsure", ..] | ["BYE", "failed"] => held is none or held == claim_count
+    else => false
+  }
+
+  if not is_true { panic("the recall got {reply}") }
+}
+
+fn main() {
+  port = settings.port("PORT") else panic("PORT isn't set")
+  server = start_server(port, memory: "256M")
+  hold_claims(port)
+  for _ in 0..2 { check_recall(port) }
+  _ = exec.stop(server, :term, 10s)
+}
