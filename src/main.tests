@@ -1,6 +1,8 @@
 // These tests run the real main on a simulated network, disk and clock.
+import sim
 import tasks
 import time
+import server/listener
 import server/scenarios {
   becomes_true, checkpoint, close, kill, move_clock, power_loss, run_command, send_sigterm,
   set_disk_fault, start, wait, write_bytes, write_file,
@@ -1466,4 +1468,36 @@ test "a shutdown waits for a claim that has begun" {
     expect reply.starts_with("OK k p1 4 ")
     expect "{reply}\n{hear("ann")}".trim_end().ends_with("\nBYE shutdown")
   })
+}
+
+test "a request that outlasts a shutdown isn't left without a word" {
+  with_pallet(() => {
+    (client, request) = each(("bank", "RECALL p1 mold"), ("ann", "CLAIM k p1 4"))
+    set_disk_fault(:slow(1m))
+    _ = exchange(client, "{request}\n")
+    send_sigterm()
+    told = hear(client).lines().first() else ""
+    expect told.starts_with("ERR unsure ") or told == "BYE failed"
+  })
+}
+
+// Ends its connections as the real server does, but can't finish any request.
+fn serve_and_panic() -> u8 {
+  _ = listener.serve(
+    "127.0.0.1",
+    8090,
+    talk.options,
+    _ => {},
+    connection => {
+      _ = connection.read_line(100)
+      panic("this stands for a bug, or a lack of memory")
+    },
+    talk.send_goodbye,
+  )
+  0
+}
+
+test "a request that's stopped partway gets BYE failed" {
+  sim.allow_panics(1)
+  scenarios.run(serve_and_panic, () => { expect ask("anyone", "PING") == "BYE failed" })
 }

@@ -25,26 +25,29 @@ fn held_claims(port: net.Port) -> Int? {
   none
 }
 
-// The recall may fail, but it's whole or absent, and the bank is told.
-fn check_recall(port: net.Port) {
+// A request to cancel every claim may fail, but it's whole or absent, and the bank is told. Nor
+// does it lose the reply to the request before.
+fn check_too_large(port: net.Port, request: Str) {
   var bank = log_in(port, "bank")
-  bank.send("RECALL big mold")
+  bank.send("PING\n{request}")
+  if bank.reply() != "OK" { panic("the reply before {request} was lost") }
   reply = bank.reply()
-  held = held_claims(port)
+  held = held_claims(port) else 0
   is_true = match reply.words().list() {
-    ["OK"] => held is none
+    ["OK"] => held == 0
     ["ERR", "try_later", ..] => held == claim_count
-    ["ERR", "unsure", ..] | ["BYE", "failed"] => held is none or held == claim_count
+    ["ERR", "unsure", ..] | ["BYE", "failed"] => held == 0 or held == claim_count
     else => false
   }
 
-  if not is_true { panic("the recall got {reply}") }
+  if not is_true { panic("{request} got {reply}") }
 }
 
 fn main() {
   port = settings.port("PORT") else panic("PORT isn't set")
   server = start_server(port, memory: "256M")
   hold_claims(port)
-  for _ in 0..2 { check_recall(port) }
+  check_too_large(port, "WRITEOFF all big {claim_count}")
+  for _ in 0..2 { check_too_large(port, "RECALL big mold") }
   _ = exec.stop(server, :term, 10s)
 }
