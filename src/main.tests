@@ -1273,8 +1273,9 @@ fn restart_and_reconnect() {
 // full disk or a failed sync, at each write and sync in turn.
 test "whatever fails, a confirmed claim is kept, and a resent one gets its cases once" {
   with_pallet(() => {
-    // A shutdown's goodbye may follow the reply, and isn't part of it.
-    first = simulate(() => ask("ann", "CLAIM k p1 4")).trim_suffix("\nBYE shutdown")
+    // The goodbye for a shutdown or a panic may follow the reply, and isn't part of it.
+    heard = simulate(() => ask("ann", "CLAIM k p1 4"))
+    first = heard.trim_suffix("\nBYE shutdown").trim_suffix("\nBYE failed")
     restart_and_reconnect()
 
     left = available("p1")

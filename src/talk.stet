@@ -2,6 +2,7 @@
 // news in between.
 import error
 import net
+import tasks
 import server/config
 import server/listener
 import ./access { Caller }
@@ -105,7 +106,12 @@ fn respond(edit connection: listener.Connection, caller: Caller, request: Reques
     }
     :by_bank(command) => {
       if caller is not :bank { fail Refusal.forbidden }
-      commands.run_for_bank(command)
+
+      // A large recall or write-off can run out of memory. This keeps the connection, which would
+      // otherwise be reset, and lose whatever hadn't reached the bank yet.
+      tasks.isolated(() => commands.run_for_bank(command)) catch tasks.StopReport(stop) {
+        fail if stop.had_side_effect { Refusal.unsure } else { Refusal.try_later }
+      }
     }
     :by_pantry(command) => {
       :pantry(name) = caller else fail Refusal.forbidden
@@ -121,6 +127,8 @@ pub fn send_goodbye(socket: net.Conn, reason: listener.EndReason) {
     :draining => _ = Net.write(socket, "BYE shutdown\n")
     :idle => _ = Net.write(socket, "BYE timeout\n")
     :too_long => _ = Net.write(socket, "BYE too_long\n")
-    :stopped(_) | :closed | :aborted => {}
+    // If a write was cut off partway, this one sends nothing, so it can't run on from half a line.
+    :stopped(_) => _ = Net.write(socket, "BYE failed\n")
+    :closed | :aborted => {}
   }
 }

@@ -49,5 +49,13 @@ fn main() {
   hold_claims(port)
   check_too_large(port, "WRITEOFF all big {claim_count}")
   for _ in 0..2 { check_too_large(port, "RECALL big mold") }
+
+  // This is what README.md says to do next.
+  if held_claims(port) == claim_count {
+    run_as(port, "bank", List.filled_by(9, i => "WRITEOFF part-{i} big {claim_count / 10}"))
+  }
+
+  run_as(port, "bank", ["RECALL big mold"])
+  if held_claims(port) is not none { panic("the pallet wasn't recalled") }
   _ = exec.stop(server, :term, 10s)
 }
