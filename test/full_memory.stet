@@ -1,6 +1,7 @@
 // Fills the built server's memory, and checks that a recall of up to 50 held claims and 50 notices
 // is still saved.
 import exec
+import io
 import net
 import settings
 import ./real_server { Client, ask_at_once, far_off, log_in, long_names, run_as, start_server }
@@ -50,7 +51,7 @@ fn check_small_recall(port: net.Port) {
 // be.
 fn share_out_largest_pallet(port: net.Port, label: Str) {
   run_as(port, "bank", ["POST {label} 100 {far_off} {"x".repeat(500)}"])
-  (collected, held) = ("c".repeat(64), "h".repeat(64))
+  (collected, held) = ("c{label[1..]}", "h{label[1..]}")
   for name in long_names() {
     run_as(port, name, ["WINDOW 60", "CLAIM {collected} {label} 1", "CLAIM {held} {label} 1"])
   }
@@ -64,7 +65,7 @@ fn check_largest_recall(port: net.Port, label: Str, reason: Str) {
     var pantry = log_in(port, name)
     notice = "NOTICE {name} {label} pending 1 {reason}"
     if not pantry.listing("PING").has(notice) { panic("a pantry wasn't told") }
-    if not pantry.listing("CLAIMS").is_empty() { panic("a claim is still held") }
+    if pantry.listing("CLAIMS").any(it => it.contains(label)) { panic("a claim is still held") }
     pantry.check("ACK {label}", "OK")
   }
 }
@@ -76,13 +77,19 @@ fn check_resends_and_endings(port: net.Port) {
   run_as(port, "bank", ["POST big 1000000 {far_off} rice", "PICKUP pantry-0 {first}"])
 }
 
-fn main() {
-  port = settings.port("PORT") else panic("PORT isn't set")
-  server = start_server(port, memory: "64M")
+// Each extension takes a little memory, and most when the claims are taken out of order.
+fn extend_claims(port: net.Port) {
+  var pantries = List.filled_by(20, i => log_in(port, "pantry-{i}"))
+  requests = List.filled_by(4_000, i => "EXTEND {(i * 1_237 % 4_000).zero_pad(60)} {100 + i}")
+  for batch in requests.chunks(100) { _ = ask_at_once(edit pantries, batch) }
+}
+
+fn check_full_server(port: net.Port, memory: Text) {
+  server = start_server(port, memory)
   run_as(port, "bank", ["POST big 1000000 {far_off} rice"])
   share_out_small_pallet(port)
-  largest = "p".repeat(64)
-  share_out_largest_pallet(port, largest)
+  (largest, last) = ("p".repeat(64), "q".repeat(64))
+  for label in [largest, last] { share_out_largest_pallet(port, label) }
 
   fill_with_claims(port)
   check_small_recall(port)
@@ -95,5 +102,18 @@ fn main() {
   }
 
   check_resends_and_endings(port)
+
+  // Nor can extensions, or pantries that stay connected.
+  extend_claims(port)
+  var listeners = List.filled_by(35, i => log_in(port, "pantry-{i}"))
+  _ = ask_at_once(edit listeners, ["LIST", "CLAIMS"])
+  check_largest_recall(port, last, "y".repeat(500))
+  if ask_at_once(edit listeners, ["PING"]).any(it => it != "OK") { panic("a pantry was dropped") }
   _ = exec.stop(server, :term, 10s)
+  io.remove_tree("data")
+}
+
+fn main() {
+  port = settings.port("PORT") else panic("PORT isn't set")
+  for memory in ["64M", "32M"] { check_full_server(port, memory) }
 }
