@@ -102,7 +102,7 @@ The server may also end a connection with `BYE shutdown`, `full`, `timeout`, `to
 
 **Limits.** A line has up to 1,024 bytes, so a token has up to 1,018. Contents or a reason has up to 500. A name, label or key is up to 64 ASCII letters, digits, dots, dashes and underscores, and case matters. A pallet has up to a million cases, and a window or an extended trip is from a minute to a week. Pallets, claims, write-offs, notices and replaced reasons are kept for good, so that a resend is always recognized. A million held claims with the longest names took about 1 GB of memory. A write-off or a recall is saved as one change, and other changes wait for it. One that cancelled all of those claims took about a minute, and 4.5 GB at its peak. All clients together can have about 700 connections for each 1,024 files that the server may open (`ulimit -Hn`).
 
-**When memory is full.** The limit is `STET_MEMORY`, as in `STET_MEMORY=2G`, or else the container's or the machine's memory. Once the data takes 70% of it, new claims and pallets get `try_later`. The next 5% is kept so that a recall of up to 50 held claims and 50 notices is still saved. With 64M that's room for about 50 such recalls with the longest reasons, but write-offs, extensions and connections use it too. So when claims start to get `try_later`, restart with a higher limit.
+**When memory is full.** The limit is `STET_MEMORY`, as in `STET_MEMORY=2G`, or else the container's or the machine's memory. New claims and pallets get `try_later` once the data is within 4 MB of 70% of it, or all that's in use is within 4 MB of 75%. With 64M that's about 57,000 claims with long keys. Extensions stop 1 MB later. The rest is kept so that a recall of up to 50 held claims and 50 notices is still saved. Notices and write-offs slowly use that room up, and so can many clients that stop reading, until they're dropped. So when claims start to get `try_later`, restart with a higher limit.
 
 **A recall that's too large.** With the longest names, one recall or write-off can cancel about 100 claims for each MB of the limit that other data leaves free. With 256M that was 25,000 claims, or 50,000 with short names and labels. A larger one may get `try_later`, `unsure` or `BYE failed`. It's then saved whole or not at all, and **until a recall gets `OK`, stop handing that food over yourself.** Restart with a higher limit and send it again. Or without a restart, write off the pallet's available cases and then its held ones, a part at a time, and recall it when few claims are left.
 
