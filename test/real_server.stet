@@ -14,14 +14,20 @@ pub fn long_names() -> List<Text> { List.filled_by(50, i => i.zero_pad(64)) }
 
 fn token(name: Str) -> Text { "token-for-{name}-0123456789" }
 
+pub fn connect(port: net.Port) -> Client {
+  Client { socket: net.connect("127.0.0.1", port), reader: streams.LineReader.new(2_000) }
+}
+
+// Leaves the reply to be read.
+pub fn begin_login(port: net.Port, name: Str) -> Client {
+  client = connect(port)
+  client.send("LOGIN {token(name)}")
+  client
+}
+
 // Returns none if the server turns the client away.
 pub fn try_to_log_in(port: net.Port, name: Str) -> Client? {
-  var client = Client {
-    socket: net.connect("127.0.0.1", port),
-    reader: streams.LineReader.new(2_000),
-  }
-
-  client.send("LOGIN {token(name)}")
+  var client = begin_login(port, name)
   if client.line().starts_with("OK") { client } else { none }
 }
 

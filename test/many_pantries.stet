@@ -1,0 +1,48 @@
+// Has pantries take all of the built server's connections that they can, and checks that the bank
+// still gets five.
+import exec
+import io
+import net
+import settings
+import tasks
+import ./real_server { Client, begin_login, far_off, log_in, run_as, start_server, try_to_log_in }
+
+// Pantries log in, on up to 50 connections each, until one is turned away.
+fn fill_with_pantries(port: net.Port) -> List<Client> {
+  var pantries = List<Client>()
+  loop {
+    var pantry = begin_login(port, "pantry-{pantries.size / 50}")
+    reply = pantry.line()
+    if reply == "BYE full" { return pantries }
+    if not reply.starts_with("OK ") { panic("a login got {reply}") }
+    pantries.push(pantry)
+  }
+}
+
+fn check_room_for_bank(port: net.Port, memory: Text?) {
+  server = start_server(port, memory)
+  run_as(port, "bank", ["POST r 10 {far_off} pears"])
+  var pantries = fill_with_pantries(port)
+  var desks = List.filled_by(5, _ => log_in(port, "bank"))
+  for edit desk in desks { desk.check("RECALL r mold", "OK") }
+
+  // A place is free again as soon as the server has seen its connection close.
+  _ = pantries.pop()
+  var tries = 0
+  while try_to_log_in(port, "pantry-99") is none {
+    tries += 1
+    if tries == 100 { panic("a pantry's place wasn't freed") }
+    _ = tasks.sleep(50ms)
+  }
+
+  for edit pantry in pantries { pantry.check("PING", "OK") }
+  for edit desk in desks { desk.check("PING", "OK") }
+  _ = exec.stop(server, :term, 10s)
+  io.remove_tree("data")
+}
+
+fn main() {
+  port = settings.port("PORT") else panic("PORT isn't set")
+  check_room_for_bank(port, memory: "128M")
+  check_room_for_bank(port, memory: none)  // Here the limit is on open files.
+}
