@@ -84,7 +84,8 @@ fn main() {
   system.private_file_modes()  // so that this machine's other users can't read what it saves
   options = cli.read<Options>("pantry-server")
   tokens = access.read_tokens()
-  with saved_state.Store = database.open(store_options), seats.Seats = seats.Roster() {
+  roster = seats.Roster(talk.options.effective_max_connections())
+  with saved_state.Store = database.open(store_options), seats.Seats = roster {
     database.upkeep().run(() => serve(options.listen, tokens))
   }
 }

@@ -2,18 +2,30 @@
 // one runaway client could take every place that the server has, and lock the others out.
 import ./access { Caller }
 import ./refusal { Refusal }
+import ./terms { Name }
 
 const max_per_client = 50
 
 pub shared port Seats = Roster { add, remove }
 
-// The ids of the seats that each client has.
-pub type Roster { taken: Map<Caller, Set<Int>> = Map(), last_id: Int = 0 }
+// The ids of the seats that each client has, out of the `places` that the listener has in all.
+pub type Roster {
+  places: Int,
+  bank: Set<Int> = Set(),
+  pantries: Map<Name, Set<Int>> = Map(),
+  last_id: Int = 0,
+}
+  // However many pantries log in, they leave five places for the bank.
+  claim @pantries.values().sum(ids => ids.size) <= max(@places - 5, 0)
 
-pub fn Roster.new() -> Roster { Roster {} }
+pub fn Roster.new(places: Int) -> Roster { Roster { places } }
 
 fn Roster.add(edit self, caller: Caller) -> Seat? {
-  edit ids = @taken.get_or_insert(caller, Set())
+  edit ids = match caller {
+    :bank => @bank
+    :pantry(name) => @pantries.get_or_insert(name, Set())
+  }
+
   if ids.size >= max_per_client { return none }
   @last_id += 1
   ids.add(@last_id)
@@ -21,7 +33,10 @@ fn Roster.add(edit self, caller: Caller) -> Seat? {
 }
 
 fn Roster.remove(edit self, caller: Caller, id: Int) {
-  if edit @taken.get(caller) is some(ids) { ids.swap_remove(id) }
+  match caller {
+    :bank => _ = @bank.swap_remove(id)
+    :pantry(name) => if edit @pantries.get(name) is some(ids) { ids.swap_remove(id) }
+  }
 }
 
 // However its connection ends, even in a panic, a Seat is dropped, and that frees it.
