@@ -23,10 +23,12 @@
 17. A claim that has ended is never brought back.
 18. Resending a recall never changes a notice.
 19. When claims have filled the memory, a recall of up to 50 held claims and 50 notices is still saved.
+20. Pantries can't keep the bank from logging in: however many are logged in, it has room for five connections.
 
 ## Other rules
 - Tokens are read at startup, so adding or removing a client takes a restart. The server won't start without a token named `bank`.
 - A client has 30 seconds to begin its login, and 30 to finish any line that it has begun. Otherwise it may stay silent for good.
+- A pantry that has 50 connections gets `too_many_connections` for another, even if the server is full too.
 - A client that stops reading is dropped without a `BYE`, once the network's buffers have been full for a minute.
 - A blank line is ignored once the client has logged in, and each run of spaces in a pallet's contents or a recall's reason becomes one space.
 - If several reasons to refuse a new claim apply, it gets the first of `no_such_pallet`, `no_window`, `recalled`, `expired`, `shelf_life`, `not_enough` and `quota`.

@@ -100,7 +100,9 @@ Everyone hears about pallets, but only its pantry and the bank hear about a clai
 
 The server may also end a connection with `BYE shutdown`, `full`, `timeout`, `too_long` or `failed`. `BYE failed` means that it couldn't finish a request, as when memory runs out. Treat any request that has had no reply as `unsure`: log in and send it again.
 
-**Limits.** A line has up to 1,024 bytes, so a token has up to 1,018. Contents or a reason has up to 500. A name, label or key is up to 64 ASCII letters, digits, dots, dashes and underscores, and case matters. A pallet has up to a million cases, and a window or an extended trip is from a minute to a week. Pallets, claims, write-offs, notices and replaced reasons are kept for good, so that a resend is always recognized. A million held claims with the longest names took about 1 GB of memory. A write-off or a recall is saved as one change, and other changes wait for it. One that cancelled all of those claims took about a minute, and 4.5 GB at its peak. All clients together can have about 700 connections for each 1,024 files that the server may open (`ulimit -Hn`).
+**Limits.** A line has up to 1,024 bytes, so a token has up to 1,018. Contents or a reason has up to 500. A name, label or key is up to 64 ASCII letters, digits, dots, dashes and underscores, and case matters. A pallet has up to a million cases, and a window or an extended trip is from a minute to a week. Pallets, claims, write-offs, notices and replaced reasons are kept for good, so that a resend is always recognized. A million held claims with the longest names took about 1 GB of memory. A write-off or a recall is saved as one change, and other changes wait for it. One that cancelled all of those claims took about a minute, and 4.5 GB at its peak.
+
+**Connections.** The server has one place for each 640 KB of its memory limit, so 204 with 128M and 819 with 512M. If it's fewer, it has about 700 for each 1,024 files that it may open (`ulimit -Hn`). The pantries together can have all but eight, and then a pantry's login gets `BYE full`. That leaves five for the bank, and three for clients that are still logging in. The server can't tell who's calling until the login arrives, so in a burst of new connections even the bank can get `BYE full`, and should try again at once. One public address may also be held to half of the places, so put any proxy on the same machine or a private network.
 
 **When memory is full.** The limit is `STET_MEMORY`, as in `STET_MEMORY=2G`, or else the container's or the machine's memory. New claims and pallets get `try_later` once the data is within 4 MB of 70% of it, or all that's in use is within 4 MB of 75%. With 64M that's about 57,000 claims with long keys. Extensions stop 1 MB later. The rest is kept so that a recall of up to 50 held claims and 50 notices is still saved. Notices and write-offs slowly use that room up, and so can many clients that stop reading, until they're dropped. So when claims start to get `try_later`, restart with a higher limit.
 

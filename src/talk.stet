@@ -37,7 +37,10 @@ pub fn handle_connection(edit connection: listener.Connection, tokens: config.To
     return connection.send(lines.refused(refusal))
   }
 
-  _seat = seats.reserve(caller) catch refusal { return connection.send(lines.refused(refusal)) }
+  _seat = seats.reserve(caller) catch Refusal(refusal) {
+    return connection.send(lines.refused(refusal))
+  }
+
   connection.idle_timeout = forever  // A client may only listen. TCP keepalive drops a dead one.
   serve_requests(edit connection, caller)
 }

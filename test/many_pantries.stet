@@ -5,7 +5,9 @@ import io
 import net
 import settings
 import tasks
-import ./real_server { Client, begin_login, far_off, log_in, run_as, start_server, try_to_log_in }
+import ./real_server {
+  Client, begin_login, connect, far_off, log_in, run_as, start_server, try_to_log_in,
+}
 
 // Pantries log in, on up to 50 connections each, until one is turned away.
 fn fill_with_pantries(port: net.Port) -> List<Client> {
@@ -23,6 +25,11 @@ fn check_room_for_bank(port: net.Port, memory: Text?) {
   server = start_server(port, memory)
   run_as(port, "bank", ["POST r 10 {far_off} pears"])
   var pantries = fill_with_pantries(port)
+
+  // Nor can silent connections keep the bank's places, once the listener has taken them in.
+  _yet_to_log_in = List.filled_by(20, _ => connect(port))
+  _ = tasks.sleep(1s)
+
   var desks = List.filled_by(5, _ => log_in(port, "bank"))
   for edit desk in desks { desk.check("RECALL r mold", "OK") }
 
