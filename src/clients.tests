@@ -4,8 +4,11 @@ import server/scenarios { Reply, checkpoint, close, write_bytes, write_bytes_unt
 
 pub const far_off = "2999-01-01T00:00:00.000Z"
 
-pub const tokens =
-  ["bank", "ann", "bo", "cy"].map(name => "{name}:token-for-{name}-0123456789").join(",")
+pub fn tokens_for(names: [Text]) -> Text {
+  names.map(name => "{name}:token-for-{name}-0123456789").join(",")
+}
+
+pub const tokens = tokens_for(["bank", "ann", "bo", "cy"])
 
 // Starts the server, and connects the bank and the pantries ann and bo.
 pub fn with_server(main: concurrent fn() -> u8, scenario: fn()) {

@@ -1191,6 +1191,32 @@ test "when a new reason races a late resend and an acknowledgment, the pantries 
   })
 }
 
+// ## Names that have left TOKENS
+
+// Restarts the server with these pantries, and returns what it logs about TOKENS.
+fn restart_with(pantries: [Text]) -> List<Text> {
+  since = checkpoint()
+  start(["TOKENS={clients.tokens_for(["bank"] + pantries)}"])
+  since.log_lines().filter(line => line.contains("TOKENS"))
+}
+
+fn warning(pantry: Str, notices: Str) -> Text {
+  "WARNING: the pantry {pantry} isn't in TOKENS, but has saved claims and {notices}"
+}
+
+test "a renamed pantry is warned of at startup, and gets its notice once its name is back" {
+  with_notices(() => {
+    notice: Text = "NOTICE ann p1 pending 4 mold"
+    expect restart_with(["annie", "bo"]) == [warning("ann", "1 pending notice")]
+    expect greeting("annie") == ["OK pantry annie none"]
+    reconnect("bank")
+    expect exchange("bank", "NOTICES\n").contains(notice)
+
+    expect restart_with(["ann", "bo"]).is_empty()
+    expect greeting("ann/2").last() == notice
+  })
+}
+
 // ## Older data
 
 // Starts the server on these files at noon on 2027-01-06, and connects the bank.
