@@ -1217,6 +1217,46 @@ test "a renamed pantry is warned of at startup, and gets its notice once its nam
   })
 }
 
+// What a pantry did about one pallet, before and after its recall.
+type Dealing = nothing | released | held | collected | acknowledged
+
+test "just the names that have left with claims are warned of, each with its pending notices" (
+  pantries: [([Dealing; 2], Bool); 3],
+) {
+  // Each begins with the one before, so their rows are side by side.
+  names: List<Text> = ["a", "a-", "a-a"]
+  with_server(main, () => {
+    _ = restart_with(names)
+    reconnect("bank")
+    for name in names { log_in(name) }
+    for label in ["p0", "p1"] { post(label, 10, 24h) }
+    var staying = List<Text>(), expected = List<Text>(), acks = List<(Text, Text)>()
+    for i, (dealings, stays) in pantries {
+      name = names[i]
+      expect outcome(name, "WINDOW 60") == "OK"
+      for n, dealing in dealings {
+        if dealing is :nothing { continue }
+        expect outcome(name, "CLAIM k{n} p{n} 1") == "OK"
+        if dealing is :released { expect outcome(name, "RELEASE k{n}") == "OK" }
+        if dealing is :released | :held { continue }
+        expect outcome("bank", "PICKUP {name} k{n}") == "OK"
+        if dealing is :acknowledged { acks.push((name, "ACK p{n}")) }
+      }
+
+      pending = dealings.count(it => it is :collected)
+      if stays {
+        staying.push(name)
+      } else if dealings.any(it => it is not :nothing) {
+        expected.push(warning(name, pending.with_noun("pending notice", "pending notices")))
+      }
+    }
+
+    for label in ["p0", "p1"] { expect outcome("bank", "RECALL {label} mold") == "OK" }
+    for (name, ack) in acks { expect outcome(name, ack) == "OK" }
+    expect restart_with(staying) == expected
+  })
+}
+
 // ## Older data
 
 // Starts the server on these files at noon on 2027-01-06, and connects the bank.
