@@ -10,6 +10,8 @@ A TCP server that announces a food bank's surplus pallets to pantries, and grant
 
 `TOKENS` gives each client a name and a token. The name `bank` is the food bank, and every other is a pantry. Make real tokens with `openssl rand -hex 16`. Connections aren't encrypted, so beyond a trusted network, put the server behind a TLS proxy or a VPN.
 
+**Don't rename a pantry.** A new name is a new pantry, even with the same token. It isn't sent the old name's recall notices, and a claim that it resends is granted again. At startup, the server logs a warning for each name that has saved claims or notices and isn't in `TOKENS`, with its number of pending notices. Put that name back, or pass its notices on yourself, from the bank's `NOTICES`.
+
 Connect with any line-based client, such as `nc 127.0.0.1 9000`. Here `>` marks what's sent. First the food bank:
 
     > LOGIN example-token-for-the-bank

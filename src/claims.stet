@@ -388,6 +388,15 @@ pub spec fn may_see(caller: Caller, id: ClaimId) -> Bool {
   caller is :bank or caller == :pantry(id.0)
 }
 
+// Returns every pantry that has ever been granted a claim, reading one row of each.
+pub fn State.pantries_with_claims(self) -> List<Name> {
+  var pantries = List<Name>()
+  loop {
+    [(pantry, _)] = @claims.all().after(pantries.last()).limit(1).keys() else return pantries
+    pantries.push(pantry)
+  }
+}
+
 // Returns the next `limit` held claims that the caller may see, by pantry and then by key.
 pub fn State.held_claims(
   self,

@@ -52,6 +52,10 @@ claim before State.notices_changed(caller: viewer) inside talk.handle_connection
   is_client(viewer)
 }
 
+// These read any pantry's claims and notices, so they're only for the log.
+claim before State.pantries_with_claims inside talk.handle_connection { false }
+claim before State.pending_notice_count inside talk.handle_connection { false }
+
 spec fn is_client(caller: access.Caller) -> Bool {
   any access.identify returned found { found == caller }
 }
@@ -63,6 +67,18 @@ const store_options = saved_state.Options { max_change_bytes: system.no_limit }
 
 data Options is cli.Cli {
   listen: net.Address,  // where clients connect
+}
+
+// A pantry that has been renamed or removed can't be sent its notices. Only a claim leads to a
+// notice, and no claim is forgotten, so the claims have every name.
+fn warn_of_missing_pantries(tokens: config.Tokens) {
+  for pantry in database.state().pantries_with_claims() {
+    if tokens.has(pantry) { continue }
+    count = database.state().pending_notice_count(pantry)
+    noun = if count == 1 { "notice" } else { "notices" }
+    saved: LogLine = "saved claims and {count} pending {noun}"
+    Log.line("WARNING: the pantry {pantry} isn't in TOKENS, but has {saved}")
+  }
 }
 
 fn serve(address: net.Address, tokens: config.Tokens) {
@@ -86,6 +102,7 @@ fn main() {
   tokens = access.read_tokens()
   roster = seats.Roster(talk.options.effective_max_connections())
   with saved_state.Store = database.open(store_options), seats.Seats = roster {
+    warn_of_missing_pantries(tokens)
     database.upkeep().run(() => serve(options.listen, tokens))
   }
 }

@@ -236,6 +236,10 @@ fn State.save_notice(edit self, id: NoticeId, notice: Notice) {
 
 // ## Reading
 
+pub fn State.pending_notice_count(self, pantry: Name) -> Size {
+  @notices.all_by(it => it.pending).under(pantry).count()
+}
+
 // Returns the next `limit` pending notices that the caller may see, by pantry and then by label.
 pub fn State.pending_notices(
   self,
