@@ -53,8 +53,8 @@ claim before State.notices_changed(caller: viewer) inside talk.handle_connection
 }
 
 // These read any pantry's claims and notices, so they're only for the log.
-claim before State.pantries_with_claims inside talk.handle_connection { false }
-claim before State.pending_notice_count inside talk.handle_connection { false }
+claim never uses State.pantries_with_claims except [warn_of_missing_pantries]
+claim never uses State.pending_notice_count except [warn_of_missing_pantries]
 
 spec fn is_client(caller: access.Caller) -> Bool {
   any access.identify returned found { found == caller }
