@@ -714,6 +714,22 @@ test "a write-off that lacks cases cancels the last claim granted, which can't b
   })
 }
 
+test "a write-off cancels as many claims as it takes, and no more" {
+  with_everyone(() => {
+    rice = "2099-01-01T00:00:00.000Z rice"
+    expect outcome("bank", "POST p7 10 {rice}") == "OK"
+    for i in 1..=10 { expect outcome("ann", "CLAIM d{i} p7 1") == "OK" }
+    _ = everyones_news()
+
+    expect ask("bank", "WRITEOFF w7 p7 8") == "OK"
+    count: List<Text> = ["PALLET p7 open 0 10 {rice}"]
+    cancelled = List.filled_by(8, i => "CLAIM ann d{i + 3} cancelled p7 1")
+    expect everyones_news().map(heard => heard.sorted())
+      == [cancelled.sorted() + count, cancelled.sorted() + count, count, count]
+    expect listed("bank/3", "CLAIMS", word: 2) == ["d1", "d2"]
+  })
+}
+
 test "when a write-off races a pickup and its own resend, each case goes one way, once" {
   with_pallet(() => {
     expect outcome("ann", "CLAIM k p1 4") == "OK"
