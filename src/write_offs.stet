@@ -77,6 +77,12 @@ fn State.held_cases(self, label: Label, wanted: Cases) -> Int {
 // Cancels the pallet's held claims, the last granted first, until it has this many cases available.
 fn State.cancel_until_available(edit self, label: Label, cases: Cases, now: Moment) {
   proved require @has_nothing_overdue(label, now)
+
+  // It never gives up early. If it still lacks cases, it has cancelled every held claim, or else
+  // one for each case, which is always enough.
+  claim cases <= @available(label)
+    or every (id, _) in old @last_granted(label, limit: cases) { not @holds(id, label) }
+
   claim @only_withdrew(label, old self, now)
   claim @cancelled_the_latest(label, old self)
   claim @had_to_cancel(@available(label) - cases, old self)
