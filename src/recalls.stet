@@ -144,16 +144,20 @@ fn State.collected_totals(self, label: Label) -> Map<Name, Int> {
   claim every pantry, _ in result { @has_collected(pantry, label) }
 
   var totals = Map<Name, Int>()
-  rows = @claims.all_with_key(it => it.collected_from, label).to_list()
-  for done, (id, row) in rows {
-    invariant every i in 0..done {
-      totals.get(rows[i].0.0) is some(total) and total >= rows[i].1.cases
+
+  // This reads one claim at a time, since a full server has no room for a list of them.
+  for row in @claims.all_with_key(it => it.collected_from, label) {
+    invariant every id: ClaimId {
+      if @collected(id, label) > 0 and not _rest.rows_left().has(id) {
+        totals.get(id.0) is some(total) and total >= @collected(id, label)
+      }
     }
 
     invariant every pantry, total in totals { total > 0 and @has_collected(pantry, label) }
 
+    id = row.key()
     prove @collected(id, label) > 0
-    totals.get_or_insert(id.0, 0) += row.cases
+    totals.get_or_insert(id.0, 0) += row.value().cases
   }
 
   totals
