@@ -4,19 +4,7 @@ import exec
 import io
 import net
 import settings
-import ./real_server { Client, ask_at_once, far_off, log_in, long_names, run_as, start_server }
-
-// The clients send numbered requests, until a hundred in a row from each have got try_later.
-fn fill_memory(take clients: List<Client>, request: fn(Int) -> Text) {
-  var sent = 0
-  loop {
-    replies = ask_at_once(edit clients, List.filled_by(100, i => request(sent + i)))
-    sent += 100
-    refusals = replies.filter(reply => not reply.starts_with("OK"))
-    if not refusals.all(reply => reply.starts_with("ERR try_later ")) { panic("a wrong refusal") }
-    if refusals.size == replies.size { return }
-  }
-}
+import ./real_server { ask_at_once, far_off, fill_memory, log_in, long_names, run_as, start_server }
 
 fn fill_with_claims(port: net.Port, first_key: Int = 0) {
   var pantries = List.filled_by(20, i => log_in(port, "pantry-{i}"))
@@ -113,37 +101,7 @@ fn check_full_server(port: net.Port, memory: Text) {
   io.remove_tree("data")
 }
 
-// Returns the keys of the claims that the pantry holds.
-fn held_keys(port: net.Port, name: Str) -> List<Text> {
-  var pantry = log_in(port, name)
-  pantry.listing("CLAIMS").map(line => line.words().get(2) else panic("a claim has a key"))
-}
-
-// A recall of a few notices is small, however many claims they add up. Short keys make for the
-// most.
-fn check_recall_of_collected_claims(port: net.Port) {
-  server = start_server(port, memory: "64M")
-  run_as(port, "bank", ["POST big 1000000 {far_off} rice"])
-  names = List.filled_by(20, i => "pantry-{i}")
-  for name in names { run_as(port, name, ["WINDOW 60"]) }
-  fill_memory(names.map(name => log_in(port, name)), i => "CLAIM {i} big 1")
-
-  var expected = List<Text>()
-  for name in names {
-    keys = held_keys(port, name)
-    run_as(port, "bank", keys.map(key => "PICKUP {name} {key}"))
-    expected.push("NOTICE {name} big pending {keys.size} mold")
-  }
-
-  var bank = log_in(port, "bank")
-  bank.check("RECALL big mold", "OK")
-  notices = bank.listing("NOTICES")
-  if not expected.all(notice => notices.has(notice)) { panic("a notice is missing") }
-  _ = exec.stop(server, :term, 10s)
-}
-
 fn main() {
   port = settings.port("PORT") else panic("PORT isn't set")
   for memory in ["64M", "32M"] { check_full_server(port, memory) }
-  check_recall_of_collected_claims(port)
 }

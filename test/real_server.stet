@@ -90,6 +90,18 @@ pub fn ask_at_once(edit clients: List<Client>, requests: [Text]) -> List<Text> {
   replies
 }
 
+// The clients send numbered requests, until a hundred in a row from each have got try_later.
+pub fn fill_memory(take clients: List<Client>, request: fn(Int) -> Text) {
+  var sent = 0
+  loop {
+    replies = ask_at_once(edit clients, List.filled_by(100, i => request(sent + i)))
+    sent += 100
+    refusals = replies.filter(reply => not reply.starts_with("OK"))
+    if not refusals.all(reply => reply.starts_with("ERR try_later ")) { panic("a wrong refusal") }
+    if refusals.size == replies.size { return }
+  }
+}
+
 // Runs these requests on a connection of their own.
 pub fn run_as(port: net.Port, name: Str, requests: [Text]) {
   var client = log_in(port, name)
