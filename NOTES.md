@@ -1,7 +1,7 @@
 # Notes
 
 ## Open questions
-- **Should a late driver be able to extend past the food's expiry?** The ticket names no such refusal, but that would hold food for a trip that ends after it expires, against rule 1. So the rule wins: that `EXTEND` gets `shelf_life`, the claim keeps its deadline, and the reason gives the longest trip that fits. The alternative is to move the deadline only as far as the expiry, which would confirm a trip that the food won't last.
+None.
 
 ## Rules that must always hold
 1. No pantry is granted food that would expire before its trip ends, whether by a claim or by an extension, and a pantry that's refused is told why.

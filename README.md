@@ -10,6 +10,8 @@ A TCP server that announces a food bank's surplus pallets to pantries, and grant
 
 `TOKENS` gives each client a name and a token. The name `bank` is the food bank, and every other is a pantry. Make real tokens with `openssl rand -hex 16`. Connections aren't encrypted, so beyond a trusted network, put the server behind a TLS proxy or a VPN.
 
+**Keep the data safe.** If the `DATA` folder is missing or empty, the server logs a warning and starts with no data. So after the first start, set `DATA_THERE=1`, which refuses such a start. If the log in that folder is cut short after a crash, as by an incomplete copy, the server still starts, and loses the changes that were cut off, even confirmed ones.
+
 **Don't rename a pantry.** A new name is a new pantry, even with the same token. It isn't sent the old name's recall notices, and a claim that it resends is granted again. At startup, the server logs a warning for each name that has saved claims or notices and isn't in `TOKENS`, with its number of pending notices. Put that name back, or pass its notices on yourself, from the bank's `NOTICES`.
 
 Connect with any line-based client, such as `nc 127.0.0.1 9000`. Here `>` marks what's sent. First the food bank:
@@ -42,7 +44,7 @@ And then a pantry:
 
 ## The protocol
 
-A request is one line of UTF-8. Each gets one reply, in order, which is `OK …` or `ERR code reason`.
+A request is one line of UTF-8. Each gets one reply, in order, which is `OK …` or `ERR code reason`. A request is judged when its turn comes, and not when it was sent, so a wait counts against a deadline. An `EXTEND` or a `PICKUP` that waits behind a large recall can get `lapsed`.
 
 | Request | From | What it does | Reply |
 |-|-|-|-|
@@ -81,7 +83,7 @@ Everyone hears about pallets, but only its pantry and the bank hear about a clai
 
 **A new reason.** Recalling the pallet again, for a new reason, makes all of its notices pending with that reason and the same cases. They're news, and nothing else changes. The present reason gets `OK` and changes nothing, and one that has been replaced gets `superseded`. If the pallet has no notices, any repeat gets `OK` and changes nothing. An `ACK` can cross with a new reason, so a pantry should check the reason in the `done` line that follows.
 
-**Sending again.** After a lost reply, send the same line again. A `CLAIM` or an `EXTEND` for a claim that's still held gets its first reply, but with the latest deadline. Once the claim has ended, they get `ERR collected`, `released`, `lapsed` or `cancelled`, as does a repeated `RELEASE` or `PICKUP`. A repeated `POST`, `WRITEOFF`, `RECALL` or `ACK` gets `OK`, and changes nothing, unless the recall has had a new reason since. Then the `RECALL` gets `superseded`, and the `ACK` counts for the new reason. A refused claim or write-off doesn't use up its key.
+**Sending again.** After a lost reply, send the same line again. A `CLAIM` or an `EXTEND` for a claim that's still held gets its first reply, but with the latest deadline. Once the claim has ended, they get `ERR collected`, `released`, `lapsed` or `cancelled`, as does a repeated `RELEASE` or `PICKUP`. A repeated `POST`, `WRITEOFF`, `RECALL` or `ACK` gets `OK`, and changes nothing, unless the recall has had a new reason since. Then the `RECALL` gets `superseded`, and the `ACK` counts for the new reason. Posting an expired pallet again gets `OK` too, but offers nothing, so food that's still good needs a new label. A refused claim or write-off doesn't use up its key.
 
 | Code | Meaning |
 |-|-|
