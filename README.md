@@ -124,10 +124,10 @@ The proofs take the store library's word for how its tables and indexes work. Ti
 - A claim lapses only once its deadline has come. A pallet is marked expired only once its time has come, and never opens again.
 - A claim is never forgotten or resized, and once it has ended it never changes again. It's only cancelled before its deadline, and by a write-off or a recall of its pallet.
 - A claim's deadline only moves later, and only while the claim is held and that deadline hasn't come. When it was granted never changes, nor does a held claim's place in a write-off's order.
-- A notice is only made as its pallet is recalled. It's never forgotten, and only changes from pending to done.
+- A notice is only made as its pallet is recalled. It's never forgotten or resized, and only changes from pending to done, or by becoming pending with a new reason. A reason that has been replaced is never forgotten, and never comes back.
 
-**Each command,** as the functions in src/commands.stet, src/pallets.stet, src/claims.stet, src/write_offs.stet and src/recalls.stet carry it out. These proofs start after parsing, and stop before the change is saved and the reply is put into words. They say what a command does if it finishes, and that it finishes is only tested. So a command that should be accepted, even a recall, can still get `try_later` when the disk or the memory is full, or lose its connection if it runs out of memory.
-- A refused command changes nothing. Nor does a post under a label that's in use, a claim or a write-off under a key that has been used before, or a repeated recall or acknowledgment.
+**Each command,** as the functions in src/commands.stet, src/pallets.stet, src/claims.stet, src/write_offs.stet and src/recalls.stet carry it out. These proofs start after parsing, and stop before the change is saved and the reply is put into words. They say what a command does if it finishes, and that it finishes is only tested. So a command that should be accepted, even a recall, can still get `try_later`, `unsure` or `BYE failed` when the disk or the memory is full.
+- A refused command changes nothing. Nor does a post under a label that's in use, a claim or a write-off under a key that has been used before, a repeated recall that has no notice to give a new reason to, or an acknowledgment of a notice that's done.
 - A new post is accepted exactly when it hasn't expired. It's saved as it was given, with all of its cases on offer, and nothing else changes. A repeat is confirmed exactly when it's the same pallet.
 - A new claim from a pantry with a window is granted exactly when the food hasn't been recalled and will last, the cases are there and the pantry is within its quota. It takes just the cases that were asked for, until the end of the window. If the food is recalled, or else won't last, that's the reason given.
 - Only a claim that's held and before its deadline can be extended. If the trip, counted from the grant, ends by that deadline, the extension is confirmed and changes nothing, so a repeat adds no time.
@@ -135,15 +135,19 @@ The proofs take the store library's word for how its tables and indexes work. Ti
 - A claim can be released exactly while it's held and before its deadline, and picked up exactly when, besides that, its food hasn't expired or been recalled. A release or a lapse puts all of its cases back, and a pickup tells the bank to hand over just what was claimed.
 - Granting, extending, releasing, picking up or lapsing one claim changes no other claim, and no window. A pallet's expiry changes neither.
 - A resent write-off is confirmed exactly when it has the same label and count. A new one is refused if the pallet is missing, recalled or expired, in that order, and otherwise is accepted exactly when the available and held cases are enough. Adding up the held cases is only tested. It takes just the cases that were asked for.
-- A write-off only ends its own pallet's held claims, so it never touches a collected one. It lapses those that are overdue. It cancels the last granted first, and stops as soon as it has enough cases.
-- Any pallet that has been posted can be recalled. That ends all of its held claims, and changes no other claim. Each pantry that collected any gets a pending notice with the reason, and no other pantry does. That the notice's count is the pantry's exact total is only tested.
+- A write-off only ends its own pallet's held claims, so it never touches a collected one. It lapses those that are overdue. It cancels the last granted first, and stops as soon as it has enough cases. Until then it doesn't stop, unless it has cancelled every held claim, or one for each case that it takes.
+- Any pallet that has been posted can be recalled, except again for a reason that's saved as replaced, which gets `superseded`. That no other reason is saved as replaced is only tested.
+- A pallet's first recall ends all of its held claims, and changes no other claim. Each pantry that collected any gets a pending notice with the reason, and no other pantry does. That the notice's count is the pantry's exact total is only tested.
+- Once a repeated recall is confirmed, all of the pallet's notices give its reason. Those that gave another are pending, with the same cases. No other notice changes, and no claim or pallet.
 - An acknowledgment succeeds exactly when the pantry has a notice for that pallet, and leaves it done.
 
 **Who may do and see what.** These trust the library that says whose token a client sent.
 - Only a connection that logged in with the bank's token posts a pallet, records a pickup, writes off cases or recalls a pallet. A pantry declares windows, claims, extends, releases and acknowledges only under its own name.
-- A pantry's command leaves other pantries' claims, windows and notices as they were. The bank changes no window and no notice that has been made. It changes no claim but the one that it hands over, or those held on the pallet that it writes off or recalls.
+- A pantry's command leaves other pantries' claims, windows and notices as they were. The bank changes no window, and only changes a notice by recalling its pallet for another reason, which leaves it pending. It changes no claim but the one that it hands over, or those held on the pallet that it writes off or recalls.
 - The reply to `WINDOW`, `CLAIM`, `EXTEND`, `RELEASE` or `ACK`, even a refusal, is the same whatever claims, windows and notices other pantries have, given the same pallets. Their counts are public. This says nothing about how long a reply takes.
 - The claims and notices that are looked up for a pantry's listings and news are all its own. That no other line gives away a claim, a window or a notice is only tested.
+
+**Room for the bank.** In the server's count of who's logged in, the pantries together always leave five places, and the bank is given one whenever it has fewer than 50. That this count matches the real connections and places is only tested.
 
 **News** is sent in batches, and what's proved is how each batch is chosen, from data that this server wrote. A batch skips no change that the client may see: each pallet, claim or notice that has changed is in it as it now stands, or is left for a later one. Each batch moves the client on, and it only counts as caught up when nothing is left. That a connection keeps its place between batches, wakes for news and sends the lines is only tested.
 
@@ -153,9 +157,11 @@ The proofs take the store library's word for how its tables and indexes work. Ti
 - Which code a refusal has, where that isn't given above, as for a claim that has ended or is unknown.
 - That a good token is accepted, and that `LIST` and `CLAIMS` leave out only what has reached its time.
 - That `NOTICES` and each login give every pending notice, in order.
-- That data from before write-offs and recalls still opens, and that its claims count for both. That data from before extensions opens too, and its claims can be extended and keep their order.
+- That data from before write-offs and recalls still opens, and that its claims count for both. That data from before extensions opens too, and its claims can be extended and keep their order. So does data from before new reasons, and its notices' reason is the present one.
 - Counting toward the quota, which an extension doesn't, and the limit on each client's connections.
+- That a recall of up to 50 held claims and 50 notices is saved when claims have filled the memory, and that a request which can't be finished isn't left without a word.
+- The warnings about names that have left `TOKENS`.
 - That the timers do run, so that claims lapse and pallets expire soon after their times.
 - The store's part: that simultaneous requests take effect one at a time, and that what's confirmed survives a crash, a power loss or a bad disk.
 
-src/main.tests runs the whole server on a simulated network, disk and clock. src/model.tests compares the replies, and the news that the bank and two pantries hear in batches of one to three, with a plain model. src/state.tests checks that the rules refuse bad changes, and test/run.stet has 200 pantries claim and extend at once from the real build, one try to take all of its connections, and one log in to 5,000 notices. slow/largest_pallet.stet, which is run by hand, extends and cancels a million claims.
+src/main.tests runs the whole server on a simulated network, disk and clock. src/model.tests compares the replies, and the news that the bank and two pantries hear in batches of one to three, with a plain model. src/state.tests checks that the rules refuse bad changes, and tries write-offs of up to 5,000 claims. test/run.stet has 200 pantries claim and extend at once from the real build, one try to take all of its connections, and one log in to 5,000 notices. The other scripts in test/ recall food when that build's memory or connections are used up. slow/largest_pallet.stet, which is run by hand, extends and cancels a million claims.
