@@ -7,23 +7,16 @@ None.
 1. No pantry is granted food that would expire before its trip ends, whether by a claim or by an extension, and a pantry that's refused is told why.
 2. No case is lost or promised twice: a pallet's available, held, collected and written-off cases add up to what was posted, however many pantries claim at once.
 3. A request takes effect whole, or changes nothing.
-4. A pantry that sends a claim again never gets the cases twice, even after a reconnect, a release or a restart.
-5. What the server has confirmed survives a crash or a power failure.
+4. A resend never counts twice, even after a reconnect or a restart. A claim never gets its cases again, even once they've been released, a write-off isn't taken again, an extension adds no more time, and a recall changes no notice.
+5. What the server has confirmed holds, even after a crash or a power failure. So an extended claim doesn't lapse before its new deadline, and every pantry that collected recalled food is told the latest reason, at each login until it acknowledges.
 6. Only the food bank posts pallets, hands them over, writes them off and recalls them. No pantry can see or change another's claims, window or notices.
 7. A connected pantry hears of every new pallet, and is never left with an old count.
 8. A claim doesn't lapse before its deadline, and a pallet doesn't expire before its time. A claim whose deadline has come is lapsed, never cancelled.
-9. No food is handed over once its time has come by the server's clock, or once it's marked expired. A pallet that has been marked expired never opens again.
-10. No one client can take up all of the server's connections.
-11. A recall is for good. Once it's confirmed, none of that food is granted or handed over.
-12. Once a recall is confirmed, every pantry that collected the food is told its latest reason, at each login until it acknowledges, even after a crash.
-13. No write-off is taken twice.
-14. A write-off cancels a claim only while it still lacks cases, and never touches a collected one.
-15. Once an extension is confirmed, the claim doesn't lapse before its new deadline, even after a crash.
-16. Sending the same extension again never adds more time.
-17. A claim that has ended is never brought back.
-18. Resending a recall never changes a notice.
-19. When claims have filled the memory, a recall of up to 50 held claims and 50 notices is still saved.
-20. Pantries can't keep the bank from logging in: however many are logged in, it has room for five connections.
+9. No food is granted or handed over once it has been recalled or marked expired, or its time has come by the server's clock. A recall is for good, and a pallet that has been marked expired never opens again.
+10. No one client can take up all of the server's connections, and however many pantries are logged in, the bank has room for five.
+11. A write-off cancels a claim only while it still lacks cases, and never touches a collected one.
+12. A claim that has ended is never brought back.
+13. When claims have filled the memory, a recall of up to 50 held claims and 50 notices is still saved.
 
 ## Other rules
 - Tokens are read at startup, so adding or removing a client takes a restart. The server won't start without a token named `bank`.
@@ -32,13 +25,11 @@ None.
 - A client that stops reading is dropped without a `BYE`, once the network's buffers have been full for a minute.
 - A blank line is ignored once the client has logged in, and each run of spaces in a pallet's contents or a recall's reason becomes one space.
 - If several reasons to refuse a new claim apply, it gets the first of `no_such_pallet`, `no_window`, `recalled`, `expired`, `shelf_life`, `not_enough` and `quota`.
-- If several reasons to refuse an extension apply, it gets the first of `no_such_claim`, how the claim ended, `expired` and `shelf_life`. One that adds no time is confirmed for any claim that's still held.
-- An extension is judged by its own minutes, whatever the pantry's window is by then.
+- If several reasons to refuse an extension apply, it gets the first of `no_such_claim`, how the claim ended, `expired` and `shelf_life`.
+- A new window doesn't change the claims that a pantry already has, and an extension is judged by its own minutes, whatever the window is by then.
 - A trip starts at the claim, and no way back is declared. So a pantry that sets out late can still collect until its claim's deadline.
 - A write-off's key is checked before anything else about it. The bank's keys are apart from the pantries'.
 - "The last granted" goes by the order in which claims were saved, whatever the clock said.
-- A write-off or a recall that takes effect also lapses its pallet's overdue claims, if the timer hasn't reached them yet.
 - Two reasons are the same only if they match exactly, apart from spacing. Each pallet has its own replaced reasons.
-- A new window doesn't change the claims that a pantry already has.
 - While nothing can be saved, as when the disk is full, there's no news of lapses or expiries, and a lapsed claim's cases aren't back on offer. The commands and the listings still go by the clock.
 - Times are by the server's clock, which is trusted, so a jump forward ends whatever it passes. Setting it back doesn't revive a claim that has been saved as lapsed, or a pallet that has been marked expired. A claim that's still held on such a pallet can be released, but its `PICKUP` gets `expired`, as does an `EXTEND` that would add time.
