@@ -1,8 +1,16 @@
 // Helpers for tests that run the real main on a simulated network, disk and clock.
+//
+// A connection is named after its client, so "ann" and "ann/2" are both Ann's.
+import tasks
 import time
-import server/scenarios { Reply, checkpoint, close, write_bytes, write_bytes_until }
+import server/scenarios {
+  Reply, checkpoint, close, power_loss, start, wait, write_bytes, write_bytes_until,
+}
+import ./main
 
 pub const far_off = "2999-01-01T00:00:00.000Z"
+
+// ## Starting the server
 
 pub fn tokens_for(names: [Text]) -> Text {
   names.map(name => "{name}:token-for-{name}-0123456789").join(",")
@@ -11,23 +19,71 @@ pub fn tokens_for(names: [Text]) -> Text {
 pub const tokens = tokens_for(["bank", "ann", "bo", "cy"])
 
 // Starts the server, and connects the bank and the pantries ann and bo.
-pub fn with_server(main: concurrent fn() -> u8, scenario: fn()) {
-  scenarios.run(main, settings: ["TOKENS={tokens}", "--listen", "127.0.0.1:8090"], () => {
+pub fn with_server(scenario: fn()) {
+  scenarios.run(main.main, settings: ["TOKENS={tokens}", "--listen", "127.0.0.1:8090"], () => {
     for name in ["bank", "ann", "bo"] { log_in(name) }
     scenario()
   })
 }
 
-// Opens a new connection with this name. "ann" and "ann/2" both log in as ann.
+// Starts with the pallet p1, which has 10 cases and two hours left. Ann's and Bo's trips take 30m.
+pub fn with_pallet(scenario: fn()) {
+  with_server(() => {
+    post("p1", 10, 2h)
+    for pantry in ["ann", "bo"] { expect outcome(pantry, "WINDOW 30") == "OK" }
+    scenario()
+  })
+}
+
+// Starts with p1 recalled for mold, after Ann and Bo have each collected 4 cases.
+pub fn with_notices(scenario: fn()) {
+  with_pallet(() => {
+    for pantry in ["ann", "bo"] {
+      expect outcome(pantry, "CLAIM k p1 4") == "OK"
+      expect outcome("bank", "PICKUP {pantry} k") == "OK"
+    }
+
+    expect outcome("bank", "RECALL p1 mold") == "OK"
+    scenario()
+  })
+}
+
+// Everyone is connected, and the pantries' trips take an hour. Each also has a connection, such as
+// "ann/2", that only listens.
+pub fn with_everyone(scenario: fn()) {
+  with_server(() => {
+    for connection in ["cy", "bank/2", "ann/2", "bo/2", "cy/2"] { log_in(connection) }
+    for pantry in ["ann", "bo", "cy"] { expect outcome(pantry, "WINDOW 60") == "OK" }
+    scenario()
+  })
+}
+
+// ## Logging in
+
+// Opens a new connection with this name.
 pub fn log_in(connection: Str) {
   (name, _) = connection.cut('/')
   expect ask(connection, "LOGIN token-for-{name}-0123456789").starts_with("OK")
+}
+
+// Opens a new connection, and returns all that its login brings.
+pub fn greeting(connection: Str) -> List<Text> {
+  login = "LOGIN token-for-{connection.cut('/').0}-0123456789\n"
+  exchange(connection, login).lines().map(line => copy line)
 }
 
 pub fn reconnect(connection: Str) {
   close(connection)
   log_in(connection)
 }
+
+pub fn restart_and_reconnect() {
+  power_loss()
+  start([])
+  for name in ["bank", "ann", "bo"] { reconnect(name) }
+}
+
+// ## Requests
 
 // Sends requests on the named connection, which stays open. Returns the replies without any news,
 // so it's empty if there weren't any.
@@ -44,13 +100,6 @@ fn replies_in(received: Reply) -> List<Text> {
   lines.filter(line => line.cut(' ').0 is not "PALLET" | "CLAIM" | "NOTICE")
 }
 
-// Sends text, and returns every line that has arrived or soon does.
-pub fn exchange(connection: Str, text: Str) -> Text {
-  write_bytes(connection, text, 1s).bytes().utf8_lossy().trim_end()
-}
-
-pub fn hear(connection: Str) -> Text { exchange(connection, "") }
-
 // Like `ask`, but returns just "OK" or a refusal's code.
 pub fn outcome(connection: Str, request: Str) -> Text {
   reply = ask(connection, request)
@@ -61,10 +110,31 @@ pub fn outcome(connection: Str, request: Str) -> Text {
   }
 }
 
+// Sends text, and returns every line that has arrived or soon does.
+pub fn exchange(connection: Str, text: Str) -> Text {
+  write_bytes(connection, text, 1s).bytes().utf8_lossy().trim_end()
+}
+
 // Posts a pallet of pears that expires this long from now.
 pub fn post(label: Str, cases: Int, shelf_life: Duration) {
   expires = time.format(Moment.from_ms(checkpoint().at) + shelf_life)
   expect ask("bank", "POST {label} {cases} {expires} pears") == "OK"
+}
+
+// Makes a claim for a pantry with this window, and returns when it was granted.
+pub fn granted_at(pantry: Str, request: Str, window: Duration) -> Moment {
+  deadline = ask(pantry, request).words().get(4) else panic("a grant has a deadline")
+  (time.parse(deadline) else panic("a deadline is a time")) - window
+}
+
+// ## Listings
+
+// Logs in, and returns the word at this position in each line of a listing.
+pub fn listed(connection: Str, request: Str, word: Size) -> List<Text> {
+  log_in(connection)
+  lines = exchange(connection, "{request}\n").lines()
+  expect lines.last() == "OK"
+  lines[..lines.size - 1].map(line => line.words().list()[word])
 }
 
 // Returns how many cases LIST shows as available, or none if it doesn't show the pallet.
@@ -75,3 +145,32 @@ pub fn available(label: Str) -> Int? {
   line = try listing.lines().first_where(line => line.starts_with("PALLET {label} "))
   (try line.words().get(3)).to_int()
 }
+
+// ## News
+
+pub fn hear(connection: Str) -> Text { exchange(connection, "") }
+
+// Returns the lines that have arrived, each up to its first time.
+pub fn headlines(connection: Str) -> List<Text> {
+  hear(connection).lines().map(line => copy line.cut_text(" 2027-").0)
+}
+
+// Returns what the bank, ann, bo and cy have heard since the last call.
+pub fn everyones_news() -> List<List<Text>> {
+  tasks.map(["bank/2", "ann/2", "bo/2", "cy/2"], headlines)
+}
+
+// Posts about twice what the network holds for a client, and returns the labels.
+pub fn post_until_idle_clients_stall() -> List<Text> {
+  labels = List.filled_by(250, i => "q{i}")
+  posts = labels.map(label => "POST {label} 5 {far_off} {"x".repeat(500)}")
+  for batch in posts.chunks(25) {
+    expect ask("bank", batch.join("\n")).lines() == List.filled(25, "OK")
+  }
+
+  labels
+}
+
+// ## The clock
+
+pub fn wait_until(moment: Moment) { wait(moment - Moment.from_ms(checkpoint().at)) }

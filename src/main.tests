@@ -8,7 +8,9 @@ import server/scenarios {
   set_disk_fault, start, wait, write_bytes, write_file,
 }
 import ./clients {
-  ask, available, exchange, far_off, hear, log_in, outcome, post, reconnect, with_server,
+  ask, available, everyones_news, exchange, far_off, granted_at, greeting, headlines, hear, listed,
+  log_in, outcome, post, post_until_idle_clients_stall, reconnect, restart_and_reconnect,
+  wait_until, with_everyone, with_notices, with_pallet, with_server,
 }
 
 with scenarios
@@ -16,7 +18,7 @@ with scenarios
 // ## Connections
 
 test "a token says who the client is" {
-  with_server(main, () => {
+  with_server(() => {
     expect ask("one", "LOGIN token-for-bank-0123456789") == "OK bank"
     expect ask("two", "LOGIN token-for-cy-0123456789\r") == "OK pantry cy none"
   })
@@ -39,7 +41,7 @@ test "a pantry can't become another client by logging in again" {
 }
 
 test "a client without a good token is disconnected, and its later lines aren't run" {
-  with_server(main, () => {
+  with_server(() => {
     (greeting, code) =
       each(("LOGIN bank", "bad_token"), ("LOGIN", "login_first"), ("PING", "login_first"))
     reply = write_bytes("stranger", "{greeting}\nPOST p1 40 {far_off} pears\n", 1s)
@@ -57,7 +59,7 @@ test "the server won't start without the bank's token, or with a name that it co
 }
 
 test "only a client that has logged in may stay silent" {
-  with_server(main, () => {
+  with_server(() => {
     _ = write_bytes("stranger", "", 1s)
     wait(1m)
     expect write_bytes("stranger", "", 1s).is_closed()
@@ -67,7 +69,7 @@ test "only a client that has logged in may stay silent" {
 }
 
 test "a line that isn't a command closes the connection, but a bad argument doesn't" {
-  with_server(main, () => {
+  with_server(() => {
     expect ask("bank", "POST p1") == "ERR bad_request write POST label cases expires contents"
     reply = write_bytes("bank", "HELLO\nPOST p1 40 {far_off} pears\n", 1s)
     expect reply.bytes() == "ERR unknown_command there's no such command\n"
@@ -77,7 +79,7 @@ test "a line that isn't a command closes the connection, but a bad argument does
 }
 
 test "a shutdown doesn't wait for an idle client" {
-  with_server(main, () => {
+  with_server(() => {
     since = checkpoint()
     send_sigterm()
     expect since.exit_codes() == [0]
@@ -103,7 +105,7 @@ type Attempts = Int where 0 <= it <= 100
 test "however many connections a client opens at once, it gets 50, and so does every other" (
   attempts: [Attempts; 3],
 ) {
-  with_server(main, () => {
+  with_server(() => {
     clients = ["bank", "ann", "bo"]
     admitted = tasks.map_index(3, i => connect_many(clients[i], "", attempts[i]))
 
@@ -144,7 +146,7 @@ test "however a connection ends, its client can open one more in its place" {
 // ## Posting
 
 test "a label names one pallet, even after a power failure" {
-  with_server(main, () => {
+  with_server(() => {
     expect outcome("bank", "POST p1 40 {far_off} pears") == "OK"
     power_loss()
     start([])
@@ -157,7 +159,7 @@ test "a label names one pallet, even after a power failure" {
 }
 
 test "a repeated post doesn't restock a pallet, reopen it or announce it again" {
-  with_server(main, () => {
+  with_server(() => {
     expires = time.format(Moment.from_ms(checkpoint().at) + 2h)
     expect outcome("bank", "POST p1 10 {expires} pears") == "OK"
     expect ask("ann", "WINDOW 30\nCLAIM k p1 4").lines().all(reply => reply.starts_with("OK"))
@@ -171,13 +173,13 @@ test "a repeated post doesn't restock a pallet, reopen it or announce it again" 
 }
 
 test "food that has expired can't be posted" {
-  with_server(main, () => {
+  with_server(() => {
     expect outcome("bank", "POST p1 40 1960-01-01T00:00:00Z pears") == "expired"
   })
 }
 
 test "a pantry can't post" {
-  with_server(main, () => {
+  with_server(() => {
     expect outcome("ann", "POST p1 40 {far_off} pears") == "forbidden"
   })
 }
@@ -185,7 +187,7 @@ test "a pantry can't post" {
 // ## Listing
 
 test "LIST gives every pallet, in the order of their labels" {
-  with_server(main, () => {
+  with_server(() => {
     expect exchange("ann", "LIST\n") == "OK"
 
     count = each(1, 50, 51, 120)
@@ -203,7 +205,7 @@ test "LIST gives every pallet, in the order of their labels" {
 // ## Travel windows
 
 test "a pantry's latest window is remembered, and is its own" {
-  with_server(main, () => {
+  with_server(() => {
     for minutes in [30, 45] { expect outcome("ann", "WINDOW {minutes}") == "OK" }
     expect outcome("bank", "WINDOW 5") == "forbidden"
     start([])
@@ -213,15 +215,6 @@ test "a pantry's latest window is remembered, and is its own" {
 }
 
 // ## Claiming
-
-// Starts with the pallet p1, which has 10 cases and two hours left. Ann's and Bo's trips take 30m.
-fn with_pallet(scenario: fn()) {
-  with_server(main, () => {
-    post("p1", 10, 2h)
-    for pantry in ["ann", "bo"] { expect outcome(pantry, "WINDOW 30") == "OK" }
-    scenario()
-  })
-}
 
 test "a pantry claims some or all of a pallet, but never part of what it asked for" {
   with_pallet(() => {
@@ -423,17 +416,9 @@ test "an expired pallet and a lapsed claim aren't listed, though a full disk hol
 
 type Sweeps = on_time | slow_disk | full_disk | failing_disk
 
-// Logs in, and returns the word at this position in each line of a listing.
-fn listed(connection: Str, request: Str, word: Size) -> List<Text> {
-  log_in(connection)
-  lines = exchange(connection, "{request}\n").lines()
-  expect lines.last() == "OK"
-  lines[..lines.size - 1].map(line => line.words().list()[word])
-}
-
 // Each group is 30 pallets with a claim on each, so two in a row are more than a batch.
 test "however late the sweeps are, the listings have exactly what hasn't reached its time" {
-  with_server(main, () => {
+  with_server(() => {
     soon = time.format(Moment.from_ms(checkpoint().at) + 1h)
     var still_good = List<Text>()
     for group in 0..3 {
@@ -503,13 +488,8 @@ test "if the clock is set back, a claim and a pallet last until it reaches their
 
 // ## News
 
-// Returns the lines that have arrived, each up to its first time.
-fn headlines(connection: Str) -> List<Text> {
-  hear(connection).lines().map(line => copy line.cut_text(" 2027-").0)
-}
-
 test "pantries hear of a new pallet without asking, and a stranger doesn't" {
-  with_server(main, () => {
+  with_server(() => {
     expect hear("stranger") == ""
     expect outcome("bank", "POST p1 40 {far_off} ripe pears") == "OK"
     for pantry in ["ann", "bo"] {
@@ -588,17 +568,6 @@ test "news doesn't disturb a request that has only partly arrived" {
   })
 }
 
-// Posts about twice what the network holds for a client, and returns the labels.
-fn post_until_idle_clients_stall() -> List<Text> {
-  labels = List.filled_by(250, i => "q{i}")
-  posts = labels.map(label => "POST {label} 5 {far_off} {"x".repeat(500)}")
-  for batch in posts.chunks(25) {
-    expect ask("bank", batch.join("\n")).lines() == List.filled(25, "OK")
-  }
-
-  labels
-}
-
 test "a client that stops reading holds up nobody, and then catches up" {
   with_pallet(() => {
     log_in("cy")
@@ -647,21 +616,6 @@ test "a pantry that logs in and lists while others claim ends up with the right 
 // ## Write-offs
 
 const pears = "2099-01-01T00:00:00.000Z pears"
-
-// Everyone is connected, and the pantries' trips take an hour. Each also has a connection, such as
-// "ann/2", that only listens.
-fn with_everyone(scenario: fn()) {
-  with_server(main, () => {
-    for connection in ["cy", "bank/2", "ann/2", "bo/2", "cy/2"] { log_in(connection) }
-    for pantry in ["ann", "bo", "cy"] { expect outcome(pantry, "WINDOW 60") == "OK" }
-    scenario()
-  })
-}
-
-// Returns what the bank, ann, bo and cy have heard since the last call.
-fn everyones_news() -> List<List<Text>> {
-  tasks.map(["bank/2", "ann/2", "bo/2", "cy/2"], headlines)
-}
 
 // Leaves p1 with 3 of its 20 cases available, and claims for 6, 5 and 4.
 fn write_off_available_cases() {
@@ -848,12 +802,6 @@ test "when pickups race a recall, the notice is for just the cases that were han
 
 // ## Notices
 
-// Opens a new connection, and returns all that its login brings.
-fn greeting(connection: Str) -> List<Text> {
-  login = "LOGIN token-for-{connection.cut('/').0}-0123456789\n"
-  exchange(connection, login).lines().map(line => copy line)
-}
-
 test "a pantry is sent its pending notices at every login, even after a crash" {
   with_everyone(() => {
     recall_pears()
@@ -893,7 +841,7 @@ test "a notice is done once its own pantry acknowledges it, and isn't sent again
 }
 
 test "expired food can be recalled, and a pantry that was away is told when it logs in" {
-  with_server(main, () => {
+  with_server(() => {
     expires = time.format(Moment.from_ms(checkpoint().at) + 90s)
     expect outcome("bank", "POST p2 5 {expires} milk") == "OK"
     for request in ["WINDOW 1", "CLAIM b3 p2 2"] { expect outcome("bo", request) == "OK" }
@@ -946,14 +894,6 @@ test "a pantry that logs in during a recall hears of its notice" {
 // ## Extensions
 
 const plums = "2099-01-01T00:00:00.000Z plums"
-
-// Makes a claim for a pantry with this window, and returns when it was granted.
-fn granted_at(pantry: Str, request: Str, window: Duration) -> Moment {
-  deadline = ask(pantry, request).words().get(4) else panic("a grant has a deadline")
-  (time.parse(deadline) else panic("a deadline is a time")) - window
-}
-
-fn wait_until(moment: Moment) { wait(moment - Moment.from_ms(checkpoint().at)) }
 
 // Goes on from the recall until Ann's claim a4 is held for 90 minutes. Returns when it was granted.
 fn extend_plums() -> Moment {
@@ -1181,19 +1121,6 @@ test "with nothing collected, a repeated recall is confirmed whatever its reason
   })
 }
 
-// Starts with p1 recalled for mold, after Ann and Bo have each collected 4 cases.
-fn with_notices(scenario: fn()) {
-  with_pallet(() => {
-    for pantry in ["ann", "bo"] {
-      expect outcome(pantry, "CLAIM k p1 4") == "OK"
-      expect outcome("bank", "PICKUP {pantry} k") == "OK"
-    }
-
-    expect outcome("bank", "RECALL p1 mold") == "OK"
-    scenario()
-  })
-}
-
 test "when a new reason races a late resend and an acknowledgment, the pantries hear the new one" {
   with_notices(() => {
     for connection in ["bank/2", "ann/2"] { log_in(connection) }
@@ -1241,7 +1168,7 @@ test "just the names that have left with claims are warned of, each with its pen
 ) {
   // Each begins with the one before, so their rows are side by side.
   names: List<Text> = ["a", "a-", "a-a"]
-  with_server(main, () => {
+  with_server(() => {
     _ = restart_with(names)
     reconnect("bank")
     for name in names { log_in(name) }
@@ -1345,12 +1272,6 @@ test "the reason of notices that were saved before there were new reasons is the
 
 // ## Failures
 
-fn restart_and_reconnect() {
-  power_loss()
-  start([])
-  for name in ["bank", "ann", "bo"] { reconnect(name) }
-}
-
 // This runs many times, each with a different fault inside `simulate`: a crash, a power loss, a
 // full disk or a failed sync, at each write and sync in turn.
 test "whatever fails, a confirmed claim is kept, and a resent one gets its cases once" {
@@ -1373,7 +1294,7 @@ test "whatever fails, a confirmed claim is kept, and a resent one gets its cases
 }
 
 test "whatever fails, a confirmed post is kept, and a resent one is offered once" {
-  with_server(main, () => {
+  with_server(() => {
     first = simulate(() => outcome("bank", "POST p1 10 {far_off} pears"))
     restart_and_reconnect()
 
