@@ -12,9 +12,9 @@ pub const far_off = "2999-01-01T00:00:00.000Z"
 
 // ## Starting the server
 
-pub fn tokens_for(names: [Text]) -> Text {
-  names.map(name => "{name}:token-for-{name}-0123456789").join(",")
-}
+fn token(name: Str) -> Text { "token-for-{name}-0123456789" }
+
+pub fn tokens_for(names: [Text]) -> Text { names.map(name => "{name}:{token(name)}").join(",") }
 
 pub const tokens = tokens_for(["bank", "ann", "bo", "cy"])
 
@@ -60,16 +60,15 @@ pub fn with_everyone(scenario: fn()) {
 
 // ## Logging in
 
+// Returns the request that logs in as this connection's client.
+pub fn login(connection: Str) -> Text { "LOGIN {token(connection.cut('/').0)}" }
+
 // Opens a new connection with this name.
-pub fn log_in(connection: Str) {
-  (name, _) = connection.cut('/')
-  expect ask(connection, "LOGIN token-for-{name}-0123456789").starts_with("OK")
-}
+pub fn log_in(connection: Str) { expect outcome(connection, login(connection)) == "OK" }
 
 // Opens a new connection, and returns all that its login brings.
 pub fn greeting(connection: Str) -> List<Text> {
-  login = "LOGIN token-for-{connection.cut('/').0}-0123456789\n"
-  exchange(connection, login).lines().map(line => copy line)
+  exchange(connection, "{login(connection)}\n").lines().map(line => copy line)
 }
 
 pub fn reconnect(connection: Str) {
@@ -77,10 +76,16 @@ pub fn reconnect(connection: Str) {
   log_in(connection)
 }
 
-pub fn restart_and_reconnect() {
-  power_loss()
+// Starts the server again, once it has been killed or has lost power.
+pub fn start_and_reconnect(connections: [Text]) {
   start([])
-  for name in ["bank", "ann", "bo"] { reconnect(name) }
+  for connection in connections { reconnect(connection) }
+}
+
+// Loses whatever wasn't synced, and then reconnects the clients of `with_server`.
+pub fn restart_after_power_loss() {
+  power_loss()
+  start_and_reconnect(["bank", "ann", "bo"])
 }
 
 // ## Requests
@@ -110,6 +115,12 @@ pub fn outcome(connection: Str, request: Str) -> Text {
   }
 }
 
+// Sends requests all at once, and expects each to get OK.
+pub fn run_all(connection: Str, requests: [Text]) {
+  replies = ask(connection, requests.join("\n")).lines()
+  expect replies.size == requests.size and replies.all(reply => reply.starts_with("OK"))
+}
+
 // Sends text, and returns every line that has arrived or soon does.
 pub fn exchange(connection: Str, text: Str) -> Text {
   write_bytes(connection, text, 1s).bytes().utf8_lossy().trim_end()
@@ -117,8 +128,7 @@ pub fn exchange(connection: Str, text: Str) -> Text {
 
 // Posts a pallet of pears that expires this long from now.
 pub fn post(label: Str, cases: Int, shelf_life: Duration) {
-  expires = time.format(Moment.from_ms(checkpoint().at) + shelf_life)
-  expect ask("bank", "POST {label} {cases} {expires} pears") == "OK"
+  expect ask("bank", "POST {label} {cases} {from_now(shelf_life)} pears") == "OK"
 }
 
 // Makes a claim for a pantry with this window, and returns when it was granted.
@@ -150,9 +160,12 @@ pub fn available(label: Str) -> Int? {
 
 pub fn hear(connection: Str) -> Text { exchange(connection, "") }
 
-// Returns the lines that have arrived, each up to its first time.
-pub fn headlines(connection: Str) -> List<Text> {
-  hear(connection).lines().map(line => copy line.cut_text(" 2027-").0)
+// Returns the lines that have arrived, each up to any time that came from the clock.
+pub fn headlines(connection: Str) -> List<Text> { without_times(hear(connection)) }
+
+// Cuts each line at any time that came from the clock, which starts in 2027.
+pub fn without_times(text: Str) -> List<Text> {
+  text.lines().map(line => copy line.cut_text(" 2027-").0)
 }
 
 // Returns what the bank, ann, bo and cy have heard since the last call.
@@ -173,4 +186,9 @@ pub fn post_until_idle_clients_stall() -> List<Text> {
 
 // ## The clock
 
-pub fn wait_until(moment: Moment) { wait(moment - Moment.from_ms(checkpoint().at)) }
+pub fn now() -> Moment { Moment.from_ms(checkpoint().at) }
+
+// Returns a time as the protocol writes it.
+pub fn from_now(delay: Duration) -> Text { time.format(now() + delay) }
+
+pub fn wait_until(moment: Moment) { wait(moment - now()) }

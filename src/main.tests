@@ -4,13 +4,14 @@ import tasks
 import time
 import server/listener
 import server/scenarios {
-  becomes_true, checkpoint, close, kill, move_clock, power_loss, run_command, send_sigterm,
-  set_disk_fault, start, wait, write_bytes, write_file,
+  becomes_true, checkpoint, close, kill, move_clock, run_command, send_sigterm, set_disk_fault,
+  start, wait, write_bytes, write_file,
 }
 import ./clients {
-  ask, available, everyones_news, exchange, far_off, granted_at, greeting, headlines, hear, listed,
-  log_in, outcome, post, post_until_idle_clients_stall, reconnect, restart_and_reconnect,
-  wait_until, with_everyone, with_notices, with_pallet, with_server,
+  ask, available, everyones_news, exchange, far_off, from_now, granted_at, greeting, headlines,
+  hear, listed, log_in, login, now, outcome, post, post_until_idle_clients_stall, reconnect,
+  restart_after_power_loss, run_all, start_and_reconnect, wait_until, with_everyone, with_notices,
+  with_pallet, with_server, without_times,
 }
 
 with scenarios
@@ -19,8 +20,8 @@ with scenarios
 
 test "a token says who the client is" {
   with_server(() => {
-    expect ask("one", "LOGIN token-for-bank-0123456789") == "OK bank"
-    expect ask("two", "LOGIN token-for-cy-0123456789\r") == "OK pantry cy none"
+    expect ask("one", login("bank")) == "OK bank"
+    expect ask("two", "{login("cy")}\r") == "OK pantry cy none"
   })
 }
 
@@ -34,7 +35,7 @@ test "a token can be a phrase" {
 test "a pantry can't become another client by logging in again" {
   with_pallet(() => {
     expect outcome("bo", "CLAIM k p1 4") == "OK"
-    expect outcome("ann", "LOGIN token-for-{each("bank", "bo")}-0123456789") == "bad_request"
+    expect outcome("ann", login(each("bank", "bo"))) == "bad_request"
     expect outcome("ann", "PICKUP bo k") == "forbidden"
     expect outcome("ann", "RELEASE k") == "no_such_claim"
   })
@@ -92,10 +93,7 @@ test "a shutdown doesn't wait for an idle client" {
 
 // Logs in on this many new connections, and returns how many were let in.
 fn connect_many(client: Str, prefix: Str, count: Int) -> Int {
-  replies = tasks.map_index(count, i => {
-    outcome("{client}/{prefix}{i}", "LOGIN token-for-{client}-0123456789")
-  })
-
+  replies = tasks.map_index(count, i => outcome("{client}/{prefix}{i}", login(client)))
   expect replies.all(reply => reply is "OK" | "too_many_connections")
   replies.count(reply => reply == "OK")
 }
@@ -148,9 +146,7 @@ test "however a connection ends, its client can open one more in its place" {
 test "a label names one pallet, even after a power failure" {
   with_server(() => {
     expect outcome("bank", "POST p1 40 {far_off} pears") == "OK"
-    power_loss()
-    start([])
-    reconnect("bank")
+    restart_after_power_loss()
     expect outcome("bank", "POST p1 40 {far_off} pears") == "OK"
     expect outcome("bank", "POST p1 41 {far_off} pears") == "label_reused"
     expect outcome("bank", "POST p1 40 {far_off} plums") == "label_reused"
@@ -160,9 +156,9 @@ test "a label names one pallet, even after a power failure" {
 
 test "a repeated post doesn't restock a pallet, reopen it or announce it again" {
   with_server(() => {
-    expires = time.format(Moment.from_ms(checkpoint().at) + 2h)
+    expires = from_now(2h)
     expect outcome("bank", "POST p1 10 {expires} pears") == "OK"
-    expect ask("ann", "WINDOW 30\nCLAIM k p1 4").lines().all(reply => reply.starts_with("OK"))
+    run_all("ann", ["WINDOW 30", "CLAIM k p1 4"])
     expect outcome("bank", "PICKUP ann k") == "OK"
     wait(each(0s, 2h))
 
@@ -192,10 +188,7 @@ test "LIST gives every pallet, in the order of their labels" {
 
     count = each(1, 50, 51, 120)
     labels = List.filled_by(count, i => "p{i.zero_pad(3)}")
-    _ = ask(
-      "bank",
-      labels.reversed().map(label => "POST {label} 40 {far_off} ripe pears").join("\n"),
-    )
+    run_all("bank", labels.reversed().map(label => "POST {label} 40 {far_off} ripe pears"))
     expected = labels.map(label => "PALLET {label} open 40 40 {far_off} ripe pears\n").join("")
     log_in("cy")
     expect exchange("cy", "LIST\n") == "{expected}OK"
@@ -209,8 +202,8 @@ test "a pantry's latest window is remembered, and is its own" {
     for minutes in [30, 45] { expect outcome("ann", "WINDOW {minutes}") == "OK" }
     expect outcome("bank", "WINDOW 5") == "forbidden"
     start([])
-    expect ask("one", "LOGIN token-for-ann-0123456789") == "OK pantry ann 45"
-    expect ask("two", "LOGIN token-for-bo-0123456789") == "OK pantry bo none"
+    expect greeting("ann/2") == ["OK pantry ann 45"]
+    expect greeting("bo/2") == ["OK pantry bo none"]
   })
 }
 
@@ -257,9 +250,7 @@ test "a claim that's sent again gets the same reply, and no more cases" {
     reconnect("ann")
     expect ask("ann", "CLAIM k p1 4") == first
 
-    power_loss()
-    start([])
-    reconnect("ann")
+    restart_after_power_loss()
     expect outcome("ann", "WINDOW 600") == "OK"
     expect ask("ann", "CLAIM k p1 4") == first
     expect outcome("ann", "CLAIM k p1 5") == "key_reused"
@@ -342,7 +333,7 @@ test "CLAIMS gives a pantry its own held claims, and the bank everyone's" {
     post("big", 500, 2h)
     keys = List.filled_by(70, i => "k{i.zero_pad(2)}")
     for pantry in ["ann", "bo"] {
-      _ = ask(pantry, keys.map(key => "CLAIM {key} big 2").join("\n"))
+      run_all(pantry, keys.map(key => "CLAIM {key} big 2"))
       expect outcome(pantry, "RELEASE k00") == "OK"
       expect outcome("bank", "PICKUP {pantry} k01") == "OK"
     }
@@ -352,8 +343,7 @@ test "CLAIMS gives a pantry its own held claims, and the bank everyone's" {
       .list()
       .flat_map(pantry => keys[2..].map(key => "CLAIM {pantry} {key} held big 2"))
     log_in(viewer)
-    listed = exchange(viewer, "CLAIMS\n").lines().map(line => copy line.cut_text(" 2027-").0)
-    expect listed == expected + ["OK"]
+    expect without_times(exchange(viewer, "CLAIMS\n")) == expected + ["OK"]
   })
 }
 
@@ -377,12 +367,11 @@ test "a claim that nobody picks up goes back on offer when the trip should have 
 
 test "when a pickup races the deadline, the cases are either handed over or put back" {
   with_pallet(() => {
-    granted = ask("ann", "CLAIM k p1 4").words().get(4) else panic("a grant has a deadline")
-    deadline = time.parse(granted) else panic("a deadline is a time")
+    granted = granted_at("ann", "CLAIM k p1 4", window: 30m)
 
     // The request takes a millisecond to arrive.
     (offset, expected) = each((-2ms, "OK"), (-1ms, "lapsed"), (0ms, "lapsed"))
-    wait(deadline + offset - Moment.from_ms(checkpoint().at))
+    wait_until(granted + 30m + offset)
 
     expect outcome("bank", "PICKUP ann k") == expected
     wait(5s)
@@ -419,15 +408,15 @@ type Sweeps = on_time | slow_disk | full_disk | failing_disk
 // Each group is 30 pallets with a claim on each, so two in a row are more than a batch.
 test "however late the sweeps are, the listings have exactly what hasn't reached its time" {
   with_server(() => {
-    soon = time.format(Moment.from_ms(checkpoint().at) + 1h)
+    soon = from_now(1h)
     var still_good = List<Text>()
     for group in 0..3 {
       overdue = group == 1 or each(false, true)
       labels = List.filled_by(30, i => "p{group}-{i.zero_pad(2)}")
       expires = if overdue { soon } else { far_off }
-      _ = ask("bank", labels.map(label => "POST {label} 5 {expires} pears").join("\n"))
+      run_all("bank", labels.map(label => "POST {label} 5 {expires} pears"))
       expect outcome("ann", "WINDOW {if overdue { 30 } else { 180 }}") == "OK"
-      _ = ask("ann", labels.map(label => "CLAIM {label} {label} 1").join("\n"))
+      run_all("ann", labels.map(label => "CLAIM {label} {label} 1"))
       if not overdue { still_good.append(labels) }
     }
 
@@ -459,7 +448,7 @@ test "setting the clock back doesn't revive a pallet or a claim" {
 test "setting the clock back before the sweep reaches a claim doesn't let expired food out" {
   with_pallet(() => {
     post("big", 40, 2h)
-    _ = ask("ann", List.filled_by(40, i => "CLAIM k{i} big 1").join("\n"))
+    run_all("ann", List.filled_by(40, i => "CLAIM k{i} big 1"))
     set_disk_fault(:slow(2s))
     move_clock(2h)
     expect becomes_true(1m, () => hear("bo").contains("PALLET big expired "))
@@ -467,8 +456,7 @@ test "setting the clock back before the sweep reaches a claim doesn't let expire
     set_disk_fault(:ok)
     wait(5s)
 
-    log_in("ann/2")
-    key = exchange("ann/2", "CLAIMS\n").words().get(2) else panic("a claim is still held")
+    key = listed("ann/2", "CLAIMS", word: 2).first() else panic("a claim is still held")
     expect outcome("bank", "PICKUP ann {key}") == "expired"
   })
 }
@@ -539,8 +527,7 @@ test "a pantry can't tell who claimed the cases, under what key and window, or i
       "CLAIMS", "LIST", "RELEASE k", "EXTEND k 60", "PICKUP ann k", "CLAIM k p1 7", "CLAIM k p1 1",
       "CLAIMS",
     ]
-    heard = exchange("bo", "{requests.join("\n")}\n").lines()
-    expect heard.map(line => copy line.cut_text(" 2027-").0) == [
+    expect without_times(exchange("bo", "{requests.join("\n")}\n")) == [
       "PALLET p1 open 6 10",
       "OK",
       "PALLET p1 open 6 10",
@@ -555,7 +542,7 @@ test "a pantry can't tell who claimed the cases, under what key and window, or i
       "CLAIM bo k held p1 1",
       "OK",
     ]
-    expect ask("bo/2", "LOGIN token-for-bo-0123456789") == "OK pantry bo 30"
+    expect greeting("bo/2") == ["OK pantry bo 30"]
   })
 }
 
@@ -584,9 +571,7 @@ test "a pantry that's several batches behind hears of each of its claims, and of
     log_in("ann/2")
     _ = post_until_idle_clients_stall()
     keys = List.filled_by(120, i => "q{i}")
-    for pantry in ["ann", "bo"] {
-      _ = ask(pantry, keys.map(key => "CLAIM {key} {key} 1").join("\n"))
-    }
+    for pantry in ["ann", "bo"] { run_all(pantry, keys.map(key => "CLAIM {key} {key} 1")) }
 
     expect outcome("ann", "RELEASE q0") == "OK"
 
@@ -602,7 +587,7 @@ test "a pantry that logs in and lists while others claim ends up with the right 
       only: [],
       () => tasks.all(
         () => tasks.map(["ann", "bo"], pantry => outcome(pantry, "CLAIM k p1 4")),
-        () => exchange("cy", "LOGIN token-for-cy-0123456789\nLIST\n"),
+        () => exchange("cy", "{login("cy")}\nLIST\n"),
       ),
     )
 
@@ -769,7 +754,7 @@ test "when pickups race a recall, the notice is for just the cases that were han
   with_everyone(() => {
     keys = List.filled_by(200, i => "k{i}")
     expect outcome("bank", "POST p3 200 {pears}") == "OK"
-    _ = ask("cy", keys.map(key => "CLAIM {key} p3 1").join("\n"))
+    run_all("cy", keys.map(key => "CLAIM {key} p3 1"))
     log_in("bank/3")
     _ = everyones_news()
 
@@ -842,7 +827,7 @@ test "a notice is done once its own pantry acknowledges it, and isn't sent again
 
 test "expired food can be recalled, and a pantry that was away is told when it logs in" {
   with_server(() => {
-    expires = time.format(Moment.from_ms(checkpoint().at) + 90s)
+    expires = from_now(90s)
     expect outcome("bank", "POST p2 5 {expires} milk") == "OK"
     for request in ["WINDOW 1", "CLAIM b3 p2 2"] { expect outcome("bo", request) == "OK" }
     expect outcome("bank", "PICKUP bo b3") == "OK"
@@ -860,13 +845,13 @@ test "notices are listed by pantry and then label, each after its pallet, howeve
   with_pallet(() => {
     labels = List.filled_by(60, i => "r{i.zero_pad(2)}")
     backward = labels.reversed()
-    _ = ask("bank", backward.map(label => "POST {label} 5 {pears}").join("\n"))
+    run_all("bank", backward.map(label => "POST {label} 5 {pears}"))
     for pantry in ["bo", "ann"] {
-      _ = ask(pantry, backward.map(label => "CLAIM {label} {label} 2").join("\n"))
-      _ = ask("bank", backward.map(label => "PICKUP {pantry} {label}").join("\n"))
+      run_all(pantry, backward.map(label => "CLAIM {label} {label} 2"))
+      run_all("bank", backward.map(label => "PICKUP {pantry} {label}"))
     }
 
-    _ = ask("bank", backward.map(label => "RECALL {label} mold").join("\n"))
+    run_all("bank", backward.map(label => "RECALL {label} mold"))
 
     (viewer, pantries) = each(("ann/2", "ann"), ("bo/2", "bo"), ("bank/2", "ann bo"), ("cy", ""))
     expected = pantries.words().list().flat_map(pantry => labels.flat_map(label => {
@@ -953,10 +938,7 @@ fn collect_plums_late() {
   granted = granted_at("bo", "CLAIM b4 p4 2", window: 1m)
   for request in ["CLAIM b5 p4 1", "EXTEND b4 3"] { expect outcome("bo", request) == "OK" }
   kill()
-  start([])
-  for client in ["bank", "ann", "bo", "cy"] {
-    for connection in [client, "{client}/2"] { reconnect(connection) }
-  }
+  start_and_reconnect(["bank", "ann", "bo", "cy", "bank/2", "ann/2", "bo/2", "cy/2"])
 
   wait_until(granted + 90s)
   expect outcome("bo", "EXTEND b5 3") == "lapsed"
@@ -1097,8 +1079,7 @@ test "a resent recall changes no notice, even after a crash, and a replaced reas
     warn_of_listeria()
     expect outcome("ann", "ACK p5") == "OK"
     kill()
-    start([])
-    for connection in ["bank", "bank/2", "ann/2", "bo/2", "cy/2"] { reconnect(connection) }
+    start_and_reconnect(["bank", "bank/2", "ann/2", "bo/2", "cy/2"])
 
     expect outcome("bank", "RECALL p5 listeria") == "OK"
     expect outcome("bank", "RECALL p5 {each("torn boxes", "torn   boxes ")}") == "superseded"
@@ -1208,7 +1189,7 @@ fn with_saved_data(files: [(Str, [u8])], scenario: fn()) {
   scenarios.run(main, autostart: false, settings: settings, () => {
     for (name, bytes) in files { write_file("data/{name}", bytes) }
     saved = time.parse("2027-01-06T12:00:00Z") else panic("that's a time")
-    move_clock(saved - Moment.from_ms(checkpoint().at))
+    move_clock(saved - now())
     start([])
     log_in("bank")
     scenario()
@@ -1244,7 +1225,7 @@ test "claims that were saved before there were extensions can be extended, and k
     expect outcome("bo", "EXTEND b2 660") == "cancelled"
     expect outcome("ann", "CLAIM a3 p1 5") == "OK"
     expect outcome("ann", "EXTEND a2 660") == "OK"
-    restart_and_reconnect()
+    restart_after_power_loss()
 
     for i, (cases, left) in [(5, "a2 b1 c1"), (2, "a2 c1"), (3, "c1")] {
       expect outcome("bank", "WRITEOFF next-{i} p1 {cases}") == "OK"
@@ -1279,7 +1260,7 @@ test "whatever fails, a confirmed claim is kept, and a resent one gets its cases
     // The goodbye for a shutdown or a panic may follow the reply, and isn't part of it.
     heard = simulate(() => ask("ann", "CLAIM k p1 4"))
     first = heard.trim_suffix("\nBYE shutdown").trim_suffix("\nBYE failed")
-    restart_and_reconnect()
+    restart_after_power_loss()
 
     left = available("p1")
     if first.starts_with("OK") { expect left == 6 }
@@ -1296,7 +1277,7 @@ test "whatever fails, a confirmed claim is kept, and a resent one gets its cases
 test "whatever fails, a confirmed post is kept, and a resent one is offered once" {
   with_server(() => {
     first = simulate(() => outcome("bank", "POST p1 10 {far_off} pears"))
-    restart_and_reconnect()
+    restart_after_power_loss()
 
     if first == "OK" { expect available("p1") == 10 }
     if first == "try_later" { expect available("p1") is none }
@@ -1309,7 +1290,7 @@ test "whatever fails, a confirmed extension is kept, and a resent one adds no mo
   with_pallet(() => {
     granted = granted_at("ann", "CLAIM k p1 4", window: 30m)
     first = simulate(() => outcome("ann", "EXTEND k 60"))
-    restart_and_reconnect()
+    restart_after_power_loss()
 
     original = "OK k p1 4 {time.format(granted + 30m)}"
     extended = "OK k p1 4 {time.format(granted + 60m)}"
@@ -1328,7 +1309,7 @@ test "whatever fails, a resent release puts its cases back once" {
   with_pallet(() => {
     for pantry in ["ann", "bo"] { expect outcome(pantry, "CLAIM k p1 4") == "OK" }
     first = simulate(() => outcome("ann", "RELEASE k"))
-    restart_and_reconnect()
+    restart_after_power_loss()
 
     second = outcome("ann", "RELEASE k")
     expect second == "released" or (second == "OK" and first != "OK")
@@ -1340,7 +1321,7 @@ test "whatever fails, a claim is handed over once, and its cases don't go back o
   with_pallet(() => {
     expect outcome("ann", "CLAIM k p1 4") == "OK"
     first = simulate(() => outcome("bank", "PICKUP ann k"))
-    restart_and_reconnect()
+    restart_after_power_loss()
 
     second = outcome("bank", "PICKUP ann k")
     if first == "OK" { expect second == "collected" }
@@ -1357,7 +1338,7 @@ test "whatever fails, a write-off is whole or absent, and a resent one is taken 
   with_pallet(() => {
     expect outcome("ann", "CLAIM k p1 4") == "OK"
     first = simulate(() => outcome("bank", "WRITEOFF w p1 7"))
-    restart_and_reconnect()
+    restart_after_power_loss()
 
     found = (outcome("ann", "CLAIM k p1 4"), available("p1") else panic("p1 is listed"))
     if first == "OK" { expect found is ("cancelled", 3) }
@@ -1374,7 +1355,7 @@ test "whatever fails, a recall is whole or absent, and a confirmed one is kept w
     for pantry in ["ann", "bo"] { expect outcome(pantry, "CLAIM k p1 4") == "OK" }
     expect outcome("bank", "PICKUP ann k") == "OK"
     first = simulate(() => outcome("bank", "RECALL p1 mold"))
-    restart_and_reconnect()
+    restart_after_power_loss()
 
     notice = "NOTICE ann p1 pending 4 mold"
     found = (available("p1") is none, outcome("bo", "CLAIM k p1 4"), greeting("ann/2").has(notice))
@@ -1391,7 +1372,7 @@ test "whatever fails, a new reason reaches every notice or none, and a confirmed
   with_notices(() => {
     expect outcome("ann", "ACK p1") == "OK"
     first = simulate(() => outcome("bank", "RECALL p1 glass"))
-    restart_and_reconnect()
+    restart_after_power_loss()
 
     found = (greeting("ann/2").last() else "", greeting("bo/2").last() else "")
     is_new = found is ("NOTICE ann p1 pending 4 glass", "NOTICE bo p1 pending 4 glass")
@@ -1407,7 +1388,7 @@ test "whatever fails, a notice stays pending until its acknowledgment is saved" 
     expect outcome("ann", "CLAIM k p1 4") == "OK"
     for request in ["PICKUP ann k", "RECALL p1 mold"] { expect outcome("bank", request) == "OK" }
     first = simulate(() => outcome("ann", "ACK p1"))
-    restart_and_reconnect()
+    restart_after_power_loss()
 
     is_pending = greeting("ann/2").has("NOTICE ann p1 pending 4 mold")
     if first == "OK" { expect not is_pending }
