@@ -38,11 +38,7 @@ pub fn with_pallet(scenario: fn()) {
 // Starts with p1 recalled for mold, after Ann and Bo have each collected 4 cases.
 pub fn with_notices(scenario: fn()) {
   with_pallet(() => {
-    for pantry in ["ann", "bo"] {
-      expect outcome(pantry, "CLAIM k p1 4") == "OK"
-      expect outcome("bank", "PICKUP {pantry} k") == "OK"
-    }
-
+    for pantry in ["ann", "bo"] { collect(pantry, "k", "p1", 4) }
     expect outcome("bank", "RECALL p1 mold") == "OK"
     scenario()
   })
@@ -131,6 +127,12 @@ pub fn post(label: Str, cases: Int, shelf_life: Duration) {
   expect ask("bank", "POST {label} {cases} {from_now(shelf_life)} pears") == "OK"
 }
 
+// The pantry claims these cases, and the bank hands them over.
+pub fn collect(pantry: Str, key: Str, label: Str, cases: Int) {
+  expect outcome(pantry, "CLAIM {key} {label} {cases}") == "OK"
+  expect outcome("bank", "PICKUP {pantry} {key}") == "OK"
+}
+
 // Makes a claim for a pantry with this window, and returns when it was granted.
 pub fn granted_at(pantry: Str, request: Str, window: Duration) -> Moment {
   deadline = ask(pantry, request).words().get(4) else panic("a grant has a deadline")
@@ -172,6 +174,8 @@ pub fn without_times(text: Str) -> List<Text> {
 pub fn everyones_news() -> List<List<Text>> {
   tasks.map(["bank/2", "ann/2", "bo/2", "cy/2"], headlines)
 }
+
+pub fn expect_no_news() { expect everyones_news() == [[], [], [], []] }
 
 // Posts about twice what the network holds for a client, and returns the labels.
 pub fn post_until_idle_clients_stall() -> List<Text> {

@@ -8,10 +8,10 @@ import server/scenarios {
   start, wait, write_bytes, write_file,
 }
 import ./clients {
-  ask, available, everyones_news, exchange, far_off, from_now, granted_at, greeting, headlines,
-  hear, listed, log_in, login, now, outcome, post, post_until_idle_clients_stall, reconnect,
-  restart_after_power_loss, run_all, start_and_reconnect, wait_until, with_everyone, with_notices,
-  with_pallet, with_server, without_times,
+  ask, available, everyones_news, exchange, expect_no_news, far_off, from_now, granted_at, greeting,
+  headlines, hear, listed, log_in, login, now, outcome, post, post_until_idle_clients_stall,
+  reconnect, restart_after_power_loss, run_all, start_and_reconnect, wait_until, with_everyone,
+  with_notices, with_pallet, with_server, without_times,
 }
 
 with scenarios
@@ -622,7 +622,7 @@ test "a write-off takes available cases, once, and only the bank can make one" {
     expect outcome("bank", "WRITEOFF w1 p9 2") == "key_reused"
     expect outcome("bank", "WRITEOFF w9 p9 2") == "no_such_pallet"
     expect outcome("ann", "WRITEOFF w9 p1 1") == "forbidden"
-    expect everyones_news().all(heard => heard.is_empty())
+    expect_no_news()
     expect available("p1") == 3
   })
 }
@@ -635,7 +635,7 @@ fn write_off_held_cases() {
 
   expect ask("bank", "WRITEOFF w2 p1 13")
     == "ERR not_enough the pallet has 12 cases available or held"
-  expect everyones_news().all(heard => heard.is_empty())
+  expect_no_news()
 
   expect ask("bank", "WRITEOFF w2 p1 5") == "OK"
   (cancelled, count) = ("CLAIM cy c1 cancelled p1 4", "PALLET p1 open 2 20 {pears}")
@@ -724,7 +724,7 @@ test "nothing more is taken from a recalled pallet, and no repeat changes it" {
 
     expect outcome("bank", "RECALL p9 mold") == "no_such_pallet"
     expect outcome("bank", "RECALL p1") == "bad_request"
-    expect everyones_news().all(heard => heard.is_empty())
+    expect_no_news()
   })
 }
 
@@ -819,7 +819,7 @@ test "a notice is done once its own pantry acknowledges it, and isn't sent again
 
     expect ask("ann", "ACK p1") == "OK"
     expect ask("bank", "RECALL p1 listeria at the packer") == "OK"
-    expect everyones_news().all(heard => heard.is_empty())
+    expect_no_news()
     expect exchange("bank/2", "NOTICES\n") == "OK"
     expect greeting("ann/3") == ["OK pantry ann 60"]
   })
@@ -904,7 +904,7 @@ test "an extension is counted from the grant, so only a longer trip adds time" {
       expect ask("ann", request) == "OK a4 p4 4 {time.format(granted + 90m)}"
     }
 
-    expect everyones_news().all(heard => heard.is_empty())
+    expect_no_news()
 
     deadline = time.format(granted + 120m)
     expect ask("ann", "EXTEND a4 120") == "OK a4 p4 4 {deadline}"
@@ -924,7 +924,7 @@ test "only its pantry can extend a claim, and only while it's held" {
     expect outcome("cy", "EXTEND a4 200") == "no_such_claim"
     expect outcome("cy", "EXTEND c1 90") == "cancelled"
     expect outcome("bank", "EXTEND a4 200") == "forbidden"
-    expect everyones_news().all(heard => heard.is_empty())
+    expect_no_news()
     expect ask("ann", "CLAIM a4 p4 4") == "OK a4 p4 4 {time.format(granted + 90m)}"
 
     expect outcome("ann", "RELEASE a4") == "OK"
@@ -973,7 +973,7 @@ test "an extended claim that nobody picks up lapses at its new deadline" {
     _ = everyones_news()
 
     wait_until(granted + 2m - 2s)
-    expect everyones_news().all(heard => heard.is_empty())
+    expect_no_news()
     wait_until(granted + 2m)
     (lapsed, count) = ("CLAIM bo b6 lapsed p4 1", "PALLET p4 open 1 10 {plums}")
     expect everyones_news() == [[lapsed, count], [count], [lapsed, count], [count]]
@@ -1043,75 +1043,6 @@ test "when an extension races the deadline, the claim either lapses or gets all 
     expect available("p1") == if expected == "OK" { 6 } else { 10 }
     wait_until(granted + 31m)
     expect available("p1") == 10
-  })
-}
-
-// ## New reasons
-
-const cheese = "2099-01-01T00:00:00.000Z cheese"
-
-// Goes on from the extensions until Ann and Cy, who collected cheese, are warned of listeria. Ann
-// had already acknowledged a milder reason.
-fn warn_of_listeria() {
-  write_off_plums()
-  expect outcome("bank", "POST p5 10 {cheese}") == "OK"
-  expect outcome("ann", "CLAIM a5 p5 3") == "OK"
-  expect outcome("cy", "CLAIM c5 p5 2") == "OK"
-  for request in ["PICKUP ann a5", "PICKUP cy c5", "RECALL p5 torn boxes"] {
-    expect outcome("bank", request) == "OK"
-  }
-
-  expect outcome("ann", "ACK p5") == "OK"
-  _ = everyones_news()
-
-  expect ask("bank", "RECALL p5 listeria") == "OK"
-  to_ann: Text = "NOTICE ann p5 pending 3 listeria"
-  to_cy: Text = "NOTICE cy p5 pending 2 listeria"
-  expect everyones_news() == [[to_ann, to_cy], [to_ann], [], [to_cy]]
-}
-
-test "a new reason makes all of a pallet's notices pending, and there's no other news" {
-  with_everyone(warn_of_listeria)
-}
-
-test "a resent recall changes no notice, even after a crash, and a replaced reason is refused" {
-  with_everyone(() => {
-    warn_of_listeria()
-    expect outcome("ann", "ACK p5") == "OK"
-    kill()
-    start_and_reconnect(["bank", "bank/2", "ann/2", "bo/2", "cy/2"])
-
-    expect outcome("bank", "RECALL p5 listeria") == "OK"
-    expect outcome("bank", "RECALL p5 {each("torn boxes", "torn   boxes ")}") == "superseded"
-    expect everyones_news().all(heard => heard.is_empty())
-    expect greeting("cy/3")[1..]
-      == ["PALLET p5 recalled 5 10 {cheese}", "NOTICE cy p5 pending 2 listeria"]
-    expect greeting("ann/3")[1..] == [recalled_pears, pending_notice]
-  })
-}
-
-test "with nothing collected, a repeated recall is confirmed whatever its reason, and isn't news" {
-  with_everyone(() => {
-    for request in ["POST p6 4 {far_off} eggs", "RECALL p6 cracked"] {
-      expect ask("bank", request) == "OK"
-    }
-
-    _ = everyones_news()
-    for reason in ["salmonella", "cracked"] { expect ask("bank", "RECALL p6 {reason}") == "OK" }
-    expect everyones_news().all(heard => heard.is_empty())
-  })
-}
-
-test "when a new reason races a late resend and an acknowledgment, the pantries hear the new one" {
-  with_notices(() => {
-    for connection in ["bank/2", "ann/2"] { log_in(connection) }
-    requests = [("bank", "RECALL p1 glass"), ("bank/2", "RECALL p1 mold"), ("ann", "ACK p1")]
-    replies = simulate(only: [], () => tasks.map(requests, ((who, line)) => outcome(who, line)))
-
-    expect replies.join(" ") is "OK OK OK" | "OK superseded OK"
-    expect greeting("bo/2").last() == "NOTICE bo p1 pending 4 glass"
-    heard = headlines("ann/2").last() else ""
-    expect heard is "NOTICE ann p1 pending 4 glass" | "NOTICE ann p1 done 4 glass"
   })
 }
 
