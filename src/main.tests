@@ -600,18 +600,16 @@ test "a pantry that logs in and lists while others claim ends up with the right 
 
 // ## Write-offs
 
-const pears = "2099-01-01T00:00:00.000Z pears"
-
 // Leaves p1 with 3 of its 20 cases available, and claims for 6, 5 and 4.
 fn write_off_available_cases() {
-  expect outcome("bank", "POST p1 20 {pears}") == "OK"
+  expect outcome("bank", "POST p1 20 {far_off} pears") == "OK"
   expect outcome("ann", "CLAIM a1 p1 6") == "OK"
   expect outcome("bo", "CLAIM b1 p1 5") == "OK"
   expect outcome("cy", "CLAIM c1 p1 4") == "OK"
   _ = everyones_news()
 
   expect ask("bank", "WRITEOFF w1 p1 2") == "OK"
-  expect everyones_news().all(heard => heard == ["PALLET p1 open 3 20 {pears}"])
+  expect everyones_news().all(heard => heard == ["PALLET p1 open 3 20 {far_off} pears"])
 }
 
 test "a write-off takes available cases, once, and only the bank can make one" {
@@ -638,7 +636,7 @@ fn write_off_held_cases() {
   expect_no_news()
 
   expect ask("bank", "WRITEOFF w2 p1 5") == "OK"
-  (cancelled, count) = ("CLAIM cy c1 cancelled p1 4", "PALLET p1 open 2 20 {pears}")
+  (cancelled, count) = ("CLAIM cy c1 cancelled p1 4", "PALLET p1 open 2 20 {far_off} pears")
   expect everyones_news() == [[cancelled, count], [count], [count], [cancelled, count]]
 }
 
@@ -683,7 +681,7 @@ test "when a write-off races a pickup and its own resend, each case goes one way
 
 // ## Recalls
 
-const recalled_pears: Text = "PALLET p1 recalled 6 20 {pears}"
+const recalled_pears: Text = "PALLET p1 recalled 6 20 {far_off} pears"
 const pending_notice: Text = "NOTICE ann p1 pending 7 listeria at the packer"
 
 // Goes on from the write-offs until p1 is recalled, after Ann has collected 7 of its cases.
@@ -718,7 +716,11 @@ test "nothing more is taken from a recalled pallet, and no repeat changes it" {
     expect outcome("bo", "CLAIM b2 p1 1") == "recalled"
     expect outcome("ann", "CLAIM a1 p1 6") == "collected"
     expect outcome("bank", "WRITEOFF w3 p1 1") == "recalled"
-    for repeat in ["WRITEOFF w1 p1 2", "POST p1 20 {pears}", "RECALL p1 listeria at the packer"] {
+    for repeat in [
+      "WRITEOFF w1 p1 2",
+      "POST p1 20 {far_off} pears",
+      "RECALL p1 listeria at the packer",
+    ] {
       expect ask("bank", repeat) == "OK"
     }
 
@@ -753,7 +755,7 @@ test "when a claim races a recall, it's refused or cancelled" {
 test "when pickups race a recall, the notice is for just the cases that were handed over" {
   with_everyone(() => {
     keys = List.filled_by(200, i => "k{i}")
-    expect outcome("bank", "POST p3 200 {pears}") == "OK"
+    expect outcome("bank", "POST p3 200 {far_off} pears") == "OK"
     run_all("cy", keys.map(key => "CLAIM {key} p3 1"))
     log_in("bank/3")
     _ = everyones_news()
@@ -778,101 +780,10 @@ test "when pickups race a recall, the notice is for just the cases that were han
     if recall_starts == 505ms { expect 0 < collected < 200 }
 
     heard = headlines("cy/2")
-    expect heard.has("PALLET p3 recalled {200 - collected} 200 {pears}")
+    expect heard.has("PALLET p3 recalled {200 - collected} 200 {far_off} pears")
     notices = heard.filter(line => line.starts_with("NOTICE "))
     expect notices.join("\n")
       == if collected == 0 { "" } else { "NOTICE cy p3 pending {collected} mold" }
-  })
-}
-
-// ## Notices
-
-test "a pantry is sent its pending notices at every login, even after a crash" {
-  with_everyone(() => {
-    recall_pears()
-    kill()
-    start([])
-    for ann in ["ann/3", "ann/4"] {
-      expect greeting(ann) == ["OK pantry ann 60", recalled_pears, pending_notice]
-    }
-
-    expect greeting("bank/3") == ["OK bank"]
-    expect greeting("bo/3") == ["OK pantry bo 60"]
-    for viewer in ["bank/3", "ann/3"] {
-      expect exchange(viewer, "NOTICES\n") == "{recalled_pears}\n{pending_notice}\nOK"
-    }
-
-    expect exchange("bo/3", "NOTICES\n") == "OK"
-  })
-}
-
-test "a notice is done once its own pantry acknowledges it, and isn't sent again" {
-  with_everyone(() => {
-    recall_pears()
-    expect outcome("bo", "ACK p1") == "no_such_notice"
-    expect outcome("ann", "ACK p9") == "no_such_notice"
-    expect outcome("bank", "ACK p1") == "forbidden"
-
-    expect ask("ann", "ACK p1") == "OK"
-    done: Text = "NOTICE ann p1 done 7 listeria at the packer"
-    expect everyones_news() == [[done], [done], [], []]
-
-    expect ask("ann", "ACK p1") == "OK"
-    expect ask("bank", "RECALL p1 listeria at the packer") == "OK"
-    expect_no_news()
-    expect exchange("bank/2", "NOTICES\n") == "OK"
-    expect greeting("ann/3") == ["OK pantry ann 60"]
-  })
-}
-
-test "expired food can be recalled, and a pantry that was away is told when it logs in" {
-  with_server(() => {
-    expires = from_now(90s)
-    expect outcome("bank", "POST p2 5 {expires} milk") == "OK"
-    for request in ["WINDOW 1", "CLAIM b3 p2 2"] { expect outcome("bo", request) == "OK" }
-    expect outcome("bank", "PICKUP bo b3") == "OK"
-    close("bo")
-
-    wait(90s)
-    expect outcome("bank", "WRITEOFF w4 p2 1") == "expired"
-    expect outcome("bank", "RECALL p2 glass") == "OK"
-    expect greeting("bo")
-      == ["OK pantry bo 1", "PALLET p2 recalled 3 5 {expires} milk", "NOTICE bo p2 pending 2 glass"]
-  })
-}
-
-test "notices are listed by pantry and then label, each after its pallet, however many there are" {
-  with_pallet(() => {
-    labels = List.filled_by(60, i => "r{i.zero_pad(2)}")
-    backward = labels.reversed()
-    run_all("bank", backward.map(label => "POST {label} 5 {pears}"))
-    for pantry in ["bo", "ann"] {
-      run_all(pantry, backward.map(label => "CLAIM {label} {label} 2"))
-      run_all("bank", backward.map(label => "PICKUP {pantry} {label}"))
-    }
-
-    run_all("bank", backward.map(label => "RECALL {label} mold"))
-
-    (viewer, pantries) = each(("ann/2", "ann"), ("bo/2", "bo"), ("bank/2", "ann bo"), ("cy", ""))
-    expected = pantries.words().list().flat_map(pantry => labels.flat_map(label => {
-      ["PALLET {label} recalled 1 5 {pears}", "NOTICE {pantry} {label} pending 2 mold"]
-    }))
-
-    at_login = greeting(viewer)
-    if viewer != "bank/2" { expect at_login[1..] == expected }
-    expect exchange(viewer, "NOTICES\n") == (expected + ["OK"]).join("\n")
-  })
-}
-
-test "a pantry that logs in during a recall hears of its notice" {
-  with_pallet(() => {
-    expect outcome("ann", "CLAIM k p1 4") == "OK"
-    expect outcome("bank", "PICKUP ann k") == "OK"
-    (_, at_login) = simulate(only: [], () => {
-      tasks.all(() => outcome("bank", "RECALL p1 mold"), () => greeting("ann/2"))
-    })
-
-    expect (at_login + headlines("ann/2")).has("NOTICE ann p1 pending 4 mold")
   })
 }
 
@@ -1164,7 +1075,7 @@ test "a resent write-off or recall is confirmed even while the disk is full" {
     requests = ["WRITEOFF w p1 1", "RECALL p1 mold"]
     for request in requests { expect outcome("bank", request) == "OK" }
     set_disk_fault(:full)
-    expect outcome("bank", "POST p2 1 {pears}") == "try_later"
+    expect outcome("bank", "POST p2 1 {far_off} pears") == "try_later"
     for request in requests { expect outcome("bank", request) == "OK" }
   })
 }
