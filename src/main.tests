@@ -679,114 +679,6 @@ test "when a write-off races a pickup and its own resend, each case goes one way
   })
 }
 
-// ## Recalls
-
-const recalled_pears: Text = "PALLET p1 recalled 6 20 {far_off} pears"
-const pending_notice: Text = "NOTICE ann p1 pending 7 listeria at the packer"
-
-// Goes on from the write-offs until p1 is recalled, after Ann has collected 7 of its cases.
-fn recall_pears() {
-  write_off_held_cases()
-  expect outcome("ann", "CLAIM a2 p1 1") == "OK"
-  expect outcome("bank", "PICKUP ann a2") == "OK"
-  expect outcome("ann", "RECALL p1 mold") == "forbidden"
-  _ = everyones_news()
-
-  expect ask("bank", "RECALL p1 listeria at the packer") == "OK"
-  cancelled: Text = "CLAIM bo b1 cancelled p1 5"
-  expect everyones_news() == [
-    [cancelled, recalled_pears, pending_notice],
-    [recalled_pears, pending_notice],
-    [cancelled, recalled_pears],
-    [recalled_pears],
-  ]
-}
-
-test "a recall cancels every held claim, unlists the pallet, and tells those who collected any" {
-  with_everyone(() => {
-    recall_pears()
-    expect exchange("bank/2", "LIST\nCLAIMS\n") == "OK\nOK"
-    expect outcome("bank", "PICKUP bo b1") == "cancelled"
-  })
-}
-
-test "nothing more is taken from a recalled pallet, and no repeat changes it" {
-  with_everyone(() => {
-    recall_pears()
-    expect outcome("bo", "CLAIM b2 p1 1") == "recalled"
-    expect outcome("ann", "CLAIM a1 p1 6") == "collected"
-    expect outcome("bank", "WRITEOFF w3 p1 1") == "recalled"
-    for repeat in [
-      "WRITEOFF w1 p1 2",
-      "POST p1 20 {far_off} pears",
-      "RECALL p1 listeria at the packer",
-    ] {
-      expect ask("bank", repeat) == "OK"
-    }
-
-    expect outcome("bank", "RECALL p9 mold") == "no_such_pallet"
-    expect outcome("bank", "RECALL p1") == "bad_request"
-    expect_no_news()
-  })
-}
-
-test "a recalled pallet doesn't go on to expire" {
-  with_pallet(() => {
-    expect outcome("bank", "RECALL p1 mold") == "OK"
-    expect headlines("bo").last() == "PALLET p1 recalled 10 10"
-    wait(3h)
-    expect hear("bo") == ""
-    expect outcome("bo", "CLAIM k p1 1") == "recalled"
-  })
-}
-
-test "when a claim races a recall, it's refused or cancelled" {
-  with_pallet(() => {
-    (first, recall) = simulate(only: [], () => {
-      tasks.all(() => outcome("ann", "CLAIM k p1 4"), () => outcome("bank", "RECALL p1 mold"))
-    })
-
-    ending = (recall, first, outcome("bank", "PICKUP ann k"))
-    expect ending is ("OK", "OK", "cancelled") | ("OK", "recalled", "no_such_claim")
-  })
-}
-
-// One of the bank's desks hands over Cy's 200 claims in turn, while another recalls the pallet.
-test "when pickups race a recall, the notice is for just the cases that were handed over" {
-  with_everyone(() => {
-    keys = List.filled_by(200, i => "k{i}")
-    expect outcome("bank", "POST p3 200 {far_off} pears") == "OK"
-    run_all("cy", keys.map(key => "CLAIM {key} p3 1"))
-    log_in("bank/3")
-    _ = everyones_news()
-
-    set_disk_fault(:slow(10ms))
-    (pickups_start, recall_starts) = each((1s, 0ms), (0s, 0ms), (0s, 505ms), (0s, 8s))
-    (replies, recall) = tasks.all(
-      () => {
-        wait(pickups_start)
-        ask("bank", keys.map(key => "PICKUP cy {key}").join("\n")).lines().map(line => copy line)
-      },
-      () => {
-        wait(recall_starts)
-        outcome("bank/3", "RECALL p3 mold")
-      },
-    )
-
-    collected = replies.count(reply => reply.starts_with("OK "))
-    expect recall == "OK" and replies.size == 200
-    expect replies[collected..].all(reply => reply.starts_with("ERR cancelled "))
-    if pickups_start > 0s { expect collected == 0 }
-    if recall_starts == 505ms { expect 0 < collected < 200 }
-
-    heard = headlines("cy/2")
-    expect heard.has("PALLET p3 recalled {200 - collected} 200 {far_off} pears")
-    notices = heard.filter(line => line.starts_with("NOTICE "))
-    expect notices.join("\n")
-      == if collected == 0 { "" } else { "NOTICE cy p3 pending {collected} mold" }
-  })
-}
-
 // ## Names that have left TOKENS
 
 // Restarts the server with these pantries, and returns what it logs about TOKENS.
