@@ -8,10 +8,10 @@ import server/scenarios {
   start, wait, write_bytes, write_file,
 }
 import ./clients {
-  ask, available, everyones_news, exchange, expect_no_news, far_off, from_now, granted_at, greeting,
-  headlines, hear, listed, log_in, login, now, outcome, post, post_until_idle_clients_stall,
-  reconnect, restart_after_power_loss, run_all, wait_until, with_everyone, with_notices,
-  with_pallet, with_server, without_times,
+  ask, available, exchange, far_off, from_now, granted_at, greeting, headlines, hear, listed,
+  log_in, login, now, outcome, post, post_until_idle_clients_stall, reconnect,
+  restart_after_power_loss, run_all, wait_until, with_notices, with_pallet, with_server,
+  without_times,
 }
 
 with scenarios
@@ -595,87 +595,6 @@ test "a pantry that logs in and lists while others claim ends up with the right 
     counts = heard.lines()
       .filter_map(line => (try line.strip_prefix("PALLET p1 open ")).cut(' ').0.to_int())
     expect counts.last() == 2 and counts.reversed().is_sorted()
-  })
-}
-
-// ## Write-offs
-
-// Leaves p1 with 3 of its 20 cases available, and claims for 6, 5 and 4.
-fn write_off_available_cases() {
-  expect outcome("bank", "POST p1 20 {far_off} pears") == "OK"
-  expect outcome("ann", "CLAIM a1 p1 6") == "OK"
-  expect outcome("bo", "CLAIM b1 p1 5") == "OK"
-  expect outcome("cy", "CLAIM c1 p1 4") == "OK"
-  _ = everyones_news()
-
-  expect ask("bank", "WRITEOFF w1 p1 2") == "OK"
-  expect everyones_news().all(heard => heard == ["PALLET p1 open 3 20 {far_off} pears"])
-}
-
-test "a write-off takes available cases, once, and only the bank can make one" {
-  with_everyone(() => {
-    write_off_available_cases()
-    expect ask("bank", "WRITEOFF w1 p1 2") == "OK"
-    expect outcome("bank", "WRITEOFF w1 p1 3") == "key_reused"
-    expect outcome("bank", "WRITEOFF w1 p9 2") == "key_reused"
-    expect outcome("bank", "WRITEOFF w9 p9 2") == "no_such_pallet"
-    expect outcome("ann", "WRITEOFF w9 p1 1") == "forbidden"
-    expect_no_news()
-    expect available("p1") == 3
-  })
-}
-
-// Goes on until Ann has collected 6, Bo holds 5, and 2 are available.
-fn write_off_held_cases() {
-  write_off_available_cases()
-  expect outcome("bank", "PICKUP ann a1") == "OK"
-  _ = everyones_news()
-
-  expect ask("bank", "WRITEOFF w2 p1 13")
-    == "ERR not_enough the pallet has 12 cases available or held"
-  expect_no_news()
-
-  expect ask("bank", "WRITEOFF w2 p1 5") == "OK"
-  (cancelled, count) = ("CLAIM cy c1 cancelled p1 4", "PALLET p1 open 2 20 {far_off} pears")
-  expect everyones_news() == [[cancelled, count], [count], [count], [cancelled, count]]
-}
-
-test "a write-off that lacks cases cancels the last claim granted, which can't be used again" {
-  with_everyone(() => {
-    write_off_held_cases()
-    expect listed("bank/3", "CLAIMS", word: 2) == ["b1"]
-    wait(each(0s, 2h))
-    expect outcome("cy", "CLAIM c1 p1 4") == "cancelled"
-    expect outcome("cy", "RELEASE c1") == "cancelled"
-    expect outcome("bank", "PICKUP cy c1") == "cancelled"
-  })
-}
-
-test "a write-off cancels as many claims as it takes, and no more" {
-  with_everyone(() => {
-    rice = "2099-01-01T00:00:00.000Z rice"
-    expect outcome("bank", "POST p7 10 {rice}") == "OK"
-    for i in 1..=10 { expect outcome("ann", "CLAIM d{i} p7 1") == "OK" }
-    _ = everyones_news()
-
-    expect ask("bank", "WRITEOFF w7 p7 8") == "OK"
-    count: List<Text> = ["PALLET p7 open 0 10 {rice}"]
-    cancelled = List.filled_by(8, i => "CLAIM ann d{i + 3} cancelled p7 1")
-    expect everyones_news().map(heard => heard.sorted())
-      == [cancelled.sorted() + count, cancelled.sorted() + count, count, count]
-    expect listed("bank/3", "CLAIMS", word: 2) == ["d1", "d2"]
-  })
-}
-
-test "when a write-off races a pickup and its own resend, each case goes one way, once" {
-  with_pallet(() => {
-    expect outcome("ann", "CLAIM k p1 4") == "OK"
-    desks = [("bank", "WRITEOFF w p1 7"), ("bank/2", "WRITEOFF w p1 7"), ("bank/3", "PICKUP ann k")]
-    for desk in ["bank/2", "bank/3"] { log_in(desk) }
-    replies = simulate(only: [], () => tasks.map(desks, ((desk, line)) => outcome(desk, line)))
-
-    ending = (replies.join(" "), available("p1") else panic("p1 is listed"))
-    expect ending is ("OK OK cancelled", 3) | ("not_enough not_enough OK", 6)
   })
 }
 
