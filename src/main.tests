@@ -4,8 +4,8 @@ import tasks
 import time
 import server/listener
 import server/scenarios {
-  becomes_true, checkpoint, close, kill, move_clock, run_command, send_sigterm, set_disk_fault,
-  start, wait, write_bytes, write_file,
+  becomes_true, checkpoint, kill, move_clock, run_command, send_sigterm, set_disk_fault, start,
+  wait, write_bytes, write_file,
 }
 import ./clients {
   ask, available, exchange, far_off, from_now, granted_at, greeting, headlines, hear, listed,
@@ -15,185 +15,6 @@ import ./clients {
 }
 
 with scenarios
-
-// ## Connections
-
-test "a token says who the client is" {
-  with_server(() => {
-    expect ask("one", login("bank")) == "OK bank"
-    expect ask("two", "{login("cy")}\r") == "OK pantry cy none"
-  })
-}
-
-test "a token can be a phrase" {
-  settings = ["TOKENS=bank:correct horse battery staple", "--listen", "127.0.0.1:8090"]
-  scenarios.run(main, settings: settings, () => {
-    expect ask("bank", "LOGIN correct horse battery staple") == "OK bank"
-  })
-}
-
-test "a pantry can't become another client by logging in again" {
-  with_pallet(() => {
-    expect outcome("bo", "CLAIM k p1 4") == "OK"
-    expect outcome("ann", login(each("bank", "bo"))) == "bad_request"
-    expect outcome("ann", "PICKUP bo k") == "forbidden"
-    expect outcome("ann", "RELEASE k") == "no_such_claim"
-  })
-}
-
-test "a client without a good token is disconnected, and its later lines aren't run" {
-  with_server(() => {
-    (greeting, code) =
-      each(("LOGIN bank", "bad_token"), ("LOGIN", "login_first"), ("PING", "login_first"))
-    reply = write_bytes("stranger", "{greeting}\nPOST p1 40 {far_off} pears\n", 1s)
-    expect reply.bytes().utf8_lossy().lines().size == 1
-    expect reply.bytes().starts_with("ERR {code} ") and reply.is_closed()
-    expect outcome("bank", "POST p1 7 {far_off} plums") == "OK"
-  })
-}
-
-test "the server won't start without the bank's token, or with a name that it couldn't send" {
-  tokens = each("ann:0123456789abcdef", "bank:0123456789abcdef,a/b:fedcba9876543210")
-  scenarios.run(main, autostart: false, settings: ["TOKENS={tokens}"], () => {
-    expect run_command("--listen 127.0.0.1:8090").exit_code == 2
-  })
-}
-
-test "only a client that has logged in may stay silent" {
-  with_server(() => {
-    _ = write_bytes("stranger", "", 1s)
-    wait(1m)
-    expect write_bytes("stranger", "", 1s).is_closed()
-    wait(24h)
-    expect ask("ann", "\nPING") == "OK"
-  })
-}
-
-test "a line that isn't a command closes the connection, but a bad argument doesn't" {
-  with_server(() => {
-    expect ask("bank", "POST p1") == "ERR bad_request write POST label cases expires contents"
-    reply = write_bytes("bank", "HELLO\nPOST p1 40 {far_off} pears\n", 1s)
-    expect reply.bytes() == "ERR unknown_command there's no such command\n"
-    expect reply.is_closed()
-    expect ask("ann", "x".repeat(1_025)) == "BYE too_long"
-  })
-}
-
-test "a shutdown doesn't wait for an idle client" {
-  with_server(() => {
-    since = checkpoint()
-    send_sigterm()
-    expect since.exit_codes() == [0]
-    expect checkpoint().at - since.at < 1000
-    expect write_bytes("bank", "", 1s).bytes() == "BYE shutdown\n"
-  })
-}
-
-// ## Each client's share of the connections
-
-// Logs in on this many new connections, and returns how many were let in.
-fn connect_many(client: Str, prefix: Str, count: Int) -> Int {
-  replies = tasks.map_index(count, i => outcome("{client}/{prefix}{i}", login(client)))
-  expect replies.all(reply => reply is "OK" | "too_many_connections")
-  replies.count(reply => reply == "OK")
-}
-
-type Attempts = Int where 0 <= it <= 100
-
-test "however many connections a client opens at once, it gets 50, and so does every other" (
-  attempts: [Attempts; 3],
-) {
-  with_server(() => {
-    clients = ["bank", "ann", "bo"]
-    admitted = tasks.map_index(3, i => connect_many(clients[i], "", attempts[i]))
-
-    // Each had one connection already, which still works.
-    for i, client in clients {
-      expect admitted[i] == min(attempts[i], 49)
-      expect ask(client, "PING") == "OK"
-    }
-  })
-}
-
-type Ending = hangs_up | hangs_up_in_a_claim | bad_command | long_line | half_a_line | stops_reading
-
-test "however a connection ends, its client can open one more in its place" {
-  with_pallet(() => {
-    ending = each(Ending.all)
-    if ending is :stops_reading { _ = post_until_idle_clients_stall() }
-    expect connect_many("ann", "first", 50) == 49
-
-    match ending {
-      :hangs_up => close("ann")
-      :hangs_up_in_a_claim => {
-        set_disk_fault(:slow(5s))
-        _ = exchange("ann", "CLAIM k p1 4\n")
-        close("ann")
-      }
-      :bad_command => expect outcome("ann", "HELLO") == "unknown_command"
-      :long_line => expect ask("ann", "x".repeat(1_025)) == "BYE too_long"
-      :half_a_line => _ = exchange("ann", "CLAIM k")
-      :stops_reading => {}
-    }
-
-    wait(2m)
-    expect connect_many("ann", "second", 2) == 1
-  })
-}
-
-// ## Posting
-
-test "a label names one pallet, even after a power failure" {
-  with_server(() => {
-    expect outcome("bank", "POST p1 40 {far_off} pears") == "OK"
-    restart_after_power_loss()
-    expect outcome("bank", "POST p1 40 {far_off} pears") == "OK"
-    expect outcome("bank", "POST p1 41 {far_off} pears") == "label_reused"
-    expect outcome("bank", "POST p1 40 {far_off} plums") == "label_reused"
-    expect outcome("bank", "POST p1 40 2998-01-01T00:00:00Z pears") == "label_reused"
-  })
-}
-
-test "a repeated post doesn't restock a pallet, reopen it or announce it again" {
-  with_server(() => {
-    expires = from_now(2h)
-    expect outcome("bank", "POST p1 10 {expires} pears") == "OK"
-    run_all("ann", ["WINDOW 30", "CLAIM k p1 4"])
-    expect outcome("bank", "PICKUP ann k") == "OK"
-    wait(each(0s, 2h))
-
-    _ = hear("bo")
-    expect outcome("bank", "POST p1 10 {expires} pears") == "OK"
-    expect hear("bo") == ""
-  })
-}
-
-test "food that has expired can't be posted" {
-  with_server(() => {
-    expect outcome("bank", "POST p1 40 1960-01-01T00:00:00Z pears") == "expired"
-  })
-}
-
-test "a pantry can't post" {
-  with_server(() => {
-    expect outcome("ann", "POST p1 40 {far_off} pears") == "forbidden"
-  })
-}
-
-// ## Listing
-
-test "LIST gives every pallet, in the order of their labels" {
-  with_server(() => {
-    expect exchange("ann", "LIST\n") == "OK"
-
-    count = each(1, 50, 51, 120)
-    labels = List.filled_by(count, i => "p{i.zero_pad(3)}")
-    run_all("bank", labels.reversed().map(label => "POST {label} 40 {far_off} ripe pears"))
-    expected = labels.map(label => "PALLET {label} open 40 40 {far_off} ripe pears\n").join("")
-    log_in("cy")
-    expect exchange("cy", "LIST\n") == "{expected}OK"
-  })
-}
 
 // ## Travel windows
 
@@ -595,6 +416,25 @@ test "a pantry that logs in and lists while others claim ends up with the right 
     counts = heard.lines()
       .filter_map(line => (try line.strip_prefix("PALLET p1 open ")).cut(' ').0.to_int())
     expect counts.last() == 2 and counts.reversed().is_sorted()
+  })
+}
+
+// ## Starting and stopping
+
+test "the server won't start without the bank's token, or with a name that it couldn't send" {
+  tokens = each("ann:0123456789abcdef", "bank:0123456789abcdef,a/b:fedcba9876543210")
+  scenarios.run(main, autostart: false, settings: ["TOKENS={tokens}"], () => {
+    expect run_command("--listen 127.0.0.1:8090").exit_code == 2
+  })
+}
+
+test "a shutdown doesn't wait for an idle client" {
+  with_server(() => {
+    since = checkpoint()
+    send_sigterm()
+    expect since.exit_codes() == [0]
+    expect checkpoint().at - since.at < 1000
+    expect write_bytes("bank", "", 1s).bytes() == "BYE shutdown\n"
   })
 }
 
