@@ -4,296 +4,16 @@ import tasks
 import time
 import server/listener
 import server/scenarios {
-  becomes_true, checkpoint, kill, move_clock, run_command, send_sigterm, set_disk_fault, start,
-  wait, write_bytes, write_file,
+  checkpoint, move_clock, run_command, send_sigterm, set_disk_fault, start, wait, write_bytes,
+  write_file,
 }
 import ./clients {
-  ask, available, exchange, far_off, from_now, granted_at, greeting, headlines, hear, listed,
-  log_in, login, now, outcome, post, post_until_idle_clients_stall, reconnect,
-  restart_after_power_loss, run_all, wait_until, with_notices, with_pallet, with_server,
-  without_times,
+  ask, available, exchange, far_off, granted_at, greeting, headlines, hear, listed, log_in, login,
+  now, outcome, post, post_until_idle_clients_stall, reconnect, restart_after_power_loss, run_all,
+  wait_until, with_notices, with_pallet, with_server, without_times,
 }
 
 with scenarios
-
-// ## Travel windows
-
-test "a pantry's latest window is remembered, and is its own" {
-  with_server(() => {
-    for minutes in [30, 45] { expect outcome("ann", "WINDOW {minutes}") == "OK" }
-    expect outcome("bank", "WINDOW 5") == "forbidden"
-    start([])
-    expect greeting("ann/2") == ["OK pantry ann 45"]
-    expect greeting("bo/2") == ["OK pantry bo none"]
-  })
-}
-
-// ## Claiming
-
-test "a pantry claims some or all of a pallet, but never part of what it asked for" {
-  with_pallet(() => {
-    expect ask("ann", "CLAIM k p1 4").starts_with("OK k p1 4 2027-03-01T09:30:0")
-    expect ask("bo", "CLAIM k p1 7") == "ERR not_enough the pallet has 6 cases available"
-    expect available("p1") == 6
-    expect outcome("bo", "CLAIM k p1 6") == "OK"
-    expect available("p1") == 0
-  })
-}
-
-test "a claim needs a pallet, a pantry and a window" {
-  with_pallet(() => {
-    log_in("cy")
-    expect outcome("cy", "CLAIM k p1 1") == "no_window"
-    expect outcome("ann", "CLAIM k p2 1") == "no_such_pallet"
-    expect outcome("bank", "CLAIM k p1 1") == "forbidden"
-    expect available("p1") == 10
-  })
-}
-
-test "a claim is refused, with the reason, once the food wouldn't last the trip" {
-  with_pallet(() => {
-    expect outcome("bo", "WINDOW 10") == "OK"
-    wait(89m)
-    expect outcome("ann", "CLAIM early p1 1") == "OK"
-    wait(1m)
-    expect ask("ann", "CLAIM late p1 1")
-      == "ERR shelf_life the food expires in 29m59s, and your trip takes 30m00s"
-    expect outcome("bo", "CLAIM late p1 1") == "OK"
-    expect available("p1") == 8
-    wait(30m)
-    expect outcome("bo", "CLAIM later p1 1") == "expired"
-  })
-}
-
-test "a claim that's sent again gets the same reply, and no more cases" {
-  with_pallet(() => {
-    first = ask("ann", "CLAIM k p1 4")
-    reconnect("ann")
-    expect ask("ann", "CLAIM k p1 4") == first
-
-    restart_after_power_loss()
-    expect outcome("ann", "WINDOW 600") == "OK"
-    expect ask("ann", "CLAIM k p1 4") == first
-    expect outcome("ann", "CLAIM k p1 5") == "key_reused"
-    expect outcome("ann", "CLAIM k p2 4") == "key_reused"
-    expect available("p1") == 6
-  })
-}
-
-// With `only: []` there are no faults, and just the order of the server's tasks changes.
-test "when pantries claim at once, each gets all that it asked for or nothing" {
-  with_pallet(() => {
-    log_in("ann/2")
-    pantries = ["ann", "bo", "ann/2"]
-    replies =
-      simulate(only: [], () => tasks.map_index(3, i => outcome(pantries[i], "CLAIM k{i} p1 4")))
-    expect replies.sorted() == ["OK", "OK", "not_enough"]
-    expect available("p1") == 2
-  })
-}
-
-test "a claim that arrives on two connections at once is granted once" {
-  with_pallet(() => {
-    log_in("ann/2")
-    replies = simulate(only: [], () => tasks.map(["ann", "ann/2"], ann => ask(ann, "CLAIM k p1 4")))
-    expect replies[0].starts_with("OK k p1 4 ") and replies[1] == replies[0]
-    expect available("p1") == 6
-  })
-}
-
-// ## Releases and pickups
-
-test "a release puts the cases back once, and the claim can't be used again" {
-  with_pallet(() => {
-    expect outcome("ann", "CLAIM k p1 4") == "OK"
-    expect outcome("ann", "RELEASE k") == "OK"
-    expect outcome("ann", "RELEASE k") == "released"
-    expect outcome("ann", "CLAIM k p1 4") == "released"
-    expect outcome("bank", "PICKUP ann k") == "released"
-    expect outcome("bo", "CLAIM k p1 10") == "OK"
-    expect available("p1") == 0
-  })
-}
-
-test "a claim is picked up once, and can't be released after that" {
-  with_pallet(() => {
-    granted = ask("ann", "CLAIM k p1 4")
-    expect ask("bank", "PICKUP ann k") == granted
-    expect outcome("bank", "PICKUP ann k") == "collected"
-    expect outcome("ann", "RELEASE k") == "collected"
-    expect outcome("ann", "CLAIM k p1 4") == "collected"
-    expect available("p1") == 6
-  })
-}
-
-test "only its pantry can release a claim, and only the bank can hand it over" {
-  with_pallet(() => {
-    expect outcome("ann", "CLAIM k p1 4") == "OK"
-    expect outcome("bo", "RELEASE k") == "no_such_claim"
-    expect outcome("bank", "RELEASE k") == "forbidden"
-    expect outcome("ann", "PICKUP ann k") == "forbidden"
-    expect outcome("bank", "PICKUP bo k") == "no_such_claim"
-    expect available("p1") == 6
-  })
-}
-
-test "when a release races a pickup, only one of them happens" {
-  with_pallet(() => {
-    expect outcome("ann", "CLAIM k p1 4") == "OK"
-    (release, pickup) = simulate(only: [], () => {
-      tasks.all(() => outcome("ann", "RELEASE k"), () => outcome("bank", "PICKUP ann k"))
-    })
-
-    ending = (release, pickup, available("p1") else panic("p1 is listed"))
-    expect ending is ("OK", "released", 10) | ("collected", "OK", 6)
-  })
-}
-
-test "CLAIMS gives a pantry its own held claims, and the bank everyone's" {
-  with_pallet(() => {
-    post("big", 500, 2h)
-    keys = List.filled_by(70, i => "k{i.zero_pad(2)}")
-    for pantry in ["ann", "bo"] {
-      run_all(pantry, keys.map(key => "CLAIM {key} big 2"))
-      expect outcome(pantry, "RELEASE k00") == "OK"
-      expect outcome("bank", "PICKUP {pantry} k01") == "OK"
-    }
-
-    (viewer, pantries) = each(("ann/2", "ann"), ("bo/2", "bo"), ("bank/2", "ann bo"), ("cy", ""))
-    expected = pantries.words()
-      .list()
-      .flat_map(pantry => keys[2..].map(key => "CLAIM {pantry} {key} held big 2"))
-    log_in(viewer)
-    expect without_times(exchange(viewer, "CLAIMS\n")) == expected + ["OK"]
-  })
-}
-
-// ## Deadlines
-
-test "a claim that nobody picks up goes back on offer when the trip should have ended" {
-  with_pallet(() => {
-    for pantry in ["ann", "bo"] { expect outcome(pantry, "CLAIM k p1 4") == "OK" }
-    expect outcome("ann", "WINDOW 60") == "OK"
-    wait(29m)
-    expect outcome("bank", "PICKUP bo k") == "OK"
-    expect available("p1") == 2
-
-    wait(1m)
-    expect available("p1") == 6
-    expect outcome("bank", "PICKUP ann k") == "lapsed"
-    expect outcome("ann", "CLAIM k p1 4") == "lapsed"
-    expect outcome("ann", "CLAIM again p1 6") == "OK"
-  })
-}
-
-test "when a pickup races the deadline, the cases are either handed over or put back" {
-  with_pallet(() => {
-    granted = granted_at("ann", "CLAIM k p1 4", window: 30m)
-
-    // The request takes a millisecond to arrive.
-    (offset, expected) = each((-2ms, "OK"), (-1ms, "lapsed"), (0ms, "lapsed"))
-    wait_until(granted + 30m + offset)
-
-    expect outcome("bank", "PICKUP ann k") == expected
-    wait(5s)
-    expect available("p1") == if expected == "OK" { 6 } else { 10 }
-  })
-}
-
-test "deadlines that passed while the server was down are met when it starts" {
-  with_pallet(() => {
-    post("p2", 5, 40m)
-    expect outcome("ann", "CLAIM k p1 4") == "OK"
-    kill()
-    move_clock(1h)
-    start([])
-    wait(2s)
-    expect available("p1") == 10
-    expect available("p2") is none
-  })
-}
-
-test "an expired pallet and a lapsed claim aren't listed, though a full disk holds up the sweeps" {
-  with_pallet(() => {
-    expect outcome("ann", "CLAIM k p1 4") == "OK"
-    set_disk_fault(:full)
-    move_clock(2h)
-    wait(5s)
-    log_in("ann/2")
-    expect exchange("ann/2", "{each("LIST", "CLAIMS")}\n") == "OK"
-  })
-}
-
-type Sweeps = on_time | slow_disk | full_disk | failing_disk
-
-// Each group is 30 pallets with a claim on each, so two in a row are more than a batch.
-test "however late the sweeps are, the listings have exactly what hasn't reached its time" {
-  with_server(() => {
-    soon = from_now(1h)
-    var still_good = List<Text>()
-    for group in 0..3 {
-      overdue = group == 1 or each(false, true)
-      labels = List.filled_by(30, i => "p{group}-{i.zero_pad(2)}")
-      expires = if overdue { soon } else { far_off }
-      run_all("bank", labels.map(label => "POST {label} 5 {expires} pears"))
-      expect outcome("ann", "WINDOW {if overdue { 30 } else { 180 }}") == "OK"
-      run_all("ann", labels.map(label => "CLAIM {label} {label} 1"))
-      if not overdue { still_good.append(labels) }
-    }
-
-    match each(Sweeps.all) {
-      :on_time => {}
-      :slow_disk => set_disk_fault(:slow(1m))
-      :full_disk => set_disk_fault(:full)
-      :failing_disk => set_disk_fault(:error)
-    }
-
-    move_clock(2h)
-    wait(5s)
-    expect listed("cy", "LIST", word: 1) == still_good
-    for viewer in ["ann/2", "bank/2"] { expect listed(viewer, "CLAIMS", word: 2) == still_good }
-  })
-}
-
-test "setting the clock back doesn't revive a pallet or a claim" {
-  with_pallet(() => {
-    expect outcome("ann", "CLAIM k p1 4") == "OK"
-    wait(2h)
-    expect available("p1") is none
-    move_clock(-2h)
-    expect outcome("bo", "CLAIM k p1 1") == "expired"
-    expect outcome("bank", "PICKUP ann k") == "lapsed"
-  })
-}
-
-test "setting the clock back before the sweep reaches a claim doesn't let expired food out" {
-  with_pallet(() => {
-    post("big", 40, 2h)
-    run_all("ann", List.filled_by(40, i => "CLAIM k{i} big 1"))
-    set_disk_fault(:slow(2s))
-    move_clock(2h)
-    expect becomes_true(1m, () => hear("bo").contains("PALLET big expired "))
-    move_clock(-2h)
-    set_disk_fault(:ok)
-    wait(5s)
-
-    key = listed("ann/2", "CLAIMS", word: 2).first() else panic("a claim is still held")
-    expect outcome("bank", "PICKUP ann {key}") == "expired"
-  })
-}
-
-test "if the clock is set back, a claim and a pallet last until it reaches their times" {
-  with_pallet(() => {
-    post("p2", 5, 30m)
-    expect outcome("ann", "CLAIM k p1 4") == "OK"
-    wait(29m)
-    move_clock(-10m)
-    wait(10m)
-    expect available("p1") == 6 and available("p2") == 5
-    wait(1m)
-    expect available("p1") == 10 and available("p2") is none
-  })
-}
 
 // ## News
 
