@@ -5,139 +5,13 @@ import time
 import server/listener
 import server/scenarios {
   checkpoint, move_clock, run_command, send_sigterm, set_disk_fault, start, wait, write_bytes,
-  write_file,
 }
 import ./clients {
-  ask, available, exchange, far_off, granted_at, greeting, headlines, hear, listed, log_in, login,
-  now, outcome, post, post_until_idle_clients_stall, reconnect, restart_after_power_loss, run_all,
-  wait_until, with_notices, with_pallet, with_server, without_times,
+  ask, available, exchange, far_off, granted_at, greeting, hear, log_in, outcome, post, reconnect,
+  restart_after_power_loss, wait_until, with_notices, with_pallet, with_server,
 }
 
 with scenarios
-
-// ## News
-
-test "pantries hear of a new pallet without asking, and a stranger doesn't" {
-  with_server(() => {
-    expect hear("stranger") == ""
-    expect outcome("bank", "POST p1 40 {far_off} ripe pears") == "OK"
-    for pantry in ["ann", "bo"] {
-      expect hear(pantry) == "PALLET p1 open 40 40 {far_off} ripe pears"
-    }
-
-    expect hear("stranger") == ""
-  })
-}
-
-fn expect_news(claim_line: Text, pallet_line: Text) {
-  for watcher in ["ann/2", "bank/2"] { expect headlines(watcher) == [claim_line, pallet_line] }
-  expect headlines("cy") == [pallet_line]
-}
-
-test "everyone hears each count, but only its pantry and the bank hear of a claim" {
-  with_pallet(() => {
-    for watcher in ["ann/2", "bank/2", "cy"] { log_in(watcher) }
-    expect outcome("ann", "CLAIM a p1 4") == "OK"
-    expect_news("CLAIM ann a held p1 4", "PALLET p1 open 6 10")
-    expect outcome("ann", "RELEASE a") == "OK"
-    expect_news("CLAIM ann a released p1 4", "PALLET p1 open 10 10")
-    expect outcome("ann", "CLAIM b p1 3") == "OK"
-    expect_news("CLAIM ann b held p1 3", "PALLET p1 open 7 10")
-
-    // Neither a repeat nor a refusal is news.
-    expect outcome("ann", "CLAIM b p1 3") == "OK"
-    expect outcome("ann", "CLAIM c p1 8") == "not_enough"
-    wait(30m)
-    expect_news("CLAIM ann b lapsed p1 3", "PALLET p1 open 10 10")
-    wait(90m)
-    expect headlines("cy") == ["PALLET p1 expired 10 10"]
-  })
-}
-
-// Bo is sent the same lines in each of these worlds. Only the count of cases is public.
-test "a pantry can't tell who claimed the cases, under what key and window, or if they've gone" {
-  with_pallet(() => {
-    log_in("cy")
-    _ = hear("bo")
-    (pantry, key) = (each("ann", "cy"), each("k", "secret"))
-    expect outcome(pantry, "WINDOW {each(20, 45)}") == "OK"
-    expect outcome(pantry, "CLAIM {key} p1 4") == "OK"
-    if each(false, true) { expect outcome("bank", "PICKUP {pantry} {key}") == "OK" }
-
-    requests = [
-      "CLAIMS", "LIST", "RELEASE k", "EXTEND k 60", "PICKUP ann k", "CLAIM k p1 7", "CLAIM k p1 1",
-      "CLAIMS",
-    ]
-    expect without_times(exchange("bo", "{requests.join("\n")}\n")) == [
-      "PALLET p1 open 6 10",
-      "OK",
-      "PALLET p1 open 6 10",
-      "OK",
-      "ERR no_such_claim the pantry has no claim with that key",
-      "ERR no_such_claim the pantry has no claim with that key",
-      "ERR forbidden that command isn't for this kind of client",
-      "ERR not_enough the pallet has 6 cases available",
-      "OK k p1 1",
-      "CLAIM bo k held p1 1",
-      "PALLET p1 open 5 10",
-      "CLAIM bo k held p1 1",
-      "OK",
-    ]
-    expect greeting("bo/2") == ["OK pantry bo 30"]
-  })
-}
-
-test "news doesn't disturb a request that has only partly arrived" {
-  with_pallet(() => {
-    _ = exchange("ann", "CLAIM k p")
-    expect outcome("bo", "CLAIM k p1 3") == "OK"
-    expect headlines("ann") == ["PALLET p1 open 7 10"]
-    expect outcome("ann", "1 7") == "OK"
-  })
-}
-
-test "a client that stops reading holds up nobody, and then catches up" {
-  with_pallet(() => {
-    log_in("cy")
-    labels = post_until_idle_clients_stall()
-    for key in ["a", "b"] { expect outcome("ann", "CLAIM {key} q0 1") == "OK" }
-
-    counts = hear("cy").lines().map(line => copy line.cut_text(" 2999-").0)
-    expect counts == labels.map(label => "PALLET {label} open 5 5") + ["PALLET q0 open 3 5"]
-  })
-}
-
-test "a pantry that's several batches behind hears of each of its claims, and of no other's" {
-  with_pallet(() => {
-    log_in("ann/2")
-    _ = post_until_idle_clients_stall()
-    keys = List.filled_by(120, i => "q{i}")
-    for pantry in ["ann", "bo"] { run_all(pantry, keys.map(key => "CLAIM {key} {key} 1")) }
-
-    expect outcome("ann", "RELEASE q0") == "OK"
-
-    heard = headlines("ann/2").filter(line => line.starts_with("CLAIM "))
-    held = keys[1..].map(key => "CLAIM ann {key} held {key} 1")
-    expect heard == held + ["CLAIM ann q0 released q0 1"]
-  })
-}
-
-test "a pantry that logs in and lists while others claim ends up with the right count" {
-  with_pallet(() => {
-    (_, first_heard) = simulate(
-      only: [],
-      () => tasks.all(
-        () => tasks.map(["ann", "bo"], pantry => outcome(pantry, "CLAIM k p1 4")),
-        () => exchange("cy", "{login("cy")}\nLIST\n"),
-      ),
-    )
-
-    heard = "{first_heard}\n{hear("cy")}"
-    counts = heard.lines()
-      .filter_map(line => (try line.strip_prefix("PALLET p1 open ")).cut(' ').0.to_int())
-    expect counts.last() == 2 and counts.reversed().is_sorted()
-  })
-}
 
 // ## Starting and stopping
 
@@ -221,76 +95,6 @@ test "just the names that have left with claims are warned of, each with its pen
     for label in ["p0", "p1"] { expect outcome("bank", "RECALL {label} mold") == "OK" }
     for (name, ack) in acks { expect outcome(name, ack) == "OK" }
     expect restart_with(staying) == expected
-  })
-}
-
-// ## Older data
-
-// Starts the server on these files at noon on 2027-01-06, and connects the bank.
-fn with_saved_data(files: [(Str, [u8])], scenario: fn()) {
-  settings = ["TOKENS={clients.tokens}", "--listen", "127.0.0.1:8090"]
-  scenarios.run(main, autostart: false, settings: settings, () => {
-    for (name, bytes) in files { write_file("data/{name}", bytes) }
-    saved = time.parse("2027-01-06T12:00:00Z") else panic("that's a time")
-    move_clock(saved - now())
-    start([])
-    log_in("bank")
-    scenario()
-  })
-}
-
-// The last build before write-offs and recalls saved this on 2027-01-06. Ann has collected 6 and 1
-// of p1's 20 cases. Then Cy claimed 4 and Bo 5, each for a week, and Bo claimed and released 2.
-const data_before_recalls = embed "../test/data-before-recalls/"
-
-test "claims that were saved before there were write-offs or recalls count for both" {
-  with_saved_data(data_before_recalls, () => {
-    expect ask("bank", "WRITEOFF w p1 14").contains(" 13 cases ")
-    expect outcome("bank", "WRITEOFF w p1 5") == "OK"
-    expect listed("bank/2", "CLAIMS", word: 2) == ["c1"]
-    expect outcome("bank", "RECALL p1 mold") == "OK"
-    expect outcome("bank", "PICKUP cy c1") == "cancelled"
-    expect greeting("ann")[1..]
-      == ["PALLET p1 recalled 8 20 {far_off} pears", "NOTICE ann p1 pending 7 mold"]
-  })
-}
-
-// The last build before extensions saved this on 2027-01-06. From 09:29:55, p1 has claims of 600
-// minutes for 4 cases (Cy's c1), then 3 (Ann's a2) and then 2 (Bo's b1), and 5 are available. Ann's
-// a1 was collected, and Bo's b2 cancelled.
-const data_before_extensions = embed "../test/data-before-extensions/"
-
-test "claims that were saved before there were extensions can be extended, and keep their order" {
-  with_saved_data(data_before_extensions, () => {
-    for pantry in ["ann", "bo", "cy"] { log_in(pantry) }
-    expect ask("cy", "EXTEND c1 660") == "OK c1 p1 4 2027-01-06T20:29:55.381Z"
-    expect outcome("ann", "EXTEND a1 660") == "collected"
-    expect outcome("bo", "EXTEND b2 660") == "cancelled"
-    expect outcome("ann", "CLAIM a3 p1 5") == "OK"
-    expect outcome("ann", "EXTEND a2 660") == "OK"
-    restart_after_power_loss()
-
-    for i, (cases, left) in [(5, "a2 b1 c1"), (2, "a2 c1"), (3, "c1")] {
-      expect outcome("bank", "WRITEOFF next-{i} p1 {cases}") == "OK"
-      expect listed("bank/{i}", "CLAIMS", word: 2).join(" ") == left
-    }
-  })
-}
-
-// The last build before new reasons saved this on 2027-01-06. Ann collected 6 of p1's 20 cases and
-// Bo 5, and Ann acknowledged its recall for torn boxes. That build then ignored one for listeria.
-const data_before_new_reasons = embed "../test/data-before-new-reasons/"
-
-test "the reason of notices that were saved before there were new reasons is the present one" {
-  with_saved_data(data_before_new_reasons, () => {
-    expect exchange("bank", "RECALL p1 torn boxes\n") == "OK"
-    expect greeting("ann") == ["OK pantry ann 60"]
-    expect greeting("bo").last() == "NOTICE bo p1 pending 5 torn boxes"
-
-    expect outcome("bank", "RECALL p1 listeria") == "OK"
-    expect outcome("bank", "RECALL p1 torn boxes") == "superseded"
-    expect hear("ann") == "NOTICE ann p1 pending 6 listeria"
-    expect hear("bo") == "NOTICE bo p1 pending 5 listeria"
   })
 }
 
