@@ -24,6 +24,8 @@ None.
 - A pantry that has 50 connections gets `too_many_connections` for another, even if the server is full too.
 - A client that stops reading is dropped without a `BYE`, once the network's buffers have been full for a minute.
 - A blank line is ignored once the client has logged in, and each run of spaces in a pallet's contents or a recall's reason becomes one space.
+- A command is in capitals. A number may have leading zeros and a time any offset, and neither makes a resend differ.
+- A request's form is checked before who sent it, so `bad_request` comes before `forbidden`.
 - If several reasons to refuse a new claim apply, it gets the first of `no_such_pallet`, `no_window`, `recalled`, `expired`, `shelf_life`, `not_enough` and `quota`.
 - If several reasons to refuse an extension apply, it gets the first of `no_such_claim`, how the claim ended, `expired` and `shelf_life`.
 - A new window doesn't change the claims that a pantry already has, and an extension is judged by its own minutes, whatever the window is by then.

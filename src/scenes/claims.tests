@@ -3,7 +3,7 @@ import tasks
 import server/scenarios { start, wait }
 import ../clients {
   ask, available, exchange, greeting, log_in, outcome, post, reconnect, restart_after_power_loss,
-  run_all, with_pallet, with_server, without_times,
+  run_all, with_everyone, with_pallet, with_server, without_times,
 }
 
 with scenarios
@@ -69,6 +69,16 @@ test "a claim that's sent again gets the same reply, and no more cases" {
     expect outcome("ann", "CLAIM k p1 5") == "key_reused"
     expect outcome("ann", "CLAIM k p2 4") == "key_reused"
     expect available("p1") == 6
+  })
+}
+
+test "a claim is the same however its count is written, but a key's case matters" {
+  with_everyone(() => {
+    post("p8", 8, 2h)
+    first = ask("ann", "CLAIM e8 p8 007")
+    expect without_times(first) == ["OK e8 p8 7"]
+    expect ask("ann", "CLAIM e8 p8 7") == first
+    expect ask("ann", "CLAIM E8 p8 2") == "ERR not_enough the pallet has 1 case available"
   })
 }
 

@@ -2,7 +2,8 @@
 import tasks
 import server/scenarios { close, set_disk_fault, wait, write_bytes }
 import ../clients {
-  ask, exchange, far_off, login, outcome, post_until_idle_clients_stall, with_pallet, with_server,
+  ask, exchange, far_off, hear, login, now, outcome, post_until_idle_clients_stall, wait_until,
+  with_pallet, with_server,
 }
 import ../main
 
@@ -61,6 +62,40 @@ test "a line that isn't a command closes the connection, but a bad argument does
     expect reply.bytes() == "ERR unknown_command there's no such command\n"
     expect reply.is_closed()
     expect ask("ann", "x".repeat(1_025)) == "BYE too_long"
+  })
+}
+
+test "a request's form is checked before who sent it, and a command has to be in capitals" {
+  with_server(() => {
+    expect ask("ann", "POST p12 0 {far_off} pears")
+      == "ERR bad_request cases is a number from 1 to 1000000"
+    expect outcome("ann", "POST p12 1 {far_off} pears") == "forbidden"
+    expect ask("bank", "WINDOW 0") == "ERR bad_request minutes is a number from 1 to 10080"
+    expect outcome("bank", "WINDOW 1") == "forbidden"
+    expect ask("bank", "LIST all") == "ERR bad_request write LIST"
+
+    reply = write_bytes("bank", "ping\n", 1s)
+    expect reply.bytes().starts_with("ERR unknown_command ") and reply.is_closed()
+  })
+}
+
+test "a line has up to 1,024 bytes, not counting its end" {
+  with_server(() => {
+    expect ask("ann", "PING".pad_end(1_024)) == "OK"
+    expect ask("ann", "PING".pad_end(1_025)) == "BYE too_long"
+  })
+}
+
+test "a client has 30 seconds to finish a line that it has begun" {
+  with_server(() => {
+    begun = now()
+    expect exchange("bank", "PIN") == ""
+    wait_until(begun + 28s)
+    expect hear("bank") == ""
+
+    wait_until(begun + 30s)
+    reply = write_bytes("bank", "", 1s)
+    expect reply.bytes() == "BYE timeout\n" and reply.is_closed()
   })
 }
 

@@ -2,7 +2,7 @@
 import tasks
 import server/scenarios { kill }
 import ../clients {
-  ask, collect, everyones_news, expect_no_news, far_off, greeting, headlines, log_in, outcome,
+  ask, collect, everyones_news, expect_no_news, far_off, greeting, headlines, log_in, outcome, post,
   run_all, start_and_reconnect, with_everyone, with_notices,
 }
 
@@ -47,6 +47,27 @@ test "a resent recall changes no notice, even after a crash, and a replaced reas
       == ["PALLET p5 recalled 5 10 {far_off} cheese", "NOTICE cy p5 pending 2 listeria"]
     expect greeting("ann/3")[1..]
       == ["PALLET p1 recalled 6 20 {far_off} pears", "NOTICE ann p1 pending 7 mold"]
+  })
+}
+
+test "a reason's case matters, and each pallet has its own replaced reasons" {
+  with_everyone(() => {
+    for label in ["p10", "p11"] {
+      post(label, 5, 2h)
+      collect("ann", label, label, 2)
+    }
+
+    for (label, reason) in [("p10", "mold"), ("p10", "Mold"), ("p11", "Mold"), ("p11", "mold")] {
+      expect ask("bank", "RECALL {label} {reason}") == "OK"
+      expect headlines("ann/2").last() == "NOTICE ann {label} pending 2 {reason}"
+    }
+
+    for request in ["RECALL p10 mold", "RECALL p11 Mold"] {
+      expect ask("bank", request) == "ERR superseded that reason has been replaced by a later one"
+    }
+
+    expect greeting("ann/3").filter(line => line.starts_with("NOTICE "))
+      == ["NOTICE ann p10 pending 2 Mold", "NOTICE ann p11 pending 2 mold"]
   })
 }
 

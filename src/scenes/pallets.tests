@@ -1,8 +1,8 @@
 // Posting pallets, and listing them.
 import server/scenarios { wait }
 import ../clients {
-  exchange, far_off, from_now, hear, log_in, outcome, restart_after_power_loss, run_all,
-  with_server,
+  ask, available, everyones_news, exchange, expect_no_news, far_off, from_now, hear, log_in,
+  outcome, restart_after_power_loss, run_all, with_everyone, with_server,
 }
 
 with scenarios
@@ -31,6 +31,20 @@ test "a repeated post doesn't restock a pallet, reopen it or announce it again" 
     _ = hear("bo")
     expect outcome("bank", "POST p1 10 {expires} pears") == "OK"
     expect hear("bo") == ""
+  })
+}
+
+test "a post is the same pallet however it's written, but a label's case matters" {
+  with_everyone(() => {
+    expect ask("bank", "POST p8 008 2098-12-31T19:00:00-05:00 ripe   pears") == "OK"
+    new_year = "2099-01-01T00:00:00.000Z"
+    expect everyones_news().all(heard => heard == ["PALLET p8 open 8 8 {new_year} ripe pears"])
+
+    expect ask("bank", "POST p8 8 {new_year} ripe pears") == "OK"
+    expect_no_news()
+
+    expect ask("bank", "POST P8 2 {new_year} plums") == "OK"
+    expect available("P8") == 2 and available("p8") == 8
   })
 }
 

@@ -2,7 +2,7 @@
 import tasks
 import server/scenarios { wait }
 import ../clients {
-  ask, available, everyones_news, expect_no_news, far_off, listed, log_in, outcome, run_all,
+  ask, available, everyones_news, expect_no_news, far_off, listed, log_in, outcome, post, run_all,
   with_everyone, with_pallet,
 }
 
@@ -32,6 +32,24 @@ test "a write-off takes available cases, once, and only the bank can make one" {
     expect outcome("ann", "WRITEOFF w9 p1 1") == "forbidden"
     expect_no_news()
     expect available("p1") == 3
+  })
+}
+
+test "the bank's keys are its own, and a write-off's refusals are in its own words" {
+  with_everyone(() => {
+    post("p9", 5, 2h)
+    expect outcome("ann", "CLAIM e9 p9 4") == "OK"
+    expect ask("bank", "WRITEOFF e9 p9 1") == "OK"
+
+    reused = "ERR key_reused you've already used that key for a different"
+    expect ask("bank", "WRITEOFF e9 p9 2") == "{reused} write-off"
+    expect ask("ann", "CLAIM e9 p9 3") == "{reused} claim"
+
+    expect outcome("bank", "PICKUP ann e9") == "OK"
+    expect ask("bank", "WRITEOFF f9 p9 1")
+      == "ERR not_enough the pallet has 0 cases available or held"
+    expect ask("bank", "WRITEOFF a/b p9 1")
+      == "ERR bad_request a key is up to 64 letters, digits, dots, dashes and underscores"
   })
 }
 
