@@ -1,19 +1,15 @@
 // Has pantries take all of the built server's connections that they can, and checks that the bank
 // still gets five.
-import exec
-import io
-import net
-import settings
 import tasks
 import ./real_server {
-  Client, begin_login, connect, far_off, log_in, run_as, start_server, try_to_log_in,
+  Client, begin_login, connect, far_off, log_in, run_as, start_server, stop_server, try_to_log_in,
 }
 
 // Pantries log in, on up to 50 connections each, until one is turned away.
-fn fill_with_pantries(port: net.Port) -> List<Client> {
+fn fill_with_pantries() -> List<Client> {
   var pantries = List<Client>()
   loop {
-    var pantry = begin_login(port, "pantry-{pantries.size / 50}")
+    var pantry = begin_login("pantry-{pantries.size / 50}")
     reply = pantry.line()
     if reply == "BYE full" { return pantries }
     if not reply.starts_with("OK ") { panic("a login got {reply}") }
@@ -21,22 +17,22 @@ fn fill_with_pantries(port: net.Port) -> List<Client> {
   }
 }
 
-fn check_room_for_bank(port: net.Port, memory: Text?) {
-  server = start_server(port, memory)
-  run_as(port, "bank", ["POST r 10 {far_off} pears"])
-  var pantries = fill_with_pantries(port)
+fn check_room_for_bank(memory: Text?) {
+  server = start_server(memory)
+  run_as("bank", ["POST r 10 {far_off} pears"])
+  var pantries = fill_with_pantries()
 
   // Nor can silent connections keep the bank's places, once the listener has taken them in.
-  _yet_to_log_in = List.filled_by(20, _ => connect(port))
+  _yet_to_log_in = List.filled_by(20, _ => connect())
   _ = tasks.sleep(1s)
 
-  var desks = List.filled_by(5, _ => log_in(port, "bank"))
+  var desks = List.filled_by(5, _ => log_in("bank"))
   for edit desk in desks { desk.check("RECALL r mold", "OK") }
 
   // A place is free again as soon as the server has seen its connection close.
   _ = pantries.pop()
   var tries = 0
-  while try_to_log_in(port, "pantry-99") is none {
+  while try_to_log_in("pantry-99") is none {
     tries += 1
     if tries == 100 { panic("a pantry's place wasn't freed") }
     _ = tasks.sleep(50ms)
@@ -44,12 +40,10 @@ fn check_room_for_bank(port: net.Port, memory: Text?) {
 
   for edit pantry in pantries { pantry.check("PING", "OK") }
   for edit desk in desks { desk.check("PING", "OK") }
-  _ = exec.stop(server, :term, 10s)
-  io.remove_tree("data")
+  stop_server(server)
 }
 
 fn main() {
-  port = settings.port("PORT") else panic("PORT isn't set")
-  check_room_for_bank(port, memory: "128M")
-  check_room_for_bank(port, memory: none)  // Here the limit is on open files.
+  check_room_for_bank(memory: "128M")
+  check_room_for_bank(memory: none)  // Here the limit is on open files.
 }

@@ -1,39 +1,88 @@
-// Starts the built server for a script, and talks to it.
+// Starts the built server for a script, and talks to it. A script is run in an empty folder, with
+// the program's path in PROGRAM and a free port in PORT.
 import exec
+import io
 import net
+import settings
 import streams
 
 pub const pantry_count = 200
 const max_open_files = 512  // The server's limit, which is low enough for one client to reach.
+const data_folder = "script-data"
 pub const far_off = "2999-01-01T00:00:00.000Z"
 
 pub type Client { socket: net.Conn, reader: streams.LineReader }
+
+pub fn pantry_names(count: Size) -> List<Text> { List.filled_by(count, i => "pantry-{i}") }
 
 // These are more pantries, whose names are as long as a name can be.
 pub fn long_names() -> List<Text> { List.filled_by(50, i => i.zero_pad(64)) }
 
 fn token(name: Str) -> Text { "token-for-{name}-0123456789" }
 
-pub fn connect(port: net.Port) -> Client {
-  Client { socket: net.connect("127.0.0.1", port), reader: streams.LineReader.new(2_000) }
+fn port() -> net.Port { settings.port("PORT") else panic("PORT isn't set") }
+
+// ## Starting and stopping
+
+// `memory` is a limit such as "64M".
+pub fn start_server(memory: Text? = none) -> exec.Child {
+  program = Env.get("PROGRAM") else panic("PROGRAM isn't set")
+  names = pantry_names(pantry_count) + long_names() + ["bank"]
+  tokens = names.map(name => "{name}:{token(name)}").join(",")
+  script = "ulimit -n {max_open_files} && exec \"$0\" --listen 127.0.0.1:{port()}"
+  command = exec.any_program("/bin/sh", ["-c", script, copy Str(program)])
+  var env: List<exec.Variable> = [
+    exec.Variable { name: "TOKENS", value: tokens },
+    exec.Variable { name: "DATA", value: data_folder },
+  ]
+  if memory is some(limit) {
+    env.push(exec.Variable { name: "STET_MEMORY", value: limit })
+  }
+
+  options = exec.Start { output: :pipe, error: :inherit, env }
+
+  :started(server) = exec.start(command, options) else panic("the server didn't start")
+  if Exec.stream(server, :output)?.next() is none { panic("the server didn't start") }
+  server
+}
+
+pub fn crash_and_restart(take server: exec.Child) -> exec.Child {
+  _ = exec.stop(server, :kill, 10s)
+  start_server()
+}
+
+// This clears its data, so the next server starts afresh.
+pub fn stop_server(take server: exec.Child) {
+  if exec.stop(server, :term, 10s) is not :exited(0) { panic("the server didn't stop cleanly") }
+  io.remove_tree(data_folder)
+}
+
+// ## Logging in
+
+pub fn connect() -> Client {
+  Client { socket: net.connect("127.0.0.1", port()), reader: streams.LineReader.new(2_000) }
 }
 
 // Leaves the reply to be read.
-pub fn begin_login(port: net.Port, name: Str) -> Client {
-  client = connect(port)
+pub fn begin_login(name: Str) -> Client {
+  client = connect()
   client.send("LOGIN {token(name)}")
   client
 }
 
 // Returns none if the server turns the client away.
-pub fn try_to_log_in(port: net.Port, name: Str) -> Client? {
-  var client = begin_login(port, name)
+pub fn try_to_log_in(name: Str) -> Client? {
+  var client = begin_login(name)
   if client.line().starts_with("OK") { client } else { none }
 }
 
-pub fn log_in(port: net.Port, name: Str) -> Client {
-  try_to_log_in(port, name) else panic("{name} couldn't log in")
+pub fn log_in(name: Str) -> Client { try_to_log_in(name) else panic("{name} couldn't log in") }
+
+pub fn log_in_pantries(count: Size) -> List<Client> {
+  pantry_names(count).map(name => log_in(name))
 }
+
+// ## Requests
 
 pub fn Client.send(self, line: Str) { @socket.add("{line}\n".bytes) }
 
@@ -103,26 +152,7 @@ pub fn fill_memory(take clients: List<Client>, request: fn(Int) -> Text) {
 }
 
 // Runs these requests on a connection of their own.
-pub fn run_as(port: net.Port, name: Str, requests: [Text]) {
-  var client = log_in(port, name)
+pub fn run_as(name: Str, requests: [Text]) {
+  var client = log_in(name)
   client.run_all(requests)
-}
-
-// `memory` is a limit such as "64M".
-pub fn start_server(port: net.Port, memory: Text? = none) -> exec.Child {
-  program = Env.get("PROGRAM") else panic("PROGRAM isn't set")
-  names = List.filled_by(pantry_count, i => "pantry-{i}") + long_names() + ["bank"]
-  tokens = names.map(name => "{name}:{token(name)}").join(",")
-  script = "ulimit -n {max_open_files} && exec \"$0\" --listen 127.0.0.1:{port}"
-  command = exec.any_program("/bin/sh", ["-c", script, copy Str(program)])
-  var env: List<exec.Variable> = [exec.Variable { name: "TOKENS", value: tokens }]
-  if memory is some(limit) {
-    env.push(exec.Variable { name: "STET_MEMORY", value: limit })
-  }
-
-  options = exec.Start { output: :pipe, error: :inherit, env }
-
-  :started(server) = exec.start(command, options) else panic("the server didn't start")
-  if Exec.stream(server, :output)?.next() is none { panic("the server didn't start") }
-  server
 }

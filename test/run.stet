@@ -1,17 +1,15 @@
 // Checks the built server on real sockets and a real disk, with many clients and the largest lines.
-// It's run in an empty folder, with the program's path in PROGRAM and a free port in PORT.
-import exec
-import net
-import settings
 import time
-import ./real_server { Client, far_off, log_in, pantry_count, start_server, try_to_log_in }
+import ./real_server {
+  Client, crash_and_restart, far_off, log_in, log_in_pantries, pantry_count, start_server,
+  stop_server, try_to_log_in,
+}
 
 const pallet_count = 5_000
 
 // Every pantry declares a window and sends this request, all at once. Returns their replies to it.
-fn rush(port: net.Port, request: Str) -> List<Text> {
-  var pantries = List<Client>(), replies = List<Text>()
-  for i in 0..pantry_count { pantries.push(log_in(port, "pantry-{i}")) }
+fn rush(request: Str) -> List<Text> {
+  var pantries = log_in_pantries(pantry_count), replies = List<Text>()
   for pantry in pantries { pantry.send("WINDOW 60\n{request}") }
   for edit pantry in pantries {
     if pantry.reply() != "OK" { panic("a window was refused") }
@@ -37,8 +35,8 @@ fn check_extensions(grants: [Text], extensions: [Text], resent: [Text]) {
   }
 }
 
-fn check_largest_listing(port: net.Port) {
-  var bank = log_in(port, "bank")
+fn check_largest_listing() {
+  var bank = log_in("bank")
   labels = List.filled_by(pallet_count, i => i.zero_pad(64))
   contents = "x".repeat(500)
   for label in labels {
@@ -46,7 +44,7 @@ fn check_largest_listing(port: net.Port) {
     if bank.reply() != "OK" { panic("a post was refused") }
   }
 
-  var pantry = log_in(port, "pantry-0")
+  var pantry = log_in("pantry-0")
   pantry.send("LIST")
   for label in labels {
     if pantry.line() != "PALLET {label} open 1000000 1000000 {far_off} {contents}" {
@@ -59,16 +57,16 @@ fn check_largest_listing(port: net.Port) {
 }
 
 // One pantry collects from each of those pallets, and they're all recalled with the longest reason.
-fn check_largest_login(port: net.Port) {
+fn check_largest_login() {
   labels = List.filled_by(pallet_count, i => i.zero_pad(64))
   (contents, reason) = ("x".repeat(500), "y".repeat(500))
-  var pantry = log_in(port, "pantry-4")
+  var pantry = log_in("pantry-4")
   pantry.run_all(labels.map(label => "CLAIM {label} {label} 1000000"))
-  var bank = log_in(port, "bank")
+  var bank = log_in("bank")
   bank.run_all(labels.map(label => "PICKUP pantry-4 {label}"))
   bank.run_all(labels.map(label => "RECALL {label} {reason}"))
 
-  var returning = log_in(port, "pantry-4")
+  var returning = log_in("pantry-4")
   for label in labels {
     if returning.line() != "PALLET {label} recalled 0 1000000 {far_off} {contents}"
         or returning.line() != "NOTICE pantry-4 {label} pending 1000000 {reason}" {
@@ -81,10 +79,10 @@ fn check_largest_login(port: net.Port) {
 }
 
 // One pantry keeps reconnecting, and never closes a connection.
-fn check_runaway_pantry(port: net.Port) {
+fn check_runaway_pantry() {
   var clients = List<Client>()
-  loop { clients.push(try_to_log_in(port, "pantry-1") else break) }
-  for name in ["bank", "pantry-2", "pantry-3"] { clients.push(log_in(port, name)) }
+  loop { clients.push(try_to_log_in("pantry-1") else break) }
+  for name in ["bank", "pantry-2", "pantry-3"] { clients.push(log_in(name)) }
   for edit client in clients {
     client.send("PING")
     if client.reply() != "OK" { panic("a client that had logged in wasn't served") }
@@ -92,28 +90,25 @@ fn check_runaway_pantry(port: net.Port) {
 }
 
 fn main() {
-  port = settings.port("PORT") else panic("PORT isn't set")
-  first_server = start_server(port)
-  var bank = log_in(port, "bank"), watcher = log_in(port, "pantry-0")
+  first_server = start_server()
+  var bank = log_in("bank"), watcher = log_in("pantry-0")
   bank.send("POST rush 301 {far_off} pears")
   if bank.reply() != "OK" { panic("a post was refused") }
 
-  replies = rush(port, "CLAIM k rush 3")
+  replies = rush("CLAIM k rush 3")
   if replies.count(reply => reply.starts_with("OK k rush 3 ")) != 100 { panic("wrong grants") }
   if replies.count(reply => reply.starts_with("ERR not_enough ")) != 100 { panic("wrong refusals") }
   while watcher.line() != "PALLET rush open 1 301 {far_off} pears" {}
 
-  _ = exec.stop(first_server, :kill, 10s)
-  second_server = start_server(port)
-  if rush(port, "CLAIM k rush 3") != replies { panic("a resent claim got a different reply") }
+  second_server = crash_and_restart(first_server)
+  if rush("CLAIM k rush 3") != replies { panic("a resent claim got a different reply") }
 
-  extensions = rush(port, "EXTEND k 10080")
-  _ = exec.stop(second_server, :kill, 10s)
-  server = start_server(port)
-  check_extensions(replies, extensions, resent: rush(port, "CLAIM k rush 3"))
+  extensions = rush("EXTEND k 10080")
+  server = crash_and_restart(second_server)
+  check_extensions(replies, extensions, resent: rush("CLAIM k rush 3"))
 
-  check_largest_listing(port)
-  check_largest_login(port)
-  check_runaway_pantry(port)
-  if exec.stop(server, :term, 10s) is not :exited(0) { panic("the server didn't stop cleanly") }
+  check_largest_listing()
+  check_largest_login()
+  check_runaway_pantry()
+  stop_server(server)
 }
