@@ -1,13 +1,13 @@
 // Fills the built server's memory, and checks that a recall of up to 50 held claims and 50 notices
 // is still saved.
 import ./real_server {
-  ask_at_once, far_off, fill_memory, log_in, log_in_pantries, long_names, run_as, start_server,
-  stop_server,
+  ask_at_once, far_off, fill_memory, log_in, log_in_pantries, long_names, run_as, run_at_once,
+  start_server, stop_server,
 }
 
 fn fill_with_claims(first_key: Int = 0) {
   var pantries = log_in_pantries(20)
-  _ = ask_at_once(edit pantries, ["WINDOW 60"])
+  run_at_once(edit pantries, ["WINDOW 60"])
   fill_memory(pantries, i => "CLAIM {(first_key + i).zero_pad(60)} big 1")
 }
 
@@ -93,9 +93,9 @@ fn check_full_server(memory: Text) {
   // Nor can extensions, or pantries that stay connected.
   extend_claims()
   var listeners = log_in_pantries(35)
-  _ = ask_at_once(edit listeners, ["LIST", "CLAIMS"])
+  run_at_once(edit listeners, ["LIST", "CLAIMS"])
   check_largest_recall(last, "y".repeat(500))
-  if ask_at_once(edit listeners, ["PING"]).any(it => it != "OK") { panic("a pantry was dropped") }
+  run_at_once(edit listeners, ["PING"])
   stop_server(server)
 }
 

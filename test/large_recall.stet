@@ -1,6 +1,6 @@
 // Has the built server cancel more claims at once than its memory allows.
 import ./real_server {
-  ask_at_once, far_off, log_in, log_in_pantries, run_as, start_server, stop_server,
+  far_off, log_in, log_in_pantries, run_as, run_at_once, start_server, stop_server,
 }
 
 const claim_count = 100_000
@@ -9,10 +9,7 @@ fn hold_claims() {
   run_as("bank", ["POST big {claim_count} {far_off} rice"])
   var pantries = log_in_pantries(10)
   claims = List.filled_by(claim_count / 10, i => "CLAIM {i.zero_pad(60)} big 1")
-  for batch in (["WINDOW 600"] + claims).chunks(100) {
-    replies = ask_at_once(edit pantries, batch)
-    if not replies.all(reply => reply.starts_with("OK")) { panic("a claim was refused") }
-  }
+  for batch in (["WINDOW 600"] + claims).chunks(100) { run_at_once(edit pantries, batch) }
 }
 
 // Returns how many claims are held on the pallet, or none if it's recalled and none is held.

@@ -1,8 +1,9 @@
-// Has pantries take all of the built server's connections that they can, and checks that the bank
-// still gets five.
+// Has pantries take all of the built server's connections that they can, and checks that one
+// can't shut out the rest, and that the bank still gets five.
 import tasks
 import ./real_server {
-  Client, begin_login, connect, far_off, log_in, run_as, start_server, stop_server, try_to_log_in,
+  Client, begin_login, connect, far_off, log_in, run_as, run_at_once, start_server, stop_server,
+  try_to_log_in,
 }
 
 // Pantries log in, on up to 50 connections each, until one is turned away.
@@ -38,12 +39,23 @@ fn check_room_for_bank(memory: Text?) {
     _ = tasks.sleep(50ms)
   }
 
-  for edit pantry in pantries { pantry.check("PING", "OK") }
-  for edit desk in desks { desk.check("PING", "OK") }
+  run_at_once(edit pantries, ["PING"])
+  run_at_once(edit desks, ["PING"])
+  stop_server(server)
+}
+
+// One pantry keeps reconnecting, and never closes a connection.
+fn check_runaway_pantry() {
+  server = start_server()
+  var clients = List<Client>()
+  loop { clients.push(try_to_log_in("pantry-1") else break) }
+  for name in ["bank", "pantry-2", "pantry-3"] { clients.push(log_in(name)) }
+  run_at_once(edit clients, ["PING"])
   stop_server(server)
 }
 
 fn main() {
+  check_runaway_pantry()
   check_room_for_bank(memory: "128M")
   check_room_for_bank(memory: none)  // Here the limit is on open files.
 }

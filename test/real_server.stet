@@ -106,6 +106,12 @@ pub fn Client.check(edit self, request: Str, expected: Str) {
   if not reply.starts_with(expected) { panic("{request} got {reply}") }
 }
 
+// Panics unless the next line, even if it's news, is just this.
+pub fn Client.check_line(edit self, expected: Str) {
+  line = @line()
+  if line != expected { panic("expected {expected}, but got {line}") }
+}
+
 // Sends a request, and returns every line that comes before its OK.
 pub fn Client.listing(edit self, request: Str) -> List<Text> {
   @send(request)
@@ -118,7 +124,7 @@ pub fn Client.listing(edit self, request: Str) -> List<Text> {
 }
 
 // Sends requests that all have to get OK, a hundred at a time.
-pub fn Client.run_all(edit self, requests: [Text]) {
+fn Client.run_all(edit self, requests: [Text]) {
   for batch in requests.chunks(100) {
     @send(batch.join("\n"))
     for request in batch {
@@ -137,6 +143,13 @@ pub fn ask_at_once(edit clients: List<Client>, requests: [Text]) -> List<Text> {
   }
 
   replies
+}
+
+// Like `ask_at_once`, for requests that all have to get OK.
+pub fn run_at_once(edit clients: List<Client>, requests: [Text]) {
+  for reply in ask_at_once(edit clients, requests) {
+    if not reply.starts_with("OK") { panic("a request got {reply}") }
+  }
 }
 
 // The clients send numbered requests, until a hundred in a row from each have got try_later.

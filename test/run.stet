@@ -1,22 +1,17 @@
 // Checks the built server on real sockets and a real disk, with many clients and the largest lines.
 import time
 import ./real_server {
-  Client, crash_and_restart, far_off, log_in, log_in_pantries, pantry_count, start_server,
-  stop_server, try_to_log_in,
+  ask_at_once, crash_and_restart, far_off, log_in, log_in_pantries, pantry_count, run_as,
+  run_at_once, start_server, stop_server,
 }
 
-const pallet_count = 5_000
+// ## Many pantries at once
 
-// Every pantry declares a window and sends this request, all at once. Returns their replies to it.
+// Every pantry declares a window, and they all send this request at once. Returns their replies.
 fn rush(request: Str) -> List<Text> {
-  var pantries = log_in_pantries(pantry_count), replies = List<Text>()
-  for pantry in pantries { pantry.send("WINDOW 60\n{request}") }
-  for edit pantry in pantries {
-    if pantry.reply() != "OK" { panic("a window was refused") }
-    replies.push(pantry.reply())
-  }
-
-  replies
+  var pantries = log_in_pantries(pantry_count)
+  run_at_once(edit pantries, ["WINDOW 60"])
+  ask_at_once(edit pantries, [request])
 }
 
 fn deadline(reply: Str) -> Moment {
@@ -35,80 +30,71 @@ fn check_extensions(grants: [Text], extensions: [Text], resent: [Text]) {
   }
 }
 
+// There are cases for half of the pantries, and one over. The server crashes after their claims,
+// and again after their extensions.
+fn check_rush() {
+  var server = start_server()
+  var watcher = log_in("pantry-0")
+  run_as("bank", ["POST rush 301 {far_off} pears"])
+
+  grants = rush("CLAIM k rush 3")
+  if grants.count(reply => reply.starts_with("OK k rush 3 ")) != 100 { panic("wrong grants") }
+  if grants.count(reply => reply.starts_with("ERR not_enough ")) != 100 { panic("wrong refusals") }
+  one_left: Text = "PALLET rush open 1 301 {far_off} pears"
+  while watcher.line() != one_left {}
+
+  server = crash_and_restart(server)
+  if rush("CLAIM k rush 3") != grants { panic("a resent claim got a different reply") }
+  extensions = rush("EXTEND k 10080")
+
+  server = crash_and_restart(server)
+  check_extensions(grants, extensions, resent: rush("CLAIM k rush 3"))
+  var pantry = log_in("pantry-0")
+  if pantry.listing("LIST") != [one_left] { panic("the count is wrong") }
+  stop_server(server)
+}
+
+// ## The longest lines
+
+const longest_contents = "x".repeat(500)
+
+// Posts 5,000 pallets whose lines are as long as they can be, and returns their labels in order.
+fn post_largest_pallets() -> List<Text> {
+  labels = List.filled_by(5_000, i => i.zero_pad(64))
+  run_as("bank", labels.map(label => "POST {label} 1000000 {far_off} {longest_contents}"))
+  labels
+}
+
 fn check_largest_listing() {
-  var bank = log_in("bank")
-  labels = List.filled_by(pallet_count, i => i.zero_pad(64))
-  contents = "x".repeat(500)
-  for label in labels {
-    bank.send("POST {label} 1000000 {far_off} {contents}")
-    if bank.reply() != "OK" { panic("a post was refused") }
-  }
+  server = start_server()
+  labels = post_largest_pallets()
+  expected = labels.map(label => "PALLET {label} open 1000000 1000000 {far_off} {longest_contents}")
+  var pantry = log_in("pantry-0")
+  if pantry.listing("LIST") != expected { panic("LIST is wrong") }
+  stop_server(server)
+}
+
+// One pantry collects each pallet, and they're all recalled with the longest reason.
+fn check_largest_login() {
+  server = start_server()
+  labels = post_largest_pallets()
+  reason = "y".repeat(500)
+  run_as("pantry-0", ["WINDOW 60"] + labels.map(label => "CLAIM {label} {label} 1000000"))
+  run_as("bank", labels.map(label => "PICKUP pantry-0 {label}"))
+  run_as("bank", labels.map(label => "RECALL {label} {reason}"))
 
   var pantry = log_in("pantry-0")
-  pantry.send("LIST")
   for label in labels {
-    if pantry.line() != "PALLET {label} open 1000000 1000000 {far_off} {contents}" {
-      panic("LIST is wrong")
-    }
+    pantry.check_line("PALLET {label} recalled 0 1000000 {far_off} {longest_contents}")
+    pantry.check_line("NOTICE pantry-0 {label} pending 1000000 {reason}")
   }
 
-  if pantry.line() != "PALLET rush open 1 301 {far_off} pears" { panic("the count is wrong") }
-  if pantry.line() != "OK" { panic("LIST didn't end") }
-}
-
-// One pantry collects from each of those pallets, and they're all recalled with the longest reason.
-fn check_largest_login() {
-  labels = List.filled_by(pallet_count, i => i.zero_pad(64))
-  (contents, reason) = ("x".repeat(500), "y".repeat(500))
-  var pantry = log_in("pantry-4")
-  pantry.run_all(labels.map(label => "CLAIM {label} {label} 1000000"))
-  var bank = log_in("bank")
-  bank.run_all(labels.map(label => "PICKUP pantry-4 {label}"))
-  bank.run_all(labels.map(label => "RECALL {label} {reason}"))
-
-  var returning = log_in("pantry-4")
-  for label in labels {
-    if returning.line() != "PALLET {label} recalled 0 1000000 {far_off} {contents}"
-        or returning.line() != "NOTICE pantry-4 {label} pending 1000000 {reason}" {
-      panic("the notices are wrong")
-    }
-  }
-
-  returning.send("ACK {labels[0]}")
-  if returning.line() != "OK" { panic("the notices didn't end") }
-}
-
-// One pantry keeps reconnecting, and never closes a connection.
-fn check_runaway_pantry() {
-  var clients = List<Client>()
-  loop { clients.push(try_to_log_in("pantry-1") else break) }
-  for name in ["bank", "pantry-2", "pantry-3"] { clients.push(log_in(name)) }
-  for edit client in clients {
-    client.send("PING")
-    if client.reply() != "OK" { panic("a client that had logged in wasn't served") }
-  }
+  if not pantry.listing("ACK {labels[0]}").is_empty() { panic("the notices didn't end") }
+  stop_server(server)
 }
 
 fn main() {
-  first_server = start_server()
-  var bank = log_in("bank"), watcher = log_in("pantry-0")
-  bank.send("POST rush 301 {far_off} pears")
-  if bank.reply() != "OK" { panic("a post was refused") }
-
-  replies = rush("CLAIM k rush 3")
-  if replies.count(reply => reply.starts_with("OK k rush 3 ")) != 100 { panic("wrong grants") }
-  if replies.count(reply => reply.starts_with("ERR not_enough ")) != 100 { panic("wrong refusals") }
-  while watcher.line() != "PALLET rush open 1 301 {far_off} pears" {}
-
-  second_server = crash_and_restart(first_server)
-  if rush("CLAIM k rush 3") != replies { panic("a resent claim got a different reply") }
-
-  extensions = rush("EXTEND k 10080")
-  server = crash_and_restart(second_server)
-  check_extensions(replies, extensions, resent: rush("CLAIM k rush 3"))
-
+  check_rush()
   check_largest_listing()
   check_largest_login()
-  check_runaway_pantry()
-  stop_server(server)
 }
