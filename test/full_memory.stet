@@ -1,14 +1,19 @@
 // Fills the built server's memory, and checks that a recall of up to 50 held claims and 50 notices
 // is still saved.
 import ./real_server {
-  ask_at_once, far_off, fill_memory, log_in, log_in_pantries, long_names, run_as, run_at_once,
-  start_server, stop_server,
+  Client, ask_at_once, far_off, fill_memory, log_in, log_in_pantries, long_names, run_as,
+  run_at_once, start_server, stop_server,
 }
 
 fn fill_with_claims(first_key: Int = 0) {
   var pantries = log_in_pantries(20)
   run_at_once(edit pantries, ["WINDOW 60"])
-  fill_memory(pantries, i => "CLAIM {(first_key + i).zero_pad(60)} big 1")
+  fill_memory(edit pantries, i => "CLAIM {(first_key + i).zero_pad(60)} big 1")
+}
+
+fn fill_with_pallets(label_prefix: Str, contents: Str) {
+  var desks: List<Client> = [log_in("bank")]
+  fill_memory(edit desks, i => "POST {label_prefix}-{i} 1 {far_off} {contents}")
 }
 
 // Six pantries each collect a case of s, and the first holds two more.
@@ -84,7 +89,7 @@ fn check_full_server(memory: Text) {
   // Neither more claims nor more pallets can take the room that the next recall needs.
   for round, reason in ["y".repeat(500), "z".repeat(500)] {
     fill_with_claims(first_key: (round + 1) * 10_000)
-    fill_memory([log_in("bank")], i => "POST more-{round}-{i} 1 {far_off} {reason}")
+    fill_with_pallets(label_prefix: "more-{round}", contents: reason)
     check_largest_recall(largest, reason)
   }
 

@@ -6,11 +6,12 @@ import ./real_server {
   try_to_log_in,
 }
 
-// Pantries log in, on up to 50 connections each, until one is turned away.
-fn fill_with_pantries() -> List<Client> {
+// Logs in on one connection after another, each under the name for its number, until one gets
+// BYE full.
+fn log_in_until_full(name: fn(Int) -> Text) -> List<Client> {
   var pantries = List<Client>()
   loop {
-    var pantry = begin_login("pantry-{pantries.size / 50}")
+    var pantry = begin_login(name(pantries.size))
     reply = pantry.line()
     if reply == "BYE full" { return pantries }
     if not reply.starts_with("OK ") { panic("a login got {reply}") }
@@ -21,7 +22,7 @@ fn fill_with_pantries() -> List<Client> {
 fn check_room_for_bank(memory: Text?) {
   server = start_server(memory)
   run_as("bank", ["POST r 10 {far_off} pears"])
-  var pantries = fill_with_pantries()
+  var pantries = log_in_until_full(i => "pantry-{i / 50}")
 
   // Nor can silent connections keep the bank's places, once the listener has taken them in.
   _yet_to_log_in = List.filled_by(20, _ => connect())
@@ -54,8 +55,30 @@ fn check_runaway_pantry() {
   stop_server(server)
 }
 
+// 64M gives 102 places, and the pantries can have all but eight.
+fn check_logins_when_full() {
+  server = start_server(memory: "64M")
+  var anns = List.filled_by(50, _ => log_in("ann"))
+  var bos = log_in_until_full(_ => "bo")
+  if bos.size != 44 { panic("bo got {bos.size} connections") }
+
+  for (name, expected) in [
+    ("ann", "ERR too_many_connections close one of your other connections first"),
+    ("cy", "BYE full"),
+    ("bank", "OK bank"),
+  ] {
+    var client = begin_login(name)
+    client.check_line(expected)
+  }
+
+  run_at_once(edit anns, ["PING"])
+  run_at_once(edit bos, ["PING"])
+  stop_server(server)
+}
+
 fn main() {
   check_runaway_pantry()
+  check_logins_when_full()
   check_room_for_bank(memory: "128M")
   check_room_for_bank(memory: none)  // Here the limit is on open files.
 }

@@ -1,7 +1,15 @@
 // Fills the built server's memory with claims that have all been picked up, and recalls their
 // pallet. That only makes a few notices, so it has to be saved.
 import ./real_server {
-  far_off, fill_memory, log_in, log_in_pantries, pantry_names, run_as, start_server, stop_server,
+  far_off, fill_memory, log_in, log_in_pantries, pantry_names, run_as, run_at_once, start_server,
+  stop_server,
+}
+
+// With short keys, the most claims fit.
+fn fill_with_claims(count: Size) {
+  var pantries = log_in_pantries(count)
+  run_at_once(edit pantries, ["WINDOW 60"])
+  fill_memory(edit pantries, i => "CLAIM {i} big 1")
 }
 
 // Returns the keys of the claims that the pantry holds.
@@ -14,10 +22,7 @@ fn main() {
   server = start_server(memory: "32M")
   run_as("bank", ["POST big 1000000 {far_off} rice"])
   names = pantry_names(20)
-  for name in names { run_as(name, ["WINDOW 60"]) }
-
-  // With short keys, the most claims fit.
-  fill_memory(log_in_pantries(names.size), i => "CLAIM {i} big 1")
+  fill_with_claims(names.size)
 
   var expected = List<Text>()
   for name in names {

@@ -27,7 +27,7 @@ fn port() -> net.Port { settings.port("PORT") else panic("PORT isn't set") }
 // `memory` is a limit such as "64M".
 pub fn start_server(memory: Text? = none) -> exec.Child {
   program = Env.get("PROGRAM") else panic("PROGRAM isn't set")
-  names = pantry_names(pantry_count) + long_names() + ["bank"]
+  names = pantry_names(pantry_count) + long_names() + ["bank", "ann", "bo", "cy"]
   tokens = names.map(name => "{name}:{token(name)}").join(",")
   script = "ulimit -n {max_open_files} && exec \"$0\" --listen 127.0.0.1:{port()}"
   command = exec.any_program("/bin/sh", ["-c", script, copy Str(program)])
@@ -153,7 +153,7 @@ pub fn run_at_once(edit clients: List<Client>, requests: [Text]) {
 }
 
 // The clients send numbered requests, until a hundred in a row from each have got try_later.
-pub fn fill_memory(take clients: List<Client>, request: fn(Int) -> Text) {
+pub fn fill_memory(edit clients: List<Client>, request: fn(Int) -> Text) {
   var sent = 0
   loop {
     replies = ask_at_once(edit clients, List.filled_by(100, i => request(sent + i)))
