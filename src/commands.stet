@@ -1,54 +1,19 @@
 // The commands that write. Each is one change to the store, so it takes effect whole or not at all,
 // and its reply is returned only once it's safely on disk.
-import error
-import runtime
-import server/config
-import server/rules
 import ./lines
 import ./protocol { BankCommand, PantryCommand }
-import ./state { ClaimId, NoticeId, State, database }
+import ./recall_room
+import ./state { ClaimId, NoticeId, State }
 import ./terms { Label, Name }
 
-// These bytes are for recalls. New pallets and claims stop first, so a late driver can extend.
-const kept_from_extensions = 3 << 20
-const kept_from_new_rows = 4 << 20
-
-// A recall can be refused once 75% of the memory is in use, whether by data, connections or code.
-// The data alone is held under 70%, which leaves a share for clients that connect later.
-fn leaves_free(bytes: Size) -> Bool {
-  limit = runtime.read(:memory_limit) else return true
-  in_use = runtime.read(:memory) else panic("memory that's limited is measured")
-  in_use + bytes < limit / 4 * 3 and config.has_memory_for_growth(bytes)
-}
-
-// Only the change can tell if it needs room, since a resend or a refusal gets its usual reply.
-fn room_is_for_recalls() -> error.Error {
-  error.new(507, "the remaining memory is kept for recalls")
-}
-
 pub fn run_for_bank(command: BankCommand) -> Text {
-  has_room = command is not :post(_, _, _, _) or leaves_free(kept_from_new_rows)
-  database.change(rules.no_caller(), (state, tx) => {
-    revision = state.revision
-    reply = apply_for_bank(edit state, command, tx.now)
-    if not has_room and state.revision > revision { fail room_is_for_recalls() }
-    reply
-  })
+  kept = recall_room.kept_from_bank(command)
+  recall_room.save(kept, (state, now) => apply_for_bank(edit state, command, now))
 }
 
 pub fn run_for_pantry(pantry: Name, command: PantryCommand) -> Text {
-  has_room = match command {
-    :claim_cases(_, _, _) => leaves_free(kept_from_new_rows)
-    :extend(_, _) => leaves_free(kept_from_extensions)
-    :set_window(_) | :release(_) | :acknowledge(_) => true
-  }
-
-  database.change(rules.no_caller(), (state, tx) => {
-    revision = state.revision
-    reply = apply_for_pantry(edit state, pantry, command, tx.now)
-    if not has_room and state.revision > revision { fail room_is_for_recalls() }
-    reply
-  })
+  kept = recall_room.kept_from_pantry(command)
+  recall_room.save(kept, (state, now) => apply_for_pantry(edit state, pantry, command, now))
 }
 
 fn apply_for_bank(edit state: State, command: BankCommand, now: Moment) -> Text {
