@@ -9,6 +9,11 @@ const bank_name = "bank"  // Every other name is a pantry's.
 
 pub type Caller = bank | pantry(Name)
 
+// Whether a client may see this pantry's claims and notices.
+pub spec fn may_see(caller: Caller, pantry: Name) -> Bool {
+  caller is :bank or caller == :pantry(pantry)
+}
+
 pub fn read_tokens() -> config.Tokens {
   tokens = config.tokens_from_env("TOKENS")
   if not tokens.has(bank_name) { fail config.invalid("TOKENS", "it has no token named bank") }

@@ -16,10 +16,16 @@ pub data Claim {
   deadline: Moment,
   status: ClaimStatus = :held,
   revision: Int = 0,
-  granted_revision: Int? = none,  // This is only set once the claim has been extended.
+  granted_revision: Int? = none,  // See `grant_order`.
 }
 
-// The revision that a held claim was granted with. Unlike its time, that never ties or goes back.
+// A held claim's place in a write-off's order, which is the revision that it was granted with.
+// Unlike its time, that never ties or goes back.
+//
+// It has two shapes because claims were being saved before they could be extended. Until then, a
+// held claim was only ever saved once, so its `revision` was its place, and older data has nothing
+// else. An extension has to take a new revision to be news, so it keeps the first one in
+// `granted_revision`. A claim that has never been extended is still saved in the old shape.
 fn Claim.grant_order(self) -> Int { @granted_revision else @revision }
 
 // How many of its pallet's cases this claim keeps from other pantries.
@@ -143,17 +149,6 @@ pub fn State.grant(edit self, id: ClaimId, label: Label, cases: Cases, now: Mome
   granted
 }
 
-fn Pallet.check_open(self, now: Moment) {
-  if @status is :recalled { fail Refusal.recalled }
-  if @status is :expired or @expires <= now { fail Refusal.expired }
-}
-
-fn Pallet.check_shelf_life(self, window: Window, now: Moment) {
-  @check_open(now)
-  left = @expires - now
-  if left < window { fail Refusal.shelf_life(left, window) }
-}
-
 fn State.claims_today(self, pantry: Name, now: Moment) -> Int {
   @claims.count_by(it => it.pantry_and_day, (pantry, now.round_down(24h)))
 }
@@ -250,100 +245,6 @@ pub fn State.lapse(edit self, id: ClaimId, now: Moment) {
   @put_back(id, Claim { ..row, status: :lapsed })
 }
 
-// Returns up to `limit` of the pallet's held claims, the last granted first.
-fn State.last_granted(self, label: Label, limit: Size) -> List<(ClaimId, Claim)> {
-  claim every (id, row) in result { @holds(id, label) and @claims.row(id) == row }
-  claim every i in 0..result.size {
-    every j in i..result.size { result[j].1.grant_order() <= result[i].1.grant_order() }
-  }
-
-  claim every id: ClaimId {
-    if @holds(id, label) and @claims.row(id) is some(row) {
-      result.has((id, row))
-        or (result.size == limit
-          and every (_, later) in result { row.grant_order() <= later.grant_order() })
-    }
-  }
-
-  held = @claims.all_by(it => it.held_on).under(label)
-  prove @reaches_held(held.plan, label)
-  backward = held.reversed()
-  prove @reaches_held(backward.plan, label)
-  backward.limit(limit).to_list()
-}
-
-// Whether a walk includes each of this pallet's held claims.
-spec fn State.reaches_held(self, walk: store.WalkPlan<ClaimId, Claim>, label: Label) -> Bool {
-  every id: ClaimId {
-    if @holds(id, label) and @claims.row(id) is some(row) { walk.rows.get(id) == some(row) }
-  }
-}
-
-// Lapses any of this pallet's claims that are due, but that the timer hasn't reached yet.
-fn State.lapse_overdue(edit self, label: Label, now: Moment) {
-  claim @only_withdrew(label, old self, now) and @has_nothing_overdue(label, now)
-  claim every id: ClaimId { not @has_cancelled(id, old self) }
-  claim @only_moved_cases(old self)
-  claim @keeps_revisions_sound(old self)
-
-  due = @claims.all_by(it => it.lapses.index).through(now).to_list()
-  prove every id: ClaimId {
-    if @holds(id, label) and @claims.row(id) is some(row) and row.deadline <= now {
-      due.has((id, row))
-    }
-  }
-
-  prove every (id, row) in due { @claims.row(id) == row }
-  for done, (id, row) in due {
-    invariant @only_withdrew(label, old self, now)
-    invariant every other: ClaimId { not @has_cancelled(other, old self) }
-    invariant every i in 0..done { now < due[i].1.deadline or not @holds(due[i].0, label) }
-    invariant @only_moved_cases(old self)
-    invariant @keeps_revisions_sound(old self)
-
-    if row.pallet == label { @lapse(id, now) }
-  }
-}
-
-spec fn State.has_nothing_overdue(self, label: Label, now: Moment) -> Bool {
-  every id: ClaimId {
-    if @holds(id, label) and @claims.row(id) is some(row) { now < row.deadline }
-  }
-}
-
-// Cancels a claim if it's still held, or lapses it if its deadline has come.
-fn State.withdraw(edit self, id: ClaimId, now: Moment) {
-  row = @claims.get(id) else panic("a claim is never removed")
-  if row.status is not :held { return }
-  @put_back(id, Claim { ..row, status: if now < row.deadline { :cancelled } else { :lapsed } })
-}
-
-// Whether a claim was held on this pallet.
-spec fn State.holds(self, id: ClaimId, label: Label) -> Bool {
-  @claims.row(id) is some(row) and row.status is :held and row.pallet == label
-}
-
-// Whether the only claims that differ from `before` were held on this pallet, and have been
-// cancelled before their deadlines or have lapsed after them.
-spec fn State.only_withdrew(self, label: Label, before: State, now: Moment) -> Bool {
-  every id: ClaimId {
-    @claims.row(id) == before.claims.row(id)
-      or (before.holds(id, label)
-        and before.claims.row(id) is some(row)
-        and @claims.row(id) is some(ended)
-        and ended == Claim { ..row, status: ended.status, revision: ended.revision }
-        and ended.status == if now < row.deadline { :cancelled } else { :lapsed })
-  }
-}
-
-// Saves a claim that has just ended without a pickup, and puts its cases back on offer.
-fn State.put_back(edit self, id: ClaimId, ended: Claim) {
-  var pallet = @pallet(ended.pallet)
-  pallet.available += ended.cases
-  @save_pallet(ended.pallet, pallet)
-  @save_claim(id, ended)
-}
-
 // Returns the claim to hand over. A second pickup is refused, so that it's handed over only once.
 pub fn State.pick_up(edit self, id: ClaimId, now: Moment) -> Claim {
   claim succeeds
@@ -376,17 +277,48 @@ fn State.held_claim(self, id: ClaimId, now: Moment) -> Claim {
   row
 }
 
+// Saves a claim that has just ended without a pickup, and puts its cases back on offer.
+fn State.put_back(edit self, id: ClaimId, ended: Claim) {
+  var pallet = @pallet(ended.pallet)
+  pallet.available += ended.cases
+  @save_pallet(ended.pallet, pallet)
+  @save_claim(id, ended)
+}
+
 fn State.save_claim(edit self, id: ClaimId, row: Claim) {
   @revision += 1
   @claims.put(id, Claim { ..row, revision: @revision })
 }
 
-// ## Reading
+// ## Withdrawing
+// Write-offs and recalls both end claims in this way.
 
-// A NoticeId begins with its pantry too.
-pub spec fn may_see(caller: Caller, id: ClaimId) -> Bool {
-  caller is :bank or caller == :pantry(id.0)
+// Cancels a claim if it's still held, or lapses it if its deadline has come.
+fn State.withdraw(edit self, id: ClaimId, now: Moment) {
+  row = @claims.get(id) else panic("a claim is never removed")
+  if row.status is not :held { return }
+  @put_back(id, Claim { ..row, status: if now < row.deadline { :cancelled } else { :lapsed } })
 }
+
+// Whether a claim was held on this pallet.
+spec fn State.holds(self, id: ClaimId, label: Label) -> Bool {
+  @claims.row(id) is some(row) and row.status is :held and row.pallet == label
+}
+
+// Whether the only claims that differ from `before` were held on this pallet, and have been
+// cancelled before their deadlines or have lapsed after them.
+spec fn State.only_withdrew(self, label: Label, before: State, now: Moment) -> Bool {
+  every id: ClaimId {
+    @claims.row(id) == before.claims.row(id)
+      or (before.holds(id, label)
+        and before.claims.row(id) is some(row)
+        and @claims.row(id) is some(ended)
+        and ended == Claim { ..row, status: ended.status, revision: ended.revision }
+        and ended.status == if now < row.deadline { :cancelled } else { :lapsed })
+  }
+}
+
+// ## Reading
 
 // Returns every pantry that has ever been granted a claim, reading one row of each.
 pub fn State.pantries_with_claims(self) -> List<Name> {
@@ -405,7 +337,7 @@ pub fn State.held_claims(
   limit: Size,
 ) -> List<(ClaimId, Claim)> {
   claim every (id, row) in result {
-    may_see(caller, id) and @claims.row(id) == row and row.status is :held
+    may_see(caller, id.0) and @claims.row(id) == row and row.status is :held
   }
 
   held = @claims.all_by(it => it.held).after(after)
@@ -424,11 +356,11 @@ pub fn State.claims_changed(
 ) -> List<(ClaimId, Claim)> {
   claim result.size <= limit
   claim every (id, row) in result {
-    may_see(caller, id) and @claims.row(id) == row and row.revision > since
+    may_see(caller, id.0) and @claims.row(id) == row and row.revision > since
   }
 
   claim every id: ClaimId {
-    if may_see(caller, id) and @claims.row(id) is some(changed) and changed.revision > since {
+    if may_see(caller, id.0) and @claims.row(id) is some(changed) and changed.revision > since {
       result.has((id, changed))
         or (result.size == limit
           and every (_, earlier) in result { earlier.revision <= changed.revision })

@@ -3,9 +3,9 @@
 // Each saved row has a revision, and a client's Feed is just how far through those it has got. So
 // nothing queues up for a slow client, and it holds up nobody else. If a row changes several times
 // before the client is ready, it's sent only the latest.
-import ./access { Caller }
+import ./access { Caller, may_see }
 import ./lines
-import ./state { Claim, ClaimId, Notice, NoticeId, Pallet, State, may_see }
+import ./state { Claim, ClaimId, Notice, NoticeId, Pallet, State }
 import ./terms { Label }
 
 pub type BatchSize = Size where it >= 1
@@ -25,11 +25,11 @@ spec fn Feed.owes_pallet(self, state: State, label: Label) -> Bool {
 }
 
 spec fn Feed.owes_claim(self, state: State, id: ClaimId) -> Bool {
-  may_see(@caller, id) and state.claims.row(id) is some(row) and row.revision > @claims_through
+  may_see(@caller, id.0) and state.claims.row(id) is some(row) and row.revision > @claims_through
 }
 
 spec fn Feed.owes_notice(self, state: State, id: NoticeId) -> Bool {
-  may_see(@caller, id) and state.notices.row(id) is some(row) and row.revision > @notices_through
+  may_see(@caller, id.0) and state.notices.row(id) is some(row) and row.revision > @notices_through
 }
 
 // Each change takes a later revision than `state` has, so this means that it will be owed.

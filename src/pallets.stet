@@ -25,6 +25,17 @@ pub PalletIndexes is store.Indexes<Label, Pallet> {
   }
 }
 
+fn Pallet.check_open(self, now: Moment) {
+  if @status is :recalled { fail Refusal.recalled }
+  if @status is :expired or @expires <= now { fail Refusal.expired }
+}
+
+fn Pallet.check_shelf_life(self, window: Window, now: Moment) {
+  @check_open(now)
+  left = @expires - now
+  if left < window { fail Refusal.shelf_life(left, window) }
+}
+
 spec fn State.available(self, label: Label) -> Int { @pallets.row(label)?.available else 0 }
 spec fn State.written_off(self, label: Label) -> Int { @pallets.row(label)?.written_off else 0 }
 

@@ -252,7 +252,7 @@ pub fn State.pending_notices(
   limit: Size,
 ) -> List<(NoticeId, Notice)> {
   claim every (id, notice) in result {
-    may_see(caller, id) and @notices.row(id) == notice and notice.status is :pending
+    may_see(caller, id.0) and @notices.row(id) == notice and notice.status is :pending
   }
 
   pending = @notices.all_by(it => it.pending).after(after)
@@ -271,11 +271,11 @@ pub fn State.notices_changed(
 ) -> List<(NoticeId, Notice)> {
   claim result.size <= limit
   claim every (id, notice) in result {
-    may_see(caller, id) and @notices.row(id) == notice and notice.revision > since
+    may_see(caller, id.0) and @notices.row(id) == notice and notice.revision > since
   }
 
   claim every id: NoticeId {
-    if may_see(caller, id) and @notices.row(id) is some(changed) and changed.revision > since {
+    if may_see(caller, id.0) and @notices.row(id) is some(changed) and changed.revision > since {
       result.has((id, changed))
         or (result.size == limit
           and every (_, earlier) in result { earlier.revision <= changed.revision })

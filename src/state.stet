@@ -3,7 +3,7 @@ part pallets, claims, write_offs, recalls, privacy
 
 import server/saved_state
 import server/store
-import ./access { Caller }
+import ./access { Caller, may_see }
 import ./commands
 import ./protocol { PantryCommand }
 import ./refusal { Refusal }

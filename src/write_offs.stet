@@ -68,10 +68,71 @@ pub fn State.write_off(edit self, key: WriteOffKey, label: Label, cases: Cases, 
   @write_offs.insert(key, request)
 }
 
+// Returns up to `limit` of the pallet's held claims, the last granted first.
+fn State.last_granted(self, label: Label, limit: Size) -> List<(ClaimId, Claim)> {
+  claim every (id, row) in result { @holds(id, label) and @claims.row(id) == row }
+  claim every i in 0..result.size {
+    every j in i..result.size { result[j].1.grant_order() <= result[i].1.grant_order() }
+  }
+
+  claim every id: ClaimId {
+    if @holds(id, label) and @claims.row(id) is some(row) {
+      result.has((id, row))
+        or (result.size == limit
+          and every (_, later) in result { row.grant_order() <= later.grant_order() })
+    }
+  }
+
+  held = @claims.all_by(it => it.held_on).under(label)
+  prove @reaches_held(held.plan, label)
+  backward = held.reversed()
+  prove @reaches_held(backward.plan, label)
+  backward.limit(limit).to_list()
+}
+
+// Whether a walk includes each of this pallet's held claims.
+spec fn State.reaches_held(self, walk: store.WalkPlan<ClaimId, Claim>, label: Label) -> Bool {
+  every id: ClaimId {
+    if @holds(id, label) and @claims.row(id) is some(row) { walk.rows.get(id) == some(row) }
+  }
+}
+
 // Counts the cases in the pallet's held claims. Each has at least one, so this can stop after
 // `wanted` claims, and still be exact whenever there are too few.
 fn State.held_cases(self, label: Label, wanted: Cases) -> Int {
   @last_granted(label, limit: wanted).sum(((_, row)) => row.cases)
+}
+
+// Lapses any of this pallet's claims that are due, but that the timer hasn't reached yet.
+fn State.lapse_overdue(edit self, label: Label, now: Moment) {
+  claim @only_withdrew(label, old self, now) and @has_nothing_overdue(label, now)
+  claim every id: ClaimId { not @has_cancelled(id, old self) }
+  claim @only_moved_cases(old self)
+  claim @keeps_revisions_sound(old self)
+
+  due = @claims.all_by(it => it.lapses.index).through(now).to_list()
+  prove every id: ClaimId {
+    if @holds(id, label) and @claims.row(id) is some(row) and row.deadline <= now {
+      due.has((id, row))
+    }
+  }
+
+  prove every (id, row) in due { @claims.row(id) == row }
+  for done, (id, row) in due {
+    invariant @only_withdrew(label, old self, now)
+    invariant every other: ClaimId { not @has_cancelled(other, old self) }
+    invariant every i in 0..done { now < due[i].1.deadline or not @holds(due[i].0, label) }
+    invariant @only_moved_cases(old self)
+    invariant @keeps_revisions_sound(old self)
+
+    if row.pallet == label { @lapse(id, now) }
+  }
+}
+
+spec fn State.has_nothing_overdue(self, label: Label, now: Moment) -> Bool {
+  every id: ClaimId {
+    if @holds(id, label) and @claims.row(id) is some(row) { now < row.deadline }
+  }
 }
 
 // Cancels the pallet's held claims, the last granted first, until it has this many cases available.
