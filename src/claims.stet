@@ -155,7 +155,7 @@ fn State.claims_today(self, pantry: Name, now: Moment) -> Int {
 
 // Moves a held claim's deadline to the end of this trip, if that's later, and returns the claim.
 // The trip is counted from the grant, so a repeat adds no time.
-pub fn State.extend(edit self, id: ClaimId, trip: Window, now: Moment) -> Claim {
+pub fn State.extend(edit self, id: ClaimId, trip: Trip, now: Moment) -> Claim {
   spec adds_time = old @claims.row(id) is some(first) and first.granted + trip > first.deadline
 
   // Neither a refusal nor a trip that ends no later changes anything.
@@ -371,16 +371,16 @@ pub fn State.claims_changed(
     :bank => @claims.all_by(it => it.revision).after(since).limit(limit).to_list()
     :pantry(name) => {
       later = @claims.all_by(it => it.pantry_and_revision).after((name, since))
-      prove @reaches_changes(later.plan, name, since)
+      prove @reaches_claims(later.plan, name, since)
       own = later.under(name)
-      prove @reaches_changes(own.plan, name, since)
+      prove @reaches_claims(own.plan, name, since)
       own.limit(limit).to_list()
     }
   }
 }
 
 // Whether a walk includes each of this pantry's claims that has changed since a revision.
-spec fn State.reaches_changes(
+spec fn State.reaches_claims(
   self,
   walk: store.WalkPlan<ClaimId, Claim>,
   pantry: Name,

@@ -1,7 +1,9 @@
 // TOKENS=bank:TOKEN,NAME:TOKEN,… pantry-server --listen HOST:PORT
 //
-// Announces surplus pallets to pantries, and grants claims on their cases. It keeps its data in the
-// folder that DATA names. README.md has the protocol.
+// Announces a food bank's surplus pallets to pantries, which claim their cases, and can extend or
+// release those claims. The bank records pickups, writes cases off, and recalls pallets, which
+// sends a notice to each pantry that has collected any. The data is kept in the folder that DATA
+// names, and README.md has the protocol.
 import cli
 import net
 import system

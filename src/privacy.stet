@@ -17,7 +17,9 @@ pub fn other_pantries_change_no_reply(
   pantry: Name,
   command: PantryCommand,
   now: Moment,
-  other: ClaimId,
+  other_pantry: Name,
+  other_key: ClaimKey,
+  other_label: Label,
   other_claim: Claim?,
   other_window: Window?,
   other_notice: Notice?,
@@ -25,25 +27,25 @@ pub fn other_pantries_change_no_reply(
 ) -> Bool fails nothing {
   claim result
 
-  if other.0 == pantry { return true }
+  if other_pantry == pantry { return true }
   var changed = copy state
   if other_claim is some(row) {
     // allow(lost-edit): the copy is only there to be compared with the original.
-    changed.claims.put(other, row)
+    changed.claims.put((other_pantry, other_key), row)
   } else {
-    changed.claims.remove(other)
+    changed.claims.remove((other_pantry, other_key))
   }
 
   if other_window is some(window) {
-    changed.windows.put(other.0, window)
+    changed.windows.put(other_pantry, window)
   } else {
-    changed.windows.remove(other.0)
+    changed.windows.remove(other_pantry)
   }
 
   if other_notice is some(notice) {
-    changed.notices.put(other, notice)
+    changed.notices.put((other_pantry, other_label), notice)
   } else {
-    changed.notices.remove(other)
+    changed.notices.remove((other_pantry, other_label))
   }
 
   changed.revision = other_revision  // This counts everyone's changes, so it's a secret too.

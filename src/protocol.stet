@@ -1,7 +1,7 @@
 // Parses a line into a request. README.md lists the commands.
 import time
 import ./refusal { Refusal }
-import ./terms { Cases, ClaimKey, Contents, Label, Name, Reason, Window, WriteOffKey }
+import ./terms { Cases, ClaimKey, Contents, Label, Name, Reason, Trip, Window, WriteOffKey }
 
 // Requests are grouped by who may make them.
 pub type Request =
@@ -21,7 +21,7 @@ pub type BankCommand =
 pub type PantryCommand =
   | set_window(Window)
   | claim_cases(key: ClaimKey, label: Label, cases: Cases)
-  | extend(key: ClaimKey, trip: Window)
+  | extend(key: ClaimKey, trip: Trip)
   | release(ClaimKey)
   | acknowledge(Label)
 
@@ -43,15 +43,15 @@ pub fn parse(line: [u8]) -> Request {
     ["POST", label, cases, expires, _, ..] => :by_bank(
       :post(parse_label(label), parse_cases(cases), parse_time(expires), parse_contents(words[4..]))
     )
-    ["PICKUP", pantry, key] => :by_bank(:pick_up(parse_name(pantry), parse_key(key)))
+    ["PICKUP", pantry, key] => :by_bank(:pick_up(parse_name(pantry), parse_claim_key(key)))
     ["WRITEOFF", key, label, cases] =>
-      :by_bank(:write_off(parse_key(key), parse_label(label), parse_cases(cases)))
+      :by_bank(:write_off(parse_write_off_key(key), parse_label(label), parse_cases(cases)))
     ["RECALL", label, _, ..] => :by_bank(:recall(parse_label(label), parse_reason(words[2..])))
     ["WINDOW", minutes] => :by_pantry(:set_window(parse_window(minutes)))
     ["CLAIM", key, label, cases] =>
-      :by_pantry(:claim_cases(parse_key(key), parse_label(label), parse_cases(cases)))
-    ["EXTEND", key, minutes] => :by_pantry(:extend(parse_key(key), parse_window(minutes)))
-    ["RELEASE", key] => :by_pantry(:release(parse_key(key)))
+      :by_pantry(:claim_cases(parse_claim_key(key), parse_label(label), parse_cases(cases)))
+    ["EXTEND", key, minutes] => :by_pantry(:extend(parse_claim_key(key), parse_trip(minutes)))
+    ["RELEASE", key] => :by_pantry(:release(parse_claim_key(key)))
     ["ACK", label] => :by_pantry(:acknowledge(parse_label(label)))
     ["LOGIN", ..] => fail Refusal.bad_request("you've already logged in")
     ["PING", ..] => fail usage("PING")
@@ -81,19 +81,23 @@ fn bad_name(what: Str) -> Refusal {
 
 fn parse_name(word: Str) -> Name { Name.of(word) else fail bad_name("a name") }
 fn parse_label(word: Str) -> Label { Label.of(word) else fail bad_name("a label") }
-fn parse_key(word: Str) -> ClaimKey { ClaimKey.of(word) else fail bad_name("a key") }
+fn parse_claim_key(word: Str) -> ClaimKey { ClaimKey.of(word) else fail bad_name("a key") }
+
+fn parse_write_off_key(word: Str) -> WriteOffKey {
+  WriteOffKey.of(word) else fail bad_name("a key")
+}
 
 fn parse_cases(word: Str) -> Cases {
   if word.parse_digits(10) is some(number) and Cases.of(number) is some(cases) { return cases }
   fail Refusal.bad_request("cases is a number from 1 to {terms.max_cases}")
 }
 
-fn parse_window(word: Str) -> Window {
-  if word.parse_digits(10) is some(minutes) and Window.of(minutes * 1m) is some(window) {
-    return window
-  }
+fn parse_window(word: Str) -> Window { Window.of(parse_minutes(word)) else fail bad_minutes() }
+fn parse_trip(word: Str) -> Trip { Trip.of(parse_minutes(word)) else fail bad_minutes() }
+fn parse_minutes(word: Str) -> Duration { (word.parse_digits(10) else fail bad_minutes()) * 1m }
 
-  fail Refusal.bad_request("minutes is a number from 1 to {terms.max_window_minutes}")
+fn bad_minutes() -> Refusal {
+  :bad_request("minutes is a number from 1 to {terms.max_window_minutes}")
 }
 
 fn parse_time(word: Str) -> Moment {

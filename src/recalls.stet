@@ -102,7 +102,7 @@ fn State.give_notices(edit self, label: Label, reason: Reason) {
     invariant every name, total in totals {
       _rest.has(name)
         or (@notices.row((name, label)) is some(notice)
-          and notice.is_new(reason)
+          and notice.is_pending_with(reason)
           and notice.cases == total)
     }
 
@@ -173,7 +173,9 @@ spec fn State.has_collected(self, pantry: Name, label: Label) -> Bool {
   any id: ClaimId { id.0 == pantry and @collected(id, label) > 0 }
 }
 
-spec fn Notice.is_new(self, reason: Reason) -> Bool { @status is :pending and @reason == reason }
+spec fn Notice.is_pending_with(self, reason: Reason) -> Bool {
+  @status is :pending and @reason == reason
+}
 
 spec fn State.all_notices_give(self, label: Label, reason: Reason) -> Bool {
   every id: NoticeId {
@@ -186,7 +188,7 @@ spec fn State.told_collectors(self, label: Label, reason: Reason) -> Bool {
   every id: ClaimId {
     if @collected(id, label) > 0 {
       @notices.row((id.0, label)) is some(notice)
-        and notice.is_new(reason)
+        and notice.is_pending_with(reason)
         and notice.cases >= @collected(id, label)
     }
   }
@@ -201,7 +203,7 @@ spec fn State.told_only_collectors(self, label: Label, reason: Reason, before: S
         and id.1 == label
         and before.has_collected(id.0, label)
         and @notices.row(id) is some(notice)
-        and notice.is_new(reason))
+        and notice.is_pending_with(reason))
   }
 }
 
@@ -214,7 +216,7 @@ spec fn State.only_renewed(self, label: Label, reason: Reason, before: State) ->
         and before.notices.row(id) is some(earlier)
         and earlier.reason != reason
         and @notices.row(id) is some(notice)
-        and notice.is_new(reason)
+        and notice.is_pending_with(reason)
         and notice.cases == earlier.cases)
   }
 }

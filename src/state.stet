@@ -7,7 +7,9 @@ import ./access { Caller, may_see }
 import ./commands
 import ./protocol { PantryCommand }
 import ./refusal { Refusal }
-import ./terms { CaseCount, Cases, ClaimKey, Contents, Label, Name, Reason, Window, WriteOffKey }
+import ./terms {
+  CaseCount, Cases, ClaimKey, Contents, Label, Name, Reason, Trip, Window, WriteOffKey,
+}
 
 pub type State {
   pub readonly pallets: store.Table<Label, Pallet, store.InMemory, PalletIndexes> = store.Table(),

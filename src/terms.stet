@@ -16,8 +16,11 @@ pub type Reason = Contents  // Why a pallet was recalled.
 pub type Cases = Int where 1 <= it <= max_cases
 pub type CaseCount = Int where 0 <= it <= max_cases
 
-// The time that a pantry needs to collect food and bring it back.
+// The time that a pantry usually needs to collect food and bring it back.
 pub type Window = Duration where 1m <= it <= max_window_minutes * 1m
+
+// The time that one claim's trip will take in all, once it's extended. It has a window's limits.
+pub type Trip = Window
 
 fn is_name(text: Str) -> Bool {
   1 <= text.size <= max_name_size

@@ -29,7 +29,7 @@ pub fn State.write_off(edit self, key: WriteOffKey, label: Label, cases: Cases, 
       } else if food.status is :expired or food.expires <= now {
         fails Refusal.expired
       } else {
-        succeeds == (cases <= food.available + old @held_cases(label, cases))
+        succeeds == (cases <= food.available + old @cases_in_last_granted(label, limit: cases))
       }
     } else {
       fails Refusal.no_such_pallet
@@ -55,7 +55,7 @@ pub fn State.write_off(edit self, key: WriteOffKey, label: Label, cases: Cases, 
 
   offer = @pallets.get(label) else fail Refusal.no_such_pallet
   offer.check_open(now)
-  uncollected = offer.available + @held_cases(label, cases)
+  uncollected = offer.available + @cases_in_last_granted(label, limit: cases)
   if cases > uncollected { fail Refusal.not_enough_to_write_off(uncollected) }
 
   @lapse_overdue(label, now)
@@ -97,10 +97,10 @@ spec fn State.reaches_held(self, walk: store.WalkPlan<ClaimId, Claim>, label: La
   }
 }
 
-// Counts the cases in the pallet's held claims. Each has at least one, so this can stop after
-// `wanted` claims, and still be exact whenever there are too few.
-fn State.held_cases(self, label: Label, wanted: Cases) -> Int {
-  @last_granted(label, limit: wanted).sum(((_, row)) => row.cases)
+// Counts the cases in up to `limit` of the pallet's held claims, which may not be all of them. Each
+// has at least one, so a count that's under `limit` has left none out.
+fn State.cases_in_last_granted(self, label: Label, limit: Cases) -> Int {
+  @last_granted(label, limit).sum(((_, row)) => row.cases)
 }
 
 // Lapses any of this pallet's claims that are due, but that the timer hasn't reached yet.
