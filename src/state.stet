@@ -1,5 +1,5 @@
 // The stored data, and the rules that every change to it has to follow.
-part pallets, claims, write_offs, recalls, privacy
+part pallets, claims, write_offs, recalls, revisions, privacy
 
 import server/saved_state
 import server/store
@@ -31,46 +31,6 @@ pub State is store.Tables
 pub const database = saved_state.Database<State>.new()
 
 pub fn State.new() -> State { State {} }
-
-// No row is ahead of the state, and no two in a table share a revision. So a batch of news can end
-// at any row.
-pub spec fn State.has_sound_revisions(self) -> Bool {
-  @has_sound_pallet_revisions() and @has_sound_claim_revisions() and @has_sound_notice_revisions()
-}
-
-spec fn State.keeps_revisions_sound(self, before: State) -> Bool {
-  if before.has_sound_revisions() { @has_sound_revisions() }
-}
-
-spec fn State.has_sound_pallet_revisions(self) -> Bool {
-  every label: Label {
-    if @pallets.row(label) is some(row) {
-      row.revision <= @revision and every other: Label {
-        other == label or @pallets.row(other)?.revision != row.revision
-      }
-    }
-  }
-}
-
-spec fn State.has_sound_claim_revisions(self) -> Bool {
-  every id: ClaimId {
-    if @claims.row(id) is some(row) {
-      row.revision <= @revision
-        and every other: ClaimId { other == id or @claims.row(other)?.revision != row.revision }
-    }
-  }
-}
-
-spec fn State.has_sound_notice_revisions(self) -> Bool {
-  every id: NoticeId {
-    if @notices.row(id) is some(row) {
-      row.revision <= @revision
-        and every other: NoticeId { other == id or @notices.row(other)?.revision != row.revision }
-    }
-  }
-}
-
-pub proof fn new_state_has_sound_revisions() { claim State.new().has_sound_revisions() }
 
 pub State is saved_state.Stored {
   // These are proved of every change. They also run after each, which isn't saved if one is broken.
@@ -154,7 +114,8 @@ pub State is saved_state.Stored {
     )
     proved require kept_news
 
-    // Only the tests that break a rule on purpose skip proofs.
+    // This one, from revisions.stet, is only proved. Only the tests that break a rule on purpose
+    // skip proofs.
     if not tx.skips_proof {
       proved require if before.has_sound_revisions() { after.has_sound_revisions() }
     }
