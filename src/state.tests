@@ -1,5 +1,5 @@
-import sim
-
+// These tests break each rule in `State.rules` on purpose, which the commands never do. The tests
+// of State's parts, such as claims.tests, use this sample too.
 const noon = Moment.from_seconds(1_799_236_800)
 const ann_1: ClaimId = ("ann", "1")
 const ann_2: ClaimId = ("ann", "2")
@@ -13,175 +13,7 @@ fn sample() -> State {
   state
 }
 
-test "a shelf life that equals the window is enough, and a microsecond less isn't" {
-  var state = sample()
-  expect state.grant(ann_2, "p1", 1, noon + 90m + 1us) fails :shelf_life(_, _)
-  expect state.grant(ann_2, "p1", 1, noon + 90m).deadline == noon + 2h
-}
-
-test "a claim is over at its deadline, even if it hasn't been put back yet" {
-  var state = sample()
-  expect state.pick_up(ann_1, noon + 30m) fails :lapsed
-  expect state.release(ann_1, noon + 30m) fails :lapsed
-  expect state.grant(ann_1, "p1", 4, noon + 30m) fails :lapsed
-  expect state.extend(ann_1, each(1m, 1h), noon + 30m) fails :lapsed
-  expect state.pick_up(ann_1, noon + 30m - 1us).status == :collected
-}
-
-test "a sweep that comes a microsecond early changes nothing" {
-  var state = sample()
-  state.lapse(ann_1, noon + 30m - 1us)
-  state.expire("p1", noon + 2h - 1us)
-  expect state.revision == sample().revision
-}
-
-test "a pantry's quota is its own, and starts again each day" {
-  var state = sample()
-  state.post("big", 1_000_000, noon + 48h, "rice", noon)
-  state.set_window("bo", 30m)
-  for i in 2..=10_000 { _ = state.grant(("ann", "{i}"), "big", 1, noon) }
-
-  expect state.grant(("ann", "more"), "big", 1, noon) fails :quota
-  expect state.grant(ann_1, "p1", 4, noon).cases == 4
-  expect state.grant(("bo", "more"), "big", 1, noon).cases == 1
-  expect state.grant(("ann", "more"), "big", 1, noon + 12h).cases == 1
-}
-
 fn State.status_of(self, id: ClaimId) -> ClaimStatus? { @claims.get(id)?.status }
-
-test "a write-off cancels the last claim granted, even if the clock stood still or went back" {
-  var state = sample()
-  ann_0: ClaimId = ("ann", "0")
-  _ = state.grant(ann_0, "p1", 5, noon - each(0s, 1m))
-  state.write_off("w", "p1", 6, noon)
-  expect state.status_of(ann_0) == :cancelled and state.status_of(ann_1) == :held
-  expect state.pallet("p1").available == 0
-}
-
-test "a write-off counts an overdue claim's cases as available, before it cancels a later claim" {
-  var state = sample()
-  _ = state.grant(ann_2, "p1", 6, noon + 10m)
-  (now, first, second) = each(
-    (noon + 30m - 1us, ClaimStatus.held, ClaimStatus.cancelled),
-    (noon + 30m, ClaimStatus.lapsed, ClaimStatus.held),
-  )
-  expect state.write_off("w", "p1", 11, now) fails :not_enough_to_write_off(10)
-  state.write_off("w", "p1", 4, now)
-  expect state.status_of(ann_1) == first and state.status_of(ann_2) == second
-}
-
-// Grants claims of these sizes in turn, which leave `spare` cases available. Then it checks a
-// write-off of `cases`, which leaves standing just the earliest claims that still fit.
-fn check_write_off(sizes: [Int], spare: Int, cases: Int) {
-  var state = sample()
-  posted = sizes.sum() + spare
-  state.post("big", posted, noon + 2h, "rice", noon)
-  for i, size in sizes { _ = state.grant(("ann", "big-{i}"), "big", size, noon) }
-
-  if cases > posted {
-    expect state.write_off("w", "big", cases, noon) fails :not_enough_to_write_off(n)
-      and n == posted
-    return
-  }
-
-  state.write_off("w", "big", cases, noon)
-  var claimed = 0, held = 0
-  for i, size in sizes {
-    claimed += size
-    fits = claimed <= posted - cases
-    expect state.status_of(("ann", "big-{i}")) == if fits { :held } else { :cancelled }
-    if fits { held += size }
-  }
-
-  expect state.pallet("big").available == posted - cases - held
-}
-
-type Few = Int where 1 <= it <= 4
-type ClaimCount = Int where 0 <= it <= 200
-
-test "however many claims a write-off needs, it cancels just those" (
-  count: ClaimCount,
-  pattern: [Few; 3],
-  spare: Few,
-) {
-  sizes = List.filled_by(count, i => pattern[i % 3])
-  check_write_off(sizes, spare, cases: 1 + Sim.below(sizes.sum() + spare + 1))
-}
-
-test "a write-off can cancel thousands of claims, down to the last one" {
-  check_write_off(List.filled(5_000, 1), spare: 0, cases: each(4_999, 5_000, 5_001))
-}
-
-test "a pallet can't be written off once its time has come, even if it isn't marked yet" {
-  var state = sample()
-  expect state.write_off("w", "p1", 11, noon + 2h) fails :expired
-  state.write_off("w", "p1", 10, noon + 2h - 1us)
-  state.write_off("w", "p1", 10, noon + 2h)
-  expect state.pallet("p1").written_off == 10
-}
-
-test "a recall cancels a claim until its deadline, and lapses it from then on" {
-  var state = sample()
-  (now, ending) = each((noon + 30m - 1us, ClaimStatus.cancelled), (noon + 30m, ClaimStatus.lapsed))
-  state.recall("p1", "mold", now)
-  expect state.status_of(ann_1) == ending and state.pallet("p1").available == 10
-}
-
-test "recalled ranks after a missing window, and before expired" {
-  var state = sample()
-  state.expire("p1", noon + 2h)
-  state.recall("p1", "mold", noon + 2h)
-  expect state.grant(("bo", "1"), "p1", 1, noon + 2h) fails :no_window
-  expect state.grant(ann_2, "p1", 1, noon + 2h) fails :recalled
-  expect state.write_off("w", "p1", 11, noon + 2h) fails :recalled
-}
-
-// ## Extensions
-
-test "a trip can be extended until the food expires, and not a microsecond past that" {
-  var state = sample()
-  _ = state.grant(ann_2, "p1", 1, noon + 1us)
-  expect state.extend(ann_2, 2h, noon + 29m) fails :shelf_life_to_extend(_, _)
-  expect state.extend(ann_1, 2h, noon + 30m - 1us).deadline == noon + 2h
-}
-
-test "a sweep that was due before an extension changes nothing" {
-  var state = sample()
-  _ = state.extend(ann_1, 1h, noon + 29m)
-  state.lapse(ann_1, each(noon + 30m, noon + 1h - 1us))
-  expect state.status_of(ann_1) == :held
-}
-
-test "an extension goes by its own minutes, and not by the pantry's window or quota" {
-  var state = sample()
-  state.post("big", 1_000_000, noon + 48h, "rice", noon)
-  for i in 2..10_000 { _ = state.grant(("ann", "{i}"), "big", 1, noon) }
-
-  state.set_window("ann", 3h)
-  expect state.extend(ann_1, 1h, noon).deadline == noon + 1h
-  expect state.grant(("ann", "last"), "big", 1, noon).cases == 1
-  expect state.extend(ann_1, 2h, noon).deadline == noon + 2h
-  expect state.grant(("ann", "more"), "big", 1, noon) fails :quota
-}
-
-test "no time is added on a pallet that's marked expired, though the clock is set back" {
-  var state = sample()
-  state.expire("p1", noon + 2h)
-  expect state.extend(ann_1, each(1h, 3h), noon) fails :expired
-  expect state.extend(ann_1, 30m, noon).deadline == noon + 30m
-}
-
-test "however often a claim is extended, it keeps its place in a write-off's order" {
-  var state = sample()
-  ann_0: ClaimId = ("ann", "0")
-  _ = state.grant(ann_0, "p1", 5, noon - each(0s, 1m))
-  for trip in [40m, 50m, 60m] { _ = state.extend(each(ann_1, ann_0), trip, noon) }
-  state.write_off("w", "p1", 6, noon)
-  expect state.status_of(ann_0) == :cancelled and state.status_of(ann_1) == :held
-}
-
-// ## The rules
-// These tests break each rule in `State.rules` on purpose, which the commands never do.
 
 // Returns whether the rules allow this edit of the sample, at this time.
 fn is_allowed(now: Moment, make_edit: fn(edit State) fails Refusal) -> Bool {
