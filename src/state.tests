@@ -13,6 +13,7 @@ fn sample() -> State {
   state
 }
 
+fn State.anns_claim(self) -> Claim { @claims.get(ann_1) else panic("the sample has ann_1") }
 fn State.status_of(self, id: ClaimId) -> ClaimStatus? { @claims.get(id)?.status }
 
 // Returns whether the rules allow this edit of the sample, at this time.
@@ -28,7 +29,7 @@ fn is_allowed_from(before: State, now: Moment, make_edit: fn(edit State) fails R
 }
 
 fn State.edit_p1(edit self, make_edit: fn(edit Pallet)) {
-  var pallet = @pallets.get("p1") else panic("the sample has p1")
+  var pallet = @pallet("p1")
   make_edit(edit pallet)
   @save_pallet("p1", pallet)
 }
@@ -60,7 +61,7 @@ test "a write-off can't be taken twice, or forgotten" {
 }
 
 test "a claim can't be cancelled for nothing, or once its deadline has come" {
-  row = sample().claims.get(ann_1) else panic("the sample has ann_1")
+  row = sample().anns_claim()
   expect not is_allowed(noon, state => state.put_back(ann_1, Claim { ..row, status: :cancelled }))
   expect is_allowed(noon + 29m, state => state.write_off("w", "p1", 7, noon))
   expect not is_allowed(noon + 30m, state => state.write_off("w", "p1", 7, noon))
@@ -73,7 +74,7 @@ test "a claim can't be granted by a clock that's behind" {
 
 // Saves Ann's claim with a new deadline, without the checks that `extend` makes.
 fn State.move_deadline(edit self, deadline: Moment) {
-  row = @claims.get(ann_1) else panic("the sample has ann_1")
+  row = @anns_claim()
   @save_claim(ann_1, Claim { ..row, deadline, granted_revision: row.grant_order() })
 }
 
@@ -101,7 +102,7 @@ test "an extension can't change a claim's place, or when it was granted" {
 }
 
 test "a new claim can't take an earlier place" {
-  row = sample().claims.get(ann_1) else panic("the sample has ann_1")
+  row = sample().anns_claim()
   (granted_revision, is_in_turn): (Int?, Bool) = each((none, true), (some(0), false))
   expect is_in_turn == is_allowed(noon, state => {
     state.save_claim(ann_2, Claim { ..row, granted_revision })
@@ -117,7 +118,7 @@ test "a claim can't be picked up late" {
 test "a pallet that's marked expired can't be claimed or picked up, though the clock is set back" {
   var before = sample()
   before.expire("p1", noon + 2h)
-  row = before.claims.get(ann_1) else panic("the sample has ann_1")
+  row = before.anns_claim()
 
   expect not is_allowed_from(before, noon, state => {
     state.save_claim(ann_1, Claim { ..row, status: :collected })
@@ -150,7 +151,7 @@ test "an expired pallet can't open again, though cases can still go back to it" 
 
 test "a recalled pallet stays recalled, and can't be claimed" {
   var before = sample()
-  row = before.claims.get(ann_1) else panic("the sample has ann_1")
+  row = before.anns_claim()
   before.recall("p1", "mold", noon)
 
   status = each(PalletStatus.open, PalletStatus.expired)
@@ -174,11 +175,10 @@ test "a claim can't be forgotten" {
 test "a claim that has been picked up can't be put back on offer" {
   var before = sample()
   row = before.pick_up(ann_1, noon)
-  var after = copy before, tx = saved_state.fake_tx("", noon)
-  after.save_claim(ann_1, Claim { ..row, status: :released })
-  after.edit_p1(pallet => { pallet.available += 4 })
-  saved_state.run_rules(before, after, edit tx)
-  expect tx.broken_rule is not none
+  expect not is_allowed_from(before, noon, state => {
+    state.save_claim(ann_1, Claim { ..row, status: :released })
+    state.edit_p1(pallet => { pallet.available += 4 })
+  })
 }
 
 test "a notice needs a recall, and can't be resized or forgotten" {
