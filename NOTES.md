@@ -19,7 +19,6 @@ None.
 13. When claims have filled the memory, a recall of up to 50 held claims and 50 notices is still saved.
 
 ## Other rules
-- Tokens are read at startup, so adding or removing a client takes a restart. The server won't start without a token named `bank`.
 - A client has 30 seconds to begin its login, and 30 to finish any line that it has begun. Otherwise it may stay silent for good.
 - A pantry that has 50 connections gets `too_many_connections` for another, even if the server is full too.
 - A client that stops reading is dropped without a `BYE`, once the network's buffers have been full for a minute.
@@ -33,5 +32,6 @@ None.
 - A write-off's key is checked before anything else about it. The bank's keys are apart from the pantries'.
 - "The last granted" goes by the order in which claims were saved, whatever the clock said.
 - Two reasons are the same only if they match exactly, apart from spacing. Each pallet has its own replaced reasons.
+- When the memory is full, only a request that would add a claim or a pallet, or add time to a claim, is held back for the sake of recalls. A resend or a refusal gets its usual reply.
 - While nothing can be saved, as when the disk is full, there's no news of lapses or expiries, and a lapsed claim's cases aren't back on offer. The commands and the listings still go by the clock.
 - Times are by the server's clock, which is trusted, so a jump forward ends whatever it passes. Setting it back doesn't revive a claim that has been saved as lapsed, or a pallet that has been marked expired. A claim that's still held on such a pallet can be released, but its `PICKUP` gets `expired`, as does an `EXTEND` that would add time.

@@ -1,20 +1,18 @@
 # Pantry surplus claim server
 
-A TCP server that announces a food bank's surplus pallets to pantries, and grants claims on their cases. It refuses a claim if the food would expire before the pantry's trip ends. A pantry whose driver is late can extend its claim, while the food lasts. The bank can write off cases, or recall a pallet and tell the pantries that collected from it. Everything that it confirms is on disk first.
+This server helps a food bank to share out its surplus food. The bank posts pallets, and neighborhood pantries hear of them as it happens and claim the cases that they want. A claim is refused if the food would expire before the pantry could bring it back. The bank records each pickup, and it can write off cases or recall unsafe food. Clients talk to the server in lines of text over TCP, and everything that it confirms is on disk first.
 
-## Running it
+## Trying it
+
+Build the server, and start it with a token for the bank and one for a pantry:
 
     stet build
     export TOKENS=bank:example-token-for-the-bank,eastside:example-token-for-eastside
     DATA=data tmp/main --listen 127.0.0.1:9000
 
-`TOKENS` gives each client a name and a token. The name `bank` is the food bank, and every other is a pantry. Make real tokens with `openssl rand -hex 16`. Connections aren't encrypted, so beyond a trusted network, put the server behind a TLS proxy or a VPN.
+Then connect from two more terminals with any line-based client, such as `nc 127.0.0.1 9000`. On a new server, this example runs just as it's shown, apart from the claim's deadline, which comes from the clock. Type what follows each `>`.
 
-**Keep the data safe.** If the `DATA` folder is missing or empty, the server logs a warning and starts with no data. So after the first start, set `DATA_THERE=1`, which refuses such a start. If the log in that folder is cut short after a crash, as by an incomplete copy, the server still starts, and loses the changes that were cut off, even confirmed ones.
-
-**Don't rename a pantry.** A new name is a new pantry, even with the same token. It isn't sent the old name's recall notices, and a claim that it resends is granted again. At startup, the server logs a warning for each name that has saved claims or notices and isn't in `TOKENS`, with its number of pending notices. Put that name back, or pass its notices on yourself, from the bank's `NOTICES`.
-
-Connect with any line-based client, such as `nc 127.0.0.1 9000`. Here `>` marks what's sent. First the food bank:
+In the first terminal, the bank posts 40 cases of pears:
 
     > LOGIN example-token-for-the-bank
     OK bank
@@ -22,7 +20,7 @@ Connect with any line-based client, such as `nc 127.0.0.1 9000`. Here `>` marks 
     OK
     PALLET p17 open 40 40 2099-01-06T18:00:00.000Z ripe pears
 
-And then a pantry:
+In the second, the pantry declares its travel window, which is the 45 minutes that it needs to collect food and bring it back. It claims 12 cases under a key of its own choosing, and is then refused 30 more:
 
     > LOGIN example-token-for-eastside
     OK pantry eastside none
@@ -37,14 +35,18 @@ And then a pantry:
     PALLET p17 open 28 40 2099-01-06T18:00:00.000Z ripe pears
     > CLAIM monday-2 p17 30
     ERR not_enough the pallet has 28 cases available
-    > RELEASE monday-1
-    OK
-    CLAIM eastside monday-1 released p17 12 2027-01-06T10:45:00.000Z
-    PALLET p17 open 40 40 2099-01-06T18:00:00.000Z ripe pears
+
+Back in the first terminal, the bank has heard of the claim. When the driver arrives, it records the pickup and hands over the 12 cases:
+
+    CLAIM eastside monday-1 held p17 12 2027-01-06T10:45:00.000Z
+    PALLET p17 open 28 40 2099-01-06T18:00:00.000Z ripe pears
+    > PICKUP eastside monday-1
+    OK monday-1 p17 12 2027-01-06T10:45:00.000Z
+    CLAIM eastside monday-1 collected p17 12 2027-01-06T10:45:00.000Z
 
 ## The protocol
 
-A request is one line of UTF-8. Each gets one reply, in order, which is `OK …` or `ERR code reason`. A request is judged when its turn comes, and not when it was sent, so a wait counts against a deadline. An `EXTEND` or a `PICKUP` that waits behind a large recall can get `lapsed`.
+A request is one line of UTF-8. Each gets one reply, in order, which is `OK …` or `ERR code reason`. A request is judged by the server's clock when its turn comes, and not when it was sent. So an `EXTEND` or a `PICKUP` that waits behind a large recall can get `lapsed`.
 
 | Request | From | What it does | Reply |
 |-|-|-|-|
@@ -56,14 +58,18 @@ A request is one line of UTF-8. Each gets one reply, in order, which is `OK …`
 | `POST label cases expires contents` | the bank | Offers a pallet, under a label that the bank has never used. `expires` is in RFC 3339 | `OK` |
 | `PICKUP pantry key` | the bank | Records that a claim is being handed over | `OK key label cases deadline` |
 | `WRITEOFF key label cases` | the bank | Takes cases off a pallet for good, under a key that the bank has never used | `OK` |
-| `RECALL label reason` | the bank | Withdraws a pallet for good, even an expired one, or gives its notices a new reason | `OK` |
+| `RECALL label reason` | the bank | Withdraws a pallet for good, even an expired one | `OK` |
 | `WINDOW minutes` | a pantry | Declares its travel window, which is remembered | `OK` |
 | `CLAIM key label cases` | a pantry | Claims that many cases or none, under a key that the pantry has never used | `OK key label cases deadline` |
 | `EXTEND key minutes` | a pantry | Says that a held claim's trip will take that long in all, counted from when it was granted | `OK key label cases deadline` |
 | `RELEASE key` | a pantry | Puts a claim's cases back on offer | `OK` |
 | `ACK label` | a pantry | Says that it has pulled recalled food, which marks its notice done as it then stands | `OK` |
 
-**News.** From its login on, a client is sent these lines as things change, between its replies. To start with the whole picture, send `LIST` and `CLAIMS`.
+A line has up to 1,024 bytes, not counting its end, so a token has up to 1,018. Contents or a reason has up to 500. A name, label or key is up to 64 ASCII letters, digits, dots, dashes and underscores, and case matters. A pallet has up to a million cases, and a window or an extended trip is from a minute to a week.
+
+### News
+
+From its login on, a client is sent these lines as things change, between its replies. To start with the whole picture, send `LIST` and `CLAIMS`.
 
     PALLET label open|expired|recalled available posted expires contents
     CLAIM pantry key held|collected|released|lapsed|cancelled label cases deadline
@@ -71,19 +77,33 @@ A request is one line of UTF-8. Each gets one reply, in order, which is `OK …`
 
 Everyone hears about pallets, but only its pantry and the bank hear about a claim or a notice. Each line replaces the last about the same thing, so if something changes several times before a client is ready, it gets only the latest.
 
-**Claims that nobody picks up.** A claim is held for the pantry's travel window, unless it's extended. At that deadline it lapses, and its cases go back on offer.
+### Claims
 
-**A late driver.** Send `EXTEND` before the deadline, as often as needed. It moves the deadline to the end of the longer trip, and the claim's line is news. If that's no later than the present deadline, nothing changes, and the reply gives the present one. If the food would expire first, it's refused with `shelf_life`, and the claim keeps its deadline. An extended claim has the same cases and the same place in a write-off's order. It doesn't count toward the quota again, and the pantry's window stays as it was.
+A claim is held for the pantry's travel window. If nobody has picked it up by that deadline, it lapses, and its cases go back on offer.
 
-**After being offline.** A claim can be cancelled while its pantry is away, and that isn't sent at login. So if you've been offline, check `CLAIMS` before you set out, and only go for the claims that it lists.
+If a driver is late, send `EXTEND` before the deadline, as often as needed. The deadline moves to the end of the longer trip. If that's no later than the present one, nothing changes, and the reply gives the present one. If the food would expire first, the extension is refused and the claim keeps its deadline. An extended claim has the same cases and the same place in a write-off's order. It doesn't count toward the quota again, and the pantry's window stays as it was.
 
-**Write-offs.** The cases come from the pallet's available ones. If those are too few, its held claims are cancelled whole, the last granted first, until there are enough, and any left over go back on offer. A claim whose deadline has come lapses instead, and its cases count as available. Written-off cases count as claimed by the bank, so the posted count stays as it was. The refusals, in order, are `no_such_pallet`, `recalled`, `expired` and `not_enough`.
+A claim can be cancelled while its pantry is offline, and that isn't sent at login. So **if you've been offline, check `CLAIMS` before you set out,** and only go for the claims that it lists.
 
-**Recalls.** A recalled pallet's held claims are all cancelled, or lapse if their deadlines have come. Their cases return to its available count, but nobody can claim them. Each pantry that has collected from it gets one notice, with the total that it collected. Straight after every login's reply, a pantry is sent its pending notices as `NOTICES` lists them, without the `OK`.
+### Write-offs and recalls
 
-**A new reason.** Recalling the pallet again, for a new reason, makes all of its notices pending with that reason and the same cases. They're news, and nothing else changes. The present reason gets `OK` and changes nothing, and one that has been replaced gets `superseded`. If the pallet has no notices, any repeat gets `OK` and changes nothing. An `ACK` can cross with a new reason, so a pantry should check the reason in the `done` line that follows.
+A write-off takes the pallet's available cases. If those are too few, its held claims are cancelled whole, the last granted first, until there are enough, and any cases left over go back on offer. Written-off cases count as claimed by the bank, so the posted count stays as it was. The refusals, in order, are `no_such_pallet`, `recalled`, `expired` and `not_enough`.
 
-**Sending again.** After a lost reply, send the same line again. A `CLAIM` or an `EXTEND` for a claim that's still held gets its first reply, but with the latest deadline. Once the claim has ended, they get `ERR collected`, `released`, `lapsed` or `cancelled`, as does a repeated `RELEASE` or `PICKUP`. A repeated `POST`, `WRITEOFF`, `RECALL` or `ACK` gets `OK`, and changes nothing, unless the recall has had a new reason since. Then the `RECALL` gets `superseded`, and the `ACK` counts for the new reason. Posting an expired pallet again gets `OK` too, but offers nothing, so food that's still good needs a new label. A refused claim or write-off doesn't use up its key.
+A recall cancels all of the pallet's held claims. Their cases return to its available count, but nobody can claim them. Both commands first lapse any of the pallet's claims whose deadlines have come, so those cases count as available.
+
+Each pantry that has collected from a recalled pallet gets one notice, with the total that it collected. Straight after every login's reply, a pantry is sent its pending notices as `NOTICES` lists them, without the `OK`.
+
+Recalling the pallet again for a new reason makes all of its notices pending, with that reason and the same cases, and changes nothing else. A reason that has been replaced is refused from then on. If the pallet has no notices, a repeat gets `OK` and changes nothing, whatever its reason. An `ACK` that crosses with a new reason counts for the new one, so **a pantry should check the reason in the `done` line that follows.**
+
+### Sending again
+
+After a lost reply, send the same line again. A refused claim or write-off doesn't use up its key.
+
+- A `CLAIM` or an `EXTEND` gets its first reply, with the latest deadline, while the claim is held. Once it has ended, they're told how, and so is a `RELEASE` or a `PICKUP`.
+- A `POST`, `WRITEOFF`, `RECALL` or `ACK` gets `OK` and changes nothing, unless the recall has had a new reason since.
+- Posting an expired pallet again gets `OK` too, but offers nothing, so food that's still good needs a new label.
+
+### Refusals
 
 | Code | Meaning |
 |-|-|
@@ -104,19 +124,44 @@ Everyone hears about pallets, but only its pantry and the bank hear about a clai
 
 The server may also end a connection with `BYE shutdown`, `full`, `timeout`, `too_long` or `failed`. `BYE failed` means that it couldn't finish a request, as when memory runs out. Treat any request that has had no reply as `unsure`: log in and send it again.
 
-**Limits.** A line has up to 1,024 bytes, so a token has up to 1,018. Contents or a reason has up to 500. A name, label or key is up to 64 ASCII letters, digits, dots, dashes and underscores, and case matters. A pallet has up to a million cases, and a window or an extended trip is from a minute to a week. Pallets, claims, write-offs, notices and replaced reasons are kept for good, so that a resend is always recognized. A million held claims with the longest names took about 1 GB of memory. A write-off or a recall is saved as one change, and other changes wait for it. One that cancelled all of those claims took about a minute, and 4.5 GB at its peak.
+## Running a server
 
-**Connections.** The server has one place for each 640 KB of its memory limit, so 204 with 128M and 819 with 512M. If it's fewer, it has about 700 for each 1,024 files that it may open (`ulimit -Hn`). The pantries together can have all but eight, and then a pantry's login gets `BYE full`. That leaves five for the bank, and three for clients that are still logging in. The server can't tell who's calling until the login arrives, so in a burst of new connections even the bank can get `BYE full`, and should try again at once. One public address may also be held to half of the places, so put any proxy on the same machine or a private network.
+### Clients
 
-**When memory is full.** The limit is `STET_MEMORY`, as in `STET_MEMORY=2G`, or else the container's or the machine's memory. New claims and pallets get `try_later` once the data is within 4 MB of 70% of it, or all that's in use is within 4 MB of 75%. With 64M that's about 57,000 claims with long keys. Extensions stop 1 MB later. The rest is kept so that a recall of up to 50 held claims and 50 notices is still saved. Notices and write-offs slowly use that room up, and so can many clients that stop reading, until they're dropped. So when claims start to get `try_later`, restart with a higher limit.
+`TOKENS` gives each client a name and a token. The name `bank` is the food bank, which has to be there, and every other is a pantry. It's read at startup, so adding or removing a client takes a restart. Make real tokens with `openssl rand -hex 16`. Connections aren't encrypted, so beyond a trusted network, put the server behind a TLS proxy or a VPN.
 
-**A recall that's too large.** With the longest names, one recall or write-off can cancel about 100 claims for each MB of the limit that other data leaves free. With 256M that was 25,000 claims, or 50,000 with short names and labels. A larger one may get `try_later`, `unsure` or `BYE failed`. It's then saved whole or not at all, and **until a recall gets `OK`, stop handing that food over yourself.** Restart with a higher limit and send it again. Or without a restart, write off the pallet's available cases and then its held ones, a part at a time, and recall it when few claims are left.
+**Don't rename a pantry.** A new name is a new pantry, even with the same token. It isn't sent the old name's recall notices, and a claim that it resends is granted again. At startup, the server logs a warning for each name that has saved claims or notices and isn't in `TOKENS`, with its number of pending notices. Put that name back, or pass its notices on yourself, from the bank's `NOTICES`.
+
+### Data
+
+The data is kept in the folder that `DATA` names. If that's missing or empty, the server logs a warning and starts with no data. So **after the first start, set `DATA_THERE=1`,** which refuses such a start. If the log in that folder is cut short after a crash, as by an incomplete copy, the server still starts, and loses the changes that were cut off, even confirmed ones.
+
+### Memory
+
+The memory limit is `STET_MEMORY`, as in `STET_MEMORY=2G`, or else the container's or the machine's memory. Pallets, claims, write-offs, notices and replaced reasons are kept for good, so that a resend is always recognized. A million held claims with the longest names took about 1 GB.
+
+New claims and pallets get `try_later` once the data is within 4 MB of 70% of the limit, or all that's in use is within 4 MB of 75%. With 64M, that's about 57,000 claims with long keys. Extensions stop 1 MB later. The rest is kept so that a recall of up to 50 held claims and 50 notices is still saved. Notices and write-offs slowly use that room up, and so can many clients that stop reading, until they're dropped. So **when claims start to get `try_later`, restart with a higher limit.**
+
+A write-off or a recall is saved as one change, and other changes wait for it. One that cancelled a million claims took about a minute, and 4.5 GB at its peak. With the longest names, it can cancel about 100 claims for each MB of the limit that other data leaves free. With 256M that was 25,000 claims, or 50,000 with short names and labels.
+
+A larger one may get `try_later`, `unsure` or `BYE failed`, and is then saved whole or not at all. **Until a recall gets `OK`, stop handing that food over yourself.** Restart with a higher limit, and send it again. To do without a restart, write off the pallet's available cases and then its held ones, a part at a time, and recall it when few claims are left.
+
+### Connections
+
+The server has a place for one connection for each 640 KB of its memory limit, so it has 204 with 128M and 819 with 512M. It also has no more than about 700 for each 1,024 files that it may open (`ulimit -Hn`). The pantries together can have all but eight places, and after that a pantry's login gets `BYE full`. That leaves five for the bank, and three for clients that are still logging in.
+
+The server can't tell who's calling until the login arrives, so in a burst of new connections even the bank can get `BYE full`, and should try again at once. One public address may also be held to half of the places, so put any proxy on the same machine or a private network.
 
 ## What's proved
 
-The proofs take the store library's word for how its tables and indexes work. Times are by the server's clock.
+A test tries some examples, but a proof covers every case. It's proved that the server's records never lose a case or promise it twice, and that sending a claim again takes no more cases. No pantry is granted food that would expire before its trip ends, and no pickup is recorded of food that has expired or been recalled. A recall ends every claim that's still waiting, and records a notice for each pantry that has collected the food. It's only tested that the news and the notices then reach the pantries, that the records survive a crash, and that a recall can be saved when memory is short.
 
-**Every change that the server can save** keeps these rules, which are also checked before each save:
+The rest of this page is for programmers. The proofs take the store library's word for how its tables and indexes work.
+
+### Every saved change
+
+Every change that the server can save keeps these rules, which are also checked before each save.
+
 - A pallet's available and written-off cases, plus those in its held and collected claims, equal what was posted. What was posted never changes.
 - A pallet's written-off cases are those of its saved write-offs, each counted once. A write-off is never changed or forgotten.
 - No claim is granted when the shelf life is shorter than the pantry's window, or extended past the food's expiry. No pickup is recorded once the claim's deadline has come.
@@ -126,7 +171,10 @@ The proofs take the store library's word for how its tables and indexes work. Ti
 - A claim's deadline only moves later, and only while the claim is held and that deadline hasn't come. When it was granted never changes, nor does a held claim's place in a write-off's order.
 - A notice is only made as its pallet is recalled. It's never forgotten or resized, and only changes from pending to done, or by becoming pending with a new reason. A reason that has been replaced is never forgotten, and never comes back.
 
-**Each command,** as the functions in src/commands.stet, src/pallets.stet, src/claims.stet, src/write_offs.stet and src/recalls.stet carry it out. These proofs start after parsing, and stop before the change is saved and the reply is put into words. They say what a command does if it finishes, and that it finishes is only tested. So a command that should be accepted, even a recall, can still get `try_later`, `unsure` or `BYE failed` when the disk or the memory is full.
+### Each command
+
+These proofs start after parsing, and stop before the change is saved and the reply is put into words. They say what a command does if it finishes, and that it finishes is only tested. So a command that should be accepted, even a recall, can still fail when the disk or the memory is full.
+
 - A refused command changes nothing. Nor does a post under a label that's in use, a claim or a write-off under a key that has been used before, a repeated recall that has no notice to give a new reason to, or an acknowledgment of a notice that's done.
 - A new post is accepted exactly when it hasn't expired. It's saved as it was given, with all of its cases on offer, and nothing else changes. A repeat is confirmed exactly when it's the same pallet.
 - A new claim from a pantry with a window is granted exactly when the food hasn't been recalled and will last, the cases are there and the pantry is within its quota. It takes just the cases that were asked for, until the end of the window. If the food is recalled, or else won't last, that's the reason given.
@@ -141,27 +189,34 @@ The proofs take the store library's word for how its tables and indexes work. Ti
 - Once a repeated recall is confirmed, all of the pallet's notices give its reason. Those that gave another are pending, with the same cases. No other notice changes, and no claim or pallet.
 - An acknowledgment succeeds exactly when the pantry has a notice for that pallet, and leaves it done.
 
-**Who may do and see what.** These trust the library that says whose token a client sent.
+### Who may do and see what
+
+These proofs trust the library that says whose token a client sent.
+
 - Only a connection that logged in with the bank's token posts a pallet, records a pickup, writes off cases or recalls a pallet. A pantry declares windows, claims, extends, releases and acknowledges only under its own name.
 - A pantry's command leaves other pantries' claims, windows and notices as they were. The bank changes no window, and only changes a notice by recalling its pallet for another reason, which leaves it pending. It changes no claim but the one that it hands over, or those held on the pallet that it writes off or recalls.
 - The reply to `WINDOW`, `CLAIM`, `EXTEND`, `RELEASE` or `ACK`, even a refusal, is the same whatever claims, windows and notices other pantries have, given the same pallets. Their counts are public. This says nothing about how long a reply takes.
 - The claims and notices that are looked up for a pantry's listings and news are all its own. That no other line gives away a claim, a window or a notice is only tested.
 
-**Room for the bank.** In the server's count of who's logged in, the pantries together always leave five places, and the bank is given one whenever it has fewer than 50. That this count matches the real connections and places is only tested.
+### Connections and news
 
-**News** is sent in batches, and what's proved is how each batch is chosen, from data that this server wrote. A batch skips no change that the client may see: each pallet, claim or notice that has changed is in it as it now stands, or is left for a later one. Each batch moves the client on, and it only counts as caught up when nothing is left. That a connection keeps its place between batches, wakes for news and sends the lines is only tested.
+In the server's count of who's logged in, the pantries together always leave five places, and the bank is given one whenever it has fewer than 50. That this count matches the real connections and places is only tested.
+
+News is sent in batches, and what's proved is how each batch is chosen, from data that this server wrote. A batch skips no change that the client may see: each pallet, claim or notice that has changed is in it as it now stands, or is left for a later one. Each batch moves the client on, and it only counts as caught up when nothing is left. That a connection keeps its place between batches, wakes for news and sends the lines is only tested.
 
 ## What's only tested
 
-- Parsing, that each command reaches its function with the right arguments, and the text of replies and news.
-- Which code a refusal has, where that isn't given above, as for a claim that has ended or is unknown.
-- That a good token is accepted, and that `LIST` and `CLAIMS` leave out only what has reached its time.
-- That `NOTICES` and each login give every pending notice, in order.
-- That data from before write-offs and recalls still opens, and that its claims count for both. That data from before extensions opens too, and its claims can be extended and keep their order. So does data from before new reasons, and its notices' reason is the present one.
-- Counting toward the quota, which an extension doesn't, and the limit on each client's connections.
-- That a recall of up to 50 held claims and 50 notices is saved when claims have filled the memory, and that a request which can't be finished isn't left without a word.
-- The warnings about names that have left `TOKENS`.
-- That the timers do run, so that claims lapse and pallets expire soon after their times.
-- The store's part: that simultaneous requests take effect one at a time, and that what's confirmed survives a crash, a power loss or a bad disk.
+Besides the gaps that are named above, these things are only tested:
 
-src/main.tests runs the whole server on a simulated network, disk and clock. src/model.tests compares the replies, and the news that the bank and two pantries hear in batches of one to three, with a plain model. src/state.tests checks that the rules refuse bad changes, and tries write-offs of up to 5,000 claims. test/run.stet has 200 pantries claim and extend at once from the real build, one try to take all of its connections, and one log in to 5,000 notices. The other scripts in test/ recall food when that build's memory or connections are used up. slow/largest_pallet.stet, which is run by hand, extends and cancels a million claims.
+- Requests are parsed correctly and reach the right functions, and replies and news have the right text.
+- Each refusal has the right code, where that isn't proved above, as for a claim that has ended or is unknown.
+- A good token is accepted, and each client is held to 50 connections.
+- `LIST` and `CLAIMS` leave out only what has reached its time, and `NOTICES` and each login give every pending notice, in order.
+- Claims count toward the quota, and extensions don't.
+- The timers run, so claims lapse and pallets expire soon after their times.
+- Simultaneous requests take effect one at a time, and what's confirmed survives a crash, a power loss or a bad disk.
+- The room for recalls is kept when claims have filled the memory, and a request that can't be finished isn't left without a word.
+- The server warns of names that have left `TOKENS`.
+- Data from before write-offs, recalls, extensions or new reasons still opens, and works with each of them.
+
+`stet prove` checks the proofs, and `stet test --scripts` runs the tests. Most of those run the whole server on a simulated network, disk and clock. Others compare its replies and news with a plain model, check that the rules refuse bad changes, and try write-offs of up to 5,000 claims. The scripts in test/ run the real build with 200 pantries at once, with 5,000 notices, and with its memory or connections used up. slow/largest_pallet.stet, which is run by hand, extends and cancels a million claims.
