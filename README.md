@@ -54,7 +54,7 @@ A request is one line of UTF-8. Each gets one reply, in order, which is `OK …`
 | `LIST` | anyone | Lists the pallets that haven't expired or been recalled | `PALLET` lines, and then `OK` |
 | `CLAIMS` | anyone | Lists a pantry's held claims, or for the bank, everyone's | `CLAIM` lines, and then `OK` |
 | `NOTICES` | anyone | Lists a pantry's pending notices, or for the bank, everyone's, by pantry and then label | A `PALLET` line and a `NOTICE` line for each, and then `OK` |
-| `PING` | anyone | Nothing | `OK` |
+| `PING` | anyone | Does nothing | `OK` |
 | `POST label cases expires contents` | the bank | Offers a pallet, under a label that the bank has never used. `expires` is in RFC 3339 | `OK` |
 | `PICKUP pantry key` | the bank | Records that a claim is being handed over | `OK key label cases deadline` |
 | `WRITEOFF key label cases` | the bank | Takes cases off a pallet for good, under a key that the bank has never used | `OK` |
@@ -99,7 +99,7 @@ Recalling the pallet again for a new reason makes all of its notices pending, wi
 
 After a lost reply, send the same line again. A refused claim or write-off doesn't use up its key.
 
-- A `CLAIM` or an `EXTEND` gets its first reply, with the latest deadline, while the claim is held. Once it has ended, they're told how, and so is a `RELEASE` or a `PICKUP`.
+- A `CLAIM` or an `EXTEND` gets its first reply, with the latest deadline, while the claim is held. Once the claim has ended, they get the refusal that says how, as does a `RELEASE` or a `PICKUP`.
 - A `POST`, `WRITEOFF`, `RECALL` or `ACK` gets `OK` and changes nothing, unless the recall has had a new reason since.
 - Posting an expired pallet again gets `OK` too, but offers nothing, so food that's still good needs a new label.
 
@@ -156,53 +156,31 @@ The server can't tell who's calling until the login arrives, so in a burst of ne
 
 A test tries some examples, but a proof covers every case. It's proved that the server's records never lose a case or promise it twice, and that sending a claim again takes no more cases. No pantry is granted food that would expire before its trip ends, and no pickup is recorded of food that has expired or been recalled. A recall ends every claim that's still waiting, and records a notice for each pantry that has collected the food. It's only tested that the news and the notices then reach the pantries, that the records survive a crash, and that a recall can be saved when memory is short.
 
-The rest of this page is for programmers. The proofs take the store library's word for how its tables and indexes work.
+The rest of this page is for programmers, and `stet prove --list-claims` has the exact wording. The proofs trust the libraries that store the tables and that say whose token a client sent.
 
-### Every saved change
+**Every change that the server can save** keeps these rules, which are also checked before each save:
+- A pallet's available, held, collected and written-off cases equal what was posted, which never changes. Each write-off is counted once, and is never changed or forgotten.
+- No claim is granted or extended on food that won't last the trip. Nothing is granted, extended or picked up from a pallet that has expired or been recalled, and once it's marked as either, it never opens again.
+- No pallet is marked expired early. A claim only lapses once its deadline has come, and is only extended, picked up or cancelled before then. Only a write-off or a recall of its pallet cancels it.
+- A claim is never forgotten or resized, and never changes once it has ended. An extension only moves its deadline later, and keeps when it was granted and its place in a write-off's order.
+- A notice is only made by a recall, and is never forgotten or resized. It only changes by being done, or by becoming pending with a new reason. A replaced reason never comes back.
 
-Every change that the server can save keeps these rules, which are also checked before each save.
+**Each command** is proved from after it's parsed until before it's saved and its reply is worded. The proofs say what it does if it finishes, and that it finishes is only tested, so even a recall can fail when the disk or the memory is full.
+- A refused command changes nothing. Nor does a repeated post, claim or write-off, an extension that adds no time, a recall that has no notice to give a new reason to, or an acknowledgment of a notice that's done.
+- A post, claim, extension, release, pickup or acknowledgment is accepted exactly when the protocol says, and saves what was asked for. A new claim from a pantry with a window is told if the food is recalled or won't last.
+- A release or a lapse puts all of a claim's cases back, and a pickup tells the bank to hand over just what was claimed. No command on one claim changes another.
+- A new write-off of an open pallet is accepted exactly when the available and held cases are enough, and takes just what was asked for. Adding up the held cases is only tested. It ends only that pallet's held claims, lapses those that are overdue, and cancels the last granted first until it has enough. It doesn't stop sooner, unless it has cancelled every held claim, or one for each case that it takes.
+- Any posted pallet can be recalled, except for a reason that's saved as replaced. That no other reason is saved as replaced is only tested.
+- A first recall ends just that pallet's held claims, and gives a pending notice to just the pantries that collected from it. That a notice's count is the exact total is only tested. A later recall gives its reason to all of those notices, makes pending the ones that had another, and changes no pallet, claim or other notice.
 
-- A pallet's available and written-off cases, plus those in its held and collected claims, equal what was posted. What was posted never changes.
-- A pallet's written-off cases are those of its saved write-offs, each counted once. A write-off is never changed or forgotten.
-- No claim is granted when the shelf life is shorter than the pantry's window, or extended past the food's expiry. No pickup is recorded once the claim's deadline has come.
-- Nothing is granted, extended or picked up from a pallet whose time has come, or that has been marked expired or recalled. A recall is never undone.
-- A claim lapses only once its deadline has come. A pallet is marked expired only once its time has come, and never opens again.
-- A claim is never forgotten or resized, and once it has ended it never changes again. It's only cancelled before its deadline, and by a write-off or a recall of its pallet.
-- A claim's deadline only moves later, and only while the claim is held and that deadline hasn't come. When it was granted never changes, nor does a held claim's place in a write-off's order.
-- A notice is only made as its pallet is recalled. It's never forgotten or resized, and only changes from pending to done, or by becoming pending with a new reason. A reason that has been replaced is never forgotten, and never comes back.
-
-### Each command
-
-These proofs start after parsing, and stop before the change is saved and the reply is put into words. They say what a command does if it finishes, and that it finishes is only tested. So a command that should be accepted, even a recall, can still fail when the disk or the memory is full.
-
-- A refused command changes nothing. Nor does a post under a label that's in use, a claim or a write-off under a key that has been used before, a repeated recall that has no notice to give a new reason to, or an acknowledgment of a notice that's done.
-- A new post is accepted exactly when it hasn't expired. It's saved as it was given, with all of its cases on offer, and nothing else changes. A repeat is confirmed exactly when it's the same pallet.
-- A new claim from a pantry with a window is granted exactly when the food hasn't been recalled and will last, the cases are there and the pantry is within its quota. It takes just the cases that were asked for, until the end of the window. If the food is recalled, or else won't last, that's the reason given.
-- Only a claim that's held and before its deadline can be extended. If the trip, counted from the grant, ends by that deadline, the extension is confirmed and changes nothing, so a repeat adds no time.
-- A longer trip is confirmed exactly when the food hasn't expired or been recalled, and will last. Its end becomes the deadline, and no pallet changes.
-- A claim can be released exactly while it's held and before its deadline, and picked up exactly when, besides that, its food hasn't expired or been recalled. A release or a lapse puts all of its cases back, and a pickup tells the bank to hand over just what was claimed.
-- Granting, extending, releasing, picking up or lapsing one claim changes no other claim, and no window. A pallet's expiry changes neither.
-- A resent write-off is confirmed exactly when it has the same label and count. A new one is refused if the pallet is missing, recalled or expired, in that order, and otherwise is accepted exactly when the available and held cases are enough. Adding up the held cases is only tested. It takes just the cases that were asked for.
-- A write-off only ends its own pallet's held claims, so it never touches a collected one. It lapses those that are overdue. It cancels the last granted first, and stops as soon as it has enough cases. Until then it doesn't stop, unless it has cancelled every held claim, or one for each case that it takes.
-- Any pallet that has been posted can be recalled, except again for a reason that's saved as replaced, which gets `superseded`. That no other reason is saved as replaced is only tested.
-- A pallet's first recall ends all of its held claims, and changes no other claim. Each pantry that collected any gets a pending notice with the reason, and no other pantry does. That the notice's count is the pantry's exact total is only tested.
-- Once a repeated recall is confirmed, all of the pallet's notices give its reason. Those that gave another are pending, with the same cases. No other notice changes, and no claim or pallet.
-- An acknowledgment succeeds exactly when the pantry has a notice for that pallet, and leaves it done.
-
-### Who may do and see what
-
-These proofs trust the library that says whose token a client sent.
-
-- Only a connection that logged in with the bank's token posts a pallet, records a pickup, writes off cases or recalls a pallet. A pantry declares windows, claims, extends, releases and acknowledges only under its own name.
-- A pantry's command leaves other pantries' claims, windows and notices as they were. The bank changes no window, and only changes a notice by recalling its pallet for another reason, which leaves it pending. It changes no claim but the one that it hands over, or those held on the pallet that it writes off or recalls.
-- The reply to `WINDOW`, `CLAIM`, `EXTEND`, `RELEASE` or `ACK`, even a refusal, is the same whatever claims, windows and notices other pantries have, given the same pallets. Their counts are public. This says nothing about how long a reply takes.
+**Each client is kept to its own part:**
+- Only a connection that logged in as the bank posts, records pickups, writes off or recalls. It changes no window, and can't mark a notice done.
+- A pantry acts only under its own name, and leaves other pantries' claims, windows and notices as they were.
+- Given the same pallets, whose counts are public, the reply to `WINDOW`, `CLAIM`, `EXTEND`, `RELEASE` or `ACK` doesn't depend on other pantries' claims, windows or notices. This says nothing about how long it takes.
 - The claims and notices that are looked up for a pantry's listings and news are all its own. That no other line gives away a claim, a window or a notice is only tested.
+- In the server's count of who's logged in, the pantries always leave five places, and the bank is given one whenever it has fewer than 50. That this count matches the real connections and places is only tested.
 
-### Connections and news
-
-In the server's count of who's logged in, the pantries together always leave five places, and the bank is given one whenever it has fewer than 50. That this count matches the real connections and places is only tested.
-
-News is sent in batches, and what's proved is how each batch is chosen, from data that this server wrote. A batch skips no change that the client may see: each pallet, claim or notice that has changed is in it as it now stands, or is left for a later one. Each batch moves the client on, and it only counts as caught up when nothing is left. That a connection keeps its place between batches, wakes for news and sends the lines is only tested.
+**No batch of news skips a change** that the client may see, in data that this server wrote. Each change is in the batch as it now stands, or is left for a later one. Each batch moves the client on, and it only counts as caught up when nothing is left. That a connection keeps its place between batches, wakes for news and sends the lines is only tested.
 
 ## What's only tested
 
@@ -217,6 +195,6 @@ Besides the gaps that are named above, these things are only tested:
 - Simultaneous requests take effect one at a time, and what's confirmed survives a crash, a power loss or a bad disk.
 - The room for recalls is kept when claims have filled the memory, and a request that can't be finished isn't left without a word.
 - The server warns of names that have left `TOKENS`.
-- Data from before write-offs, recalls, extensions or new reasons still opens, and works with each of them.
+- Data from before write-offs, recalls, extensions or new reasons still opens, and its claims and notices work with the newer commands.
 
-`stet prove` checks the proofs, and `stet test --scripts` runs the tests. Most of those run the whole server on a simulated network, disk and clock. Others compare its replies and news with a plain model, check that the rules refuse bad changes, and try write-offs of up to 5,000 claims. The scripts in test/ run the real build with 200 pantries at once, with 5,000 notices, and with its memory or connections used up. slow/largest_pallet.stet, which is run by hand, extends and cancels a million claims.
+`stet test --scripts` runs the tests. Most of them run the whole server on a simulated network, disk and clock. Others compare its replies and news with a plain model, check that the rules refuse bad changes, and try write-offs of up to 5,000 claims. The scripts in test/ run the real build with 200 pantries at once, with 5,000 notices, and with its memory or connections used up. slow/largest_pallet.stet, which is run by hand, extends and cancels a million claims.
