@@ -154,7 +154,7 @@ The server can't tell who's calling until the login arrives, so in a burst of ne
 
 ## What's proved
 
-A test tries some examples, but a proof covers every case. It's proved that the server's records never lose a case or promise it twice, and that sending a claim again takes no more cases. No pantry is granted food that would expire before its trip ends, and no pickup is recorded of food that has expired or been recalled. A recall ends every claim that's still waiting, and records a notice for each pantry that has collected the food. It's only tested that the news and the notices then reach the pantries, that the records survive a crash, and that a recall can be saved when memory is short.
+A test tries some examples, but a proof covers every case. It's proved that the server's records never lose a case or promise it twice, and that sending a claim again takes no more cases. No pantry is granted food that would expire before its trip ends, and no pickup is recorded of food that has expired or been recalled. A recall ends every claim that's still held on the food, and records a notice for each pantry that has collected any. It's only tested that the news and the notices then reach the pantries, that the records survive a crash, and that a recall can be saved when memory is short.
 
 The rest of this page is for programmers, and `stet prove --list-claims` has the exact wording. The proofs trust the libraries that store the tables and that say whose token a client sent.
 
